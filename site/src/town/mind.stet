@@ -1,0 +1,90 @@
+// How one listener fills one gap.
+import ../rules/heard { Gap }
+import ./listeners { Listener, first_suspicion }
+import ./topics { Topic }
+import ./vocabulary { Term }
+
+// Other people's talk can raise a suspicion this far, which is short of a listener's own pet ideas.
+const most_from_hearsay = 4
+
+const remembered_guesses = 24
+const theme_cue_appeal = 4
+const person_cue_appeal = 20
+const gossip_appeal = 5
+const boredom = 7
+const echo_penalty = 12
+
+pub data Mind {
+  listener: Listener,
+  raised_suspicions: Map<Topic, u8> = Map(),
+  recent_guesses: List<Text> = [],
+}
+
+// What there is to go on besides the gap: the rest of its sentence, and what callers have been
+// saying.
+pub data Context { sentence: List<Text> = [], gossip: List<Text> = [] }
+
+pub fn Mind.suspicion(self, topic: Topic) -> u8 {
+  @raised_suspicions.get(topic) else first_suspicion(@listener, topic)
+}
+
+// Of the terms that fit the gap, picks the one that this listener most wants to have heard.
+pub fn Mind.guess(self, gap: Gap, context: Context, terms: [Term]) -> Term? {
+  claim (result is none) == every term in terms {
+    term.grammar != gap.grammar or term.syllables != gap.syllables
+  }
+
+  claim if result is some(guess) {
+    guess.grammar == gap.grammar and guess.syllables == gap.syllables and terms.has(guess)
+  }
+
+  claim if result is some(guess) {
+    every term in terms {
+      if term.fits(gap) { @appeal(term, context) <= @appeal(guess, context) }
+    }
+  }
+
+  // With all else equal, a listener never passes over what they suspect more.
+  claim if result is some(guess) {
+    every term in terms {
+      if term.fits(gap)
+          and term.scandal == guess.scandal
+          and @nudge(term, context) == @nudge(guess, context) {
+        @suspicion(term.topic) <= @suspicion(guess.topic)
+      }
+    }
+  }
+
+  terms.filter(term => term.fits(gap)).max_by(term => @appeal(term, context))
+}
+
+fn Mind.appeal(self, term: Term, context: Context) -> Int {
+  Int(@suspicion(term.topic)) * term.scandal + @nudge(term, context)
+}
+
+// How far the sentence, the gossip and the listener's own last guesses push for a term or against
+// it.
+fn Mind.nudge(self, term: Term, context: Context) -> Int {
+  is_name = term.topic is :person(_)
+  var nudge = 0
+  if context.sentence.any(word => term.topic.is_suggested_by(word)) {
+    nudge += if is_name { person_cue_appeal } else { theme_cue_appeal }
+  }
+
+  if context.gossip.has(term.text) { nudge += gossip_appeal }
+  if context.sentence.has(term.text) { nudge -= echo_penalty }
+
+  // People tire of a word, but never of accusing the same neighbor.
+  if not is_name and @recent_guesses.has(term.text) { nudge -= boredom }
+  nudge
+}
+
+pub fn Mind.remember(edit self, guess: Term) {
+  @recent_guesses.push(guess.text)
+  if @recent_guesses.size > remembered_guesses { _ = @recent_guesses.remove(0) }
+}
+
+pub fn Mind.hear_talk_of(edit self, topic: Topic) {
+  suspicion = @suspicion(topic)
+  if suspicion < most_from_hearsay { @raised_suspicions[topic] = suspicion + 1 }
+}
