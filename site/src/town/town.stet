@@ -1,0 +1,84 @@
+// The listeners together: what they make of each line, who rings in, and how their gossip spreads.
+import ../rules/heard { Heard }
+import ./listeners { Listener }
+import ./mind { Mind }
+import ./rumor { Rumor, is_faithful, retell }
+import ./vocabulary { vocabulary }
+
+const phone_lines = 2
+const calls_in_gossip = 4
+
+pub type Town {
+  minds: List<Mind>,
+  // Every call that has gone out on the air this week, oldest first.
+  pub readonly calls: List<Rumor> = [],
+  // What listeners have imagined since the phones were last answered.
+  untold: List<Rumor> = [],
+}
+
+pub fn Town.new() -> Town {
+  Town { minds: Listener.all.map(listener => Mind { listener }) }
+}
+
+// Each listener's version of a line, or of as much of it as has aired. Without a bleep there's
+// nothing to imagine.
+pub fn Town.imagine(self, line: [Heard]) -> List<Rumor> {
+  claim result.size == if any heard in line { heard.signal is :bleep(_) } { @minds.size } else { 0 }
+  claim every rumor in result {
+    rumor.pieces.size == line.size
+      and every i, heard in line { is_faithful(rumor.pieces[i], heard) }
+  }
+
+  if not line.any(heard => heard.signal is :bleep(_)) { return [] }
+  gossip = @gossip()
+  @minds.map(mind => retell(mind, line, gossip, vocabulary))
+}
+
+// The words that the latest callers put in everyone's head.
+pub fn Town.gossip(self) -> List<Text> {
+  latest = @calls[max(0, @calls.size - calls_in_gossip)..]
+  latest.flat_map(call => call.guesses()).map(term => term.text)
+}
+
+// Takes in a whole line, and returns everyone's version. The first is the one that the town comes
+// to believe.
+pub fn Town.hear(edit self, line: [Heard]) -> List<Rumor> {
+  versions = @imagine(line)
+  for i, version in versions {
+    for guess in version.guesses() { @minds[i].remember(guess) }
+  }
+
+  @untold.extend(versions)
+  versions.sorted_by(version => (-version.fervor(), @calls_from(version.teller)))
+}
+
+pub fn Town.urge_to_call(self, listener: Listener) -> Int {
+  @untold.sum(rumor => if rumor.teller == listener { rumor.fervor() } else { 0 })
+}
+
+// Ties go to whoever has had the least airtime.
+fn Town.calls_from(self, listener: Listener) -> Int {
+  @calls.count(call => call.teller == listener)
+}
+
+// Puts the most worked-up listeners on the air, the keenest first, each with their best story.
+pub fn Town.take_calls(edit self) -> List<Rumor> {
+  queue = Listener.all.sorted_by(listener => (-@urge_to_call(listener), @calls_from(listener)))
+  calls = queue[..phone_lines].filter_map(caller => @best_story(caller))
+  @untold.clear()
+  for call in calls { @spread(call) }
+  calls
+}
+
+fn Town.best_story(self, listener: Listener) -> Rumor? {
+  @untold.filter(rumor => rumor.teller == listener).max_by(rumor => rumor.fervor())
+}
+
+fn Town.spread(edit self, call: Rumor) {
+  for edit mind in @minds {
+    mind.hear_talk_of(:theme(call.teller.obsession))
+    for person in call.people() { mind.hear_talk_of(:person(person)) }
+  }
+
+  @calls.push(call)
+}
