@@ -1,0 +1,129 @@
+// The delay machine. It holds one stretch of the interview, and each word goes out seven seconds
+// after it's spoken. Times are in milliseconds from the start of the reel.
+import ./censor { Said }
+import ./words { Word }
+
+pub const delay = 7000
+pub const syllable_time = 190
+
+// How close to the air a word has to be for a tap of the button to catch it.
+const reach = 1500
+
+// The time from the start of a word to the start of the next.
+pub fn speaking_time(syllables: Int, punctuation: Str) -> Int {
+  pause = if punctuation.is_empty() { 130 } else if punctuation == "," { 330 } else { 750 }
+  syllables * syllable_time + pause
+}
+
+// A word on the tape, with the number of its line.
+pub data Cue { word: Word, line: Int, spoken_at: Int }
+
+pub fn Cue.airs_at(self) -> Int { @spoken_at + delay }
+
+pub type Reel {
+  pub readonly cues: List<Cue>,
+  // The positions of the cues that the player has covered.
+  pub readonly covered: Set<Int> = Set(),
+  pub readonly now: Int = 0,
+  pub readonly ends_at: Int,
+}
+
+pub fn Reel.new(lines: [List<Word>], starts_at: Int) -> Reel {
+  claim result.covered.size == 0
+  claim result.cues.map(cue => cue.word) == lines.flat_map(words => words)
+
+  var cues = List<Cue>(), time = starts_at
+  for line, words in lines {
+    invariant cues.map(cue => cue.word) == lines[..line].flat_map(done => done)
+
+    for at, word in words {
+      invariant cues.map(cue => cue.word) == lines[..line].flat_map(done => done) + words[..at]
+
+      cues.push(Cue { word, line, spoken_at: time })
+      time += speaking_time(word.syllables, word.marks.after)
+    }
+  }
+
+  Reel { cues, ends_at: time + delay }
+}
+
+pub fn Reel.spoken_count(self) -> Int { @cues.count(cue => cue.spoken_at <= @now) }
+pub fn Reel.aired_count(self) -> Int { @cues.count(cue => cue.airs_at() <= @now) }
+
+pub fn Reel.can_change(self, position: Int) -> Bool {
+  claim if result {
+    @cues[position].spoken_at <= @now < @cues[position].spoken_at + 7000
+  }
+
+  cue = @cues.get(position) else return false
+  cue.word.can_be_bleeped() and cue.spoken_at <= @now < cue.airs_at()
+}
+
+// Covers a word that's still in the delay, or uncovers it.
+pub fn Reel.toggle(edit self, position: Int) {
+  claim identical(self, Reel { ..old self, covered: @covered })
+  claim every i: Int {
+    (@covered.has(i) != (old @covered).has(i)) == (i == position and (old self).can_change(i))
+  }
+
+  if not @can_change(position) { return }
+  if @covered.has(position) {
+    _ = @covered.swap_remove(position)
+  } else {
+    _ = @covered.add(position)
+  }
+}
+
+// The next word that can be bleeped, once it's close to the air.
+pub fn Reel.in_reach(self) -> Int? {
+  @cues.find_where(cue => cue.word.can_be_bleeped() and @now < cue.airs_at() <= @now + reach)
+}
+
+pub fn Reel.press(edit self) {
+  claim identical(self, Reel { ..old self, covered: @covered })
+  claim every i: Int {
+    @covered.has(i) == ((old @covered).has(i) or (old self).in_reach() == i)
+  }
+
+  claim every i: Int {
+    @covered.has(i) == (old @covered).has(i) or (old self).can_change(i)
+  }
+
+  if @in_reach() is some(position) { _ = @covered.add(position) }
+}
+
+// Runs the tape on. While the button is held, it covers each word that reaches the air.
+pub fn Reel.advance(edit self, elapsed: Size, is_held: Bool) {
+  claim @cues == old @cues and @now == old @now + elapsed
+  claim every i, cue in @cues {
+    @covered.has(i)
+      == ((old @covered).has(i)
+        or (is_held and cue.word.can_be_bleeped() and old @now < cue.spoken_at + 7000 <= @now))
+  }
+
+  for i, cue in @cues {
+    if is_held and cue.word.can_be_bleeped() and @now < cue.airs_at() <= @now + elapsed {
+      _ = @covered.add(i)
+    }
+  }
+
+  @now += elapsed
+}
+
+pub fn Reel.said(self, position: Int) -> Said {
+  Said { word: @cues[position].word, is_covered: @covered.has(position) }
+}
+
+// As much of a line as has gone out.
+pub fn Reel.aired_part(self, line: Int) -> List<Said> {
+  var part = List<Said>()
+  for i, cue in @cues {
+    if cue.line == line and cue.airs_at() <= @now { part.push(@said(i)) }
+  }
+
+  part
+}
+
+pub fn Reel.has_aired(self, line: Int) -> Bool {
+  @cues.all(cue => cue.line != line or cue.airs_at() <= @now)
+}
