@@ -1,0 +1,69 @@
+import ../rules/words { Word, estimate_syllables, parse_line }
+import ../town/topics { Person, Theme, Topic }
+import ../town/vocabulary { vocabulary }
+
+fn planned_lines(episode: Episode) -> List<Text> {
+  episode.parts.flat_map(part => [part.question] + part.answer)
+}
+
+fn every_line() -> List<List<Word>> {
+  var lines = List<Text>()
+  for episode in episodes {
+    lines.extend(planned_lines(episode))
+    for theme in Theme.all {
+      lines.extend([episode.detour(theme).question, episode.detour(theme).retort])
+    }
+  }
+
+  lines.map(line => parse_line(line))
+}
+
+fn tagged_words() -> List<Word> {
+  every_line().flat_map(line => line.filter(word => word.can_be_bleeped()))
+}
+
+test "whatever is bleeped, there are several names that fit, or a word for every theme" {
+  for word in tagged_words() {
+    fitting = vocabulary.filter(term => term.fits(word.gap()))
+    expect fitting.size >= 4
+    expect word.grammar == :name
+      or Theme.all.all(theme => fitting.any(term => term.topic == :theme(theme)))
+  }
+}
+
+test "no guess could need a different article, or a capital to start a sentence" {
+  for line in every_line() {
+    for i, word in line {
+      if word.grammar is :small | :name { continue }
+      expect i > 0 and line[i - 1].marks.after is "" | ","
+      expect line[i - 1].text.lower_ascii() is not "a" | "an"
+    }
+  }
+}
+
+test "the hyphens agree with a count of the vowels, but for the words that fool it" {
+  odd = tagged_words().filter(word => word.syllables != estimate_syllables(word.text))
+  expect odd.map(word => "{word.text} {word.syllables}")
+    == ["poems 2", "basement 2", "stables 2", "wrestled 2", "Winifred 3", "loyal 2", "peaceful 2"]
+}
+
+test "each secret on a note is said in that night's interview, and no other is" {
+  for episode in episodes {
+    words = planned_lines(episode).flat_map(line => parse_line(line))
+    numbers =
+      words.filter_map(word => if word.stake is :secret(number) { some(number) } else { none })
+    expect Set.of(numbers) == Set.of(List.filled_by(episode.secrets.size, number => Int(number)))
+  }
+}
+
+test "a word is marked as a giveaway just when it points to a secret name in its line" {
+  for line in every_line() {
+    hidden = Person.all.filter(
+      person => line.any(word => word.stake is :secret(_) and word.text == person.label())
+    )
+    for word in line {
+      expect (word.stake == :giveaway)
+        == hidden.any(person => Topic.person(person).is_suggested_by(word.text))
+    }
+  }
+}
