@@ -1,0 +1,141 @@
+// One night's show. This is where the studio meets the town, and all that crosses is what
+// censor.air returns.
+import ../rules/censor { Said, air, air_word }
+import ../rules/heard { Heard }
+import ../rules/reel { Reel, delay }
+import ../rules/words { Word }
+import ../story/episode { Episode }
+import ../town/listeners { Listener }
+import ../town/rumor { Rumor }
+import ../town/topics { Person }
+import ../town/town { Town }
+import ./calls { Call, schedule }
+import ./interview { Line, lines_for, recap }
+
+// A line that has gone out, and each listener's version of it, with the most believed first.
+pub data Story { speaker: Person, said: List<Said>, versions: List<Rumor> }
+
+pub type Voice = studio(Person) | phone(Listener)
+
+// Something for the radio to play.
+pub type Output = speech(Voice, Heard) | ring | music
+
+pub type Broadcast {
+  pub readonly episode: Episode,
+  pub readonly town: Town,
+  pub readonly part: Int = 0,
+  pub readonly calls: List<Call> = [],
+  pub readonly lines: List<Line>,
+  pub readonly reel: Reel,
+  pub readonly lines_aired: Int = 0,
+  pub readonly stories: List<Story> = [],
+  // The host follows each caller's lead only once a night.
+  followed: List<Listener> = [],
+}
+
+pub fn Broadcast.new(episode: Episode, town: Town) -> Broadcast {
+  var lines = lines_for(episode, 0, none)
+  if town.calls.last() is some(call) { lines.insert(0, recap(call)) }
+  Broadcast { episode, town, reel: Reel(lines.map(line => line.words), 0), lines }
+}
+
+pub fn Broadcast.is_over(self) -> Bool {
+  @part == @episode.parts.size and @reel.now >= @reel.ends_at
+}
+
+pub fn Broadcast.toggle(edit self, position: Int) { @reel.toggle(position) }
+pub fn Broadcast.press(edit self) { @reel.press() }
+
+// Runs the show on, as far as the start of the next part, and returns what went out meanwhile.
+pub fn Broadcast.advance(edit self, elapsed: Size, is_held: Bool) -> List<Output> {
+  before = @reel.now
+  @reel.advance(elapsed, is_held)
+  var outputs = @outputs_since(before)
+  while @lines_aired < @lines.size and @reel.has_aired(@lines_aired) { @finish_line() }
+  if @reel.now >= @reel.ends_at and not @is_over() {
+    @start_next_part()
+    outputs.push(if @calls.is_empty() { :music } else { :ring })
+  }
+
+  outputs
+}
+
+fn Broadcast.outputs_since(self, before: Int) -> List<Output> {
+  var outputs = List<Output>()
+  for call in @calls {
+    if before < call.rings_at <= @reel.now { outputs.push(:ring) }
+    for (time, word) in call.words {
+      if before < time <= @reel.now {
+        outputs.push(:speech(:phone(call.rumor.teller), air_word(Said { word })))
+      }
+    }
+  }
+
+  for position, cue in @reel.cues {
+    if before < cue.airs_at() <= @reel.now {
+      outputs.push(:speech(:studio(@lines[cue.line].speaker), air_word(@reel.said(position))))
+    }
+  }
+
+  outputs
+}
+
+fn Broadcast.finish_line(edit self) {
+  said = @reel.aired_part(@lines_aired)
+  versions = @town.hear(air(said))
+  @stories.push(Story { speaker: @lines[@lines_aired].speaker, said, versions })
+  @lines_aired += 1
+}
+
+fn Broadcast.start_next_part(edit self) {
+  turn = @town.calls.size / 2
+  rumors = @town.take_calls()
+  lead = rumors.first_where(rumor => not @followed.has(rumor.teller))
+  if lead is some(rumor) { @followed.push(rumor.teller) }
+
+  @part += 1
+  @calls = schedule(rumors, turn)
+  @lines = lines_for(@episode, @part, lead)
+  @lines_aired = 0
+
+  // The host starts talking early enough to reach the air just as the last caller hangs up.
+  calls_end = @calls.last()?.ends_at else 0
+  @reel = Reel(@lines.map(line => line.words), max(0, calls_end - delay))
+}
+
+pub fn Broadcast.call_on_air(self) -> read Call? {
+  @calls.first_where(call => call.rings_at <= @reel.now < call.ends_at)
+}
+
+// The line that's going out, as far as it has got, or else the last one that did.
+pub fn Broadcast.line_on_air(self) -> (Person, List<Heard>)? {
+  cue = try @reel.cues.get(@reel.aired_count() - 1)
+  (@lines[cue.line].speaker, air(@reel.aired_part(cue.line)))
+}
+
+// What each listener makes of the latest bleeps. They guess as soon as they hear one, and may
+// change their minds as the rest of the line arrives.
+pub fn Broadcast.thoughts(self) -> List<Rumor> {
+  so_far = @town.imagine(air(@reel.aired_part(@lines_aired)))
+  if not so_far.is_empty() { return so_far }
+  @stories.last_where(story => not story.versions.is_empty())?.versions else []
+}
+
+// Every word of the interview that has gone out, in order.
+pub fn Broadcast.said_so_far(self) -> List<Said> {
+  @stories.flat_map(story => story.said) + @reel.aired_part(@lines_aired)
+}
+
+// Plays a new broadcast to its end at once. `covers` is asked about each word, with its position
+// in the night.
+pub fn Broadcast.play_through(edit self, covers: fn(Int, Word) -> Bool) {
+  while not @is_over() {
+    first = @said_so_far().size
+    for position, cue in copy @reel.cues {
+      _ = @advance(cue.spoken_at - @reel.now, false)
+      if covers(first + position, cue.word) { @toggle(position) }
+    }
+
+    _ = @advance(@reel.ends_at - @reel.now, false)
+  }
+}

@@ -1,0 +1,85 @@
+import ../rules/heard { transcript }
+import ../story/monday { monday }
+import ../story/tuesday { tuesday }
+import ../story/week { episodes }
+
+fn played(episode: Episode, covered: [Str]) -> Broadcast {
+  var show = Broadcast(episode, Town())
+  show.play_through((_, word) => covered.has(word.text))
+  show
+}
+
+fn questions(show: Broadcast) -> List<Text> {
+  show.stories.filter(story => story.speaker == :desmond).map(story => transcript(air(story.said)))
+}
+
+test "with no calls, the host asks his own questions" {
+  expect questions(played(monday, [])) == [
+    "Good evening! Our bell has vanished. Gus, what did you see?",
+    "And did you speak to this shadowy figure?",
+    "Have you a message for our anxious listeners?",
+    "That’s all we have time for. Sleep well, Much Muttering!",
+  ]
+}
+
+test "different bleeps bring different callers, and so different questions" {
+  expect questions(played(monday, ["tower"]))[1]
+    == "Sgt Hobb heard “hideout”. Are you known to the police, Gus?"
+  expect questions(played(monday, ["baking"]))[1]
+    == "Nan Crake heard “howling”. Do you dabble in the black arts, Gus?"
+}
+
+test "the host doesn't follow the same caller twice" {
+  asked = questions(played(monday, ["baking", "worried"]))
+  expect asked[1].starts_with("Nan Crake heard")
+  expect asked[2].contains(" heard ") and not asked[2].starts_with("Nan Crake")
+}
+
+test "the next night opens with the last caller's word, which can be bleeped too" {
+  var show = Broadcast(tuesday, played(monday, ["buns"]).town)
+  expect show.lines[0].words.last()?.text == "thugs"
+  show.play_through((_, word) => word.text == "thugs")
+  expect questions(show)[0] == "All day the town has talked of one word, “█”."
+}
+
+test "the town does just the same, whichever words were under the bleeps" {
+  var other = copy monday
+  for edit part in other.parts {
+    part.answer = part.answer.map(line => line.replace("Til-ly", "Ot-to").replace("buns", "hams"))
+  }
+
+  other.money.retort = other.money.retort.replace("Til-ly", "Ot-to")
+  one = played(monday, ["Tilly", "buns"])
+  covered = one.said_so_far().map(said => said.is_covered)
+  var another = Broadcast(other, Town())
+  another.play_through((position, _) => covered[position])
+
+  expect one.said_so_far() != another.said_so_far()
+  expect one.town == another.town
+  expect one.stories.map(story => story.versions) == another.stories.map(story => story.versions)
+}
+
+type Act = wait(u16) | hold(u16) | press | click(u8)
+
+test "whatever the player does, the radio plays what the transcript says" (
+  night: u8,
+  acts: List<Act>,
+) {
+  var show = Broadcast(episodes[night % 5], Town()), outputs = List<Output>()
+  for act in acts {
+    match act {
+      :wait(time) => outputs.extend(show.advance(time, false))
+      :hold(time) => outputs.extend(show.advance(time, true))
+      :press => show.press()
+      :click(position) => show.toggle(position)
+    }
+  }
+
+  played_words = outputs.filter_map(output => if output is :speech(:studio(_), heard) {
+    some(heard)
+  } else {
+    none
+  })
+
+  expect played_words == air(show.said_so_far())
+}
