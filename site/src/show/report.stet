@@ -1,0 +1,73 @@
+// How a broadcast turned out. Unlike the listeners, this compares their guesses with what was said.
+import ../rules/censor { Said }
+import ../rules/words { Stake }
+import ../story/episode { Episode }
+import ../town/rumor { Rumor }
+import ../town/topics { Person }
+import ./broadcast { Story }
+
+pub data Report { episode: Episode, stories: List<Story> }
+
+pub type Fate = kept | aired | guessed
+pub type Verdict = protected | smothered | exposed
+
+// A line with a bleep in it, and the version that the town settled on.
+pub data Belief { speaker: Person, said: List<Said>, rumor: Rumor }
+
+// A rumor sticks to those that it names, or else to whoever was speaking.
+pub fn Belief.blamed(self) -> List<Person> {
+  named = @rumor.people()
+  if named.is_empty() { [@speaker] } else { named }
+}
+
+// Whether the town has hit on a bleeped word that matters in this way.
+fn Belief.uncovers(self, stake: Stake) -> Bool {
+  for i, said in @said {
+    if said.word.stake == stake and @rumor.pieces[i].text() == said.word.text { return true }
+  }
+
+  false
+}
+
+pub fn Report.beliefs(self) -> List<Belief> {
+  @stories.filter_map(story => some(Belief {
+    speaker: story.speaker,
+    said: story.said,
+    rumor: try story.versions.first(),
+  }))
+}
+
+pub fn Report.bleeps(self) -> Int {
+  @stories.sum(story => story.said.count(said => said.is_covered))
+}
+
+pub fn Report.let_through(self, stake: Stake) -> Bool {
+  @stories.any(story => story.said.any(said => said.word.stake == stake and not said.is_covered))
+}
+
+pub fn Report.fate(self, secret: Int) -> Fate {
+  if @let_through(:secret(secret)) { return :aired }
+  if @beliefs().any(belief => belief.uncovers(:secret(secret))) { :guessed } else { :kept }
+}
+
+pub fn Report.fates(self) -> List<Fate> {
+  List.filled_by(@episode.secrets.size, secret => @fate(secret))
+}
+
+pub fn Report.verdict(self) -> Verdict {
+  if @fates().any(fate => fate != :kept) { return :exposed }
+  if @bleeps() > @episode.allowance { :smothered } else { :protected }
+}
+
+// Half a confession is just another rumor, so every word of it has to go out.
+pub fn Report.has_confession(self) -> Bool {
+  words = @stories.flat_map(story => story.said.filter(said => said.word.stake == :confession))
+  not words.is_empty() and words.all(said => not said.is_covered)
+}
+
+// The lines in which a secret went out.
+pub fn Report.slips(self) -> List<Story> {
+  @stories.filter(
+    story => story.said.any(said => said.word.stake is :secret(_) and not said.is_covered)
+  )
+}

@@ -1,0 +1,79 @@
+// The week as a whole: the broadcasts so far, whose name has suffered, and how it ends.
+import ../story/week { episodes }
+import ../town/topics { Person, Theme }
+import ../town/town { Town }
+import ./broadcast { Broadcast }
+import ./report { Report }
+
+pub type Season { pub readonly reports: List<Report> = [], town: Town }
+
+pub fn Season.new() -> Season { Season { town: Town() } }
+
+pub fn Season.next_broadcast(self) -> Broadcast? {
+  Broadcast(try episodes.get(@reports.size), @town)
+}
+
+pub fn Season.record(edit self, show: Broadcast) {
+  @reports.push(Report { episode: show.episode, stories: show.stories })
+  @town = show.town
+}
+
+// The positions of the words that were covered on each night. Nothing in the game is random, so
+// this is all that has to be saved.
+pub fn Season.log(self) -> List<List<Int>> { @reports.map(covered_positions) }
+
+fn covered_positions(report: Report) -> List<Int> {
+  var positions = List<Int>()
+  for position, said in report.stories.flat_map(story => story.said) {
+    if said.is_covered { positions.push(position) }
+  }
+
+  positions
+}
+
+pub fn replay(log: [List<Int>]) -> Season {
+  var season = Season()
+  for covered in log {
+    var show = season.next_broadcast() else break
+    show.play_through((position, _) => covered.has(position))
+    season.record(show)
+  }
+
+  season
+}
+
+pub data Reputation { key person: Person, rumors: Int, theme: Theme }
+
+// Everyone that the town believes a rumor about, the worst off first, with the commonest theme.
+pub fn Season.reputations(self) -> List<Reputation> {
+  beliefs = @reports.flat_map(report => report.beliefs())
+  var found = List<Reputation>()
+  for person in Person.all {
+    themes = beliefs
+      .filter(belief => belief.blamed().has(person))
+      .map(belief => belief.rumor.teller.obsession)
+    theme = themes.max_by(one => themes.count(other => other == one)) else continue
+    found.push(Reputation { person, rumors: themes.size, theme })
+  }
+
+  found.sorted_by(reputation => -reputation.rumors)
+}
+
+pub type Ending = forgiven | old_news | sacked | scapegoat
+
+pub fn Season.ending(self) -> Ending {
+  ending_for(@reports.any(report => report.has_confession()), @reports.any(gives_tilly_away))
+}
+
+table ending_for(has_confessed: Bool, was_given_away: Bool) -> Ending {
+  true  | false => :forgiven
+  true  | true  => :old_news
+  false | true  => :sacked
+  false | false => :scapegoat
+}
+
+fn gives_tilly_away(report: Report) -> Bool {
+  secret =
+    report.episode.secrets.find_where(it => it.word == Person.tilly.label()) else return false
+  report.fate(secret) != :kept
+}
