@@ -10,10 +10,10 @@ pub table Listener | label: Str    | about: Str            | obsession: Theme {
 
 // Nobody thinks of Tilly, unless something puts her in their head.
 pub table first_suspicion(listener: Listener, topic: Topic) -> u8 {
-  :pym      | :theme(:romance) => 6
-  :hobb     | :theme(:crime)   => 6
-  :farthing | :theme(:money)   => 6
-  :crake    | :theme(:occult)  => 6
+  :pym      | :theme(:romance) => 7
+  :hobb     | :theme(:crime)   => 7
+  :farthing | :theme(:money)   => 7
+  :crake    | :theme(:occult)  => 7
   :pym      | :person(:finch) or :person(:crispin) or :person(:marigold) => 5
   :hobb     | :person(:maud) or :person(:otto) or :person(:barnaby) => 5
   :farthing | :person(:finch) or :person(:desmond) or :person(:winifred) => 5

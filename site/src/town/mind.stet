@@ -10,8 +10,8 @@ const most_from_hearsay = 4
 const remembered_guesses = 24
 const theme_cue_appeal = 4
 const person_cue_appeal = 20
-const gossip_appeal = 5
-const boredom = 7
+const gossip_appeal = 4
+const boredom = 8
 const echo_penalty = 12
 
 pub data Mind {
