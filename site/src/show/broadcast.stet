@@ -90,7 +90,7 @@ fn Broadcast.finish_line(edit self) {
 fn Broadcast.start_next_part(edit self) {
   turn = @town.calls.size / 2
   rumors = @town.take_calls()
-  lead = rumors.first_where(rumor => not @followed.has(rumor.teller))
+  lead = copy rumors.first_where(rumor => not @followed.has(rumor.teller))
   if lead is some(rumor) { @followed.push(rumor.teller) }
 
   @part += 1

@@ -1,0 +1,28 @@
+// The screen for a live broadcast.
+import icons { Icon }
+import ../game
+import ../show/broadcast { Broadcast }
+import ./desk { Desk }
+import ./teleprinter { Teleprinter }
+
+pub view Booth(show: Broadcast) {
+  <div class="booth">
+    <header>
+      <p class="lamp eyebrow" class.lit={not game.is_paused} role="status">
+        if game.is_paused { "Paused" } else { "On air" }
+      </p>
+      <h1 tabindex="-1" autofocus>"{show.episode.day}: {show.episode.title}"</h1>
+      <button class="ghost" on.click={game.set_paused(not game.is_paused)}>
+        if game.is_paused {
+          <Icon name={icons.play}/>"Resume"
+        } else {
+          <Icon name={icons.pause}/>"Pause"
+        }
+      </button>
+    </header>
+    <div class="machine">
+      <Teleprinter key={show.part} lines={show.lines} reel={show.reel}/>
+      <Desk show={show}/>
+    </div>
+  </div>
+}

@@ -1,0 +1,82 @@
+import test_tabs { BrowserTab, becomes_true, css, wait }
+import ../playing { cover, start_monday, wait_to_hear }
+
+with test_tabs
+
+fn wait_for_target(tab: BrowserTab, word: Str) {
+  expect becomes_true(60s, () => tab.texts(css(".target")) == [word])
+}
+
+test "words are printed seven seconds before the town hears them" {
+  tab = start_monday()
+  wait(6500ms)
+  expect tab.is_visible("bell") and not tab.is_visible("Tilly")
+  expect tab.texts(css(".monitor p")) == ["♪ The signature tune ♪"]
+  wait(1200ms)
+  expect tab.texts(css(".monitor p")) == ["Good evening!"]
+}
+
+test "a clicked word is bleeped, unless it's clicked again" {
+  tab = start_monday()
+  cover(tab, ["baking", "kitchen"])
+  tab.click("baking")
+  wait_to_hear(tab, "Well, I was baking in my ██, as I do every night.")
+  expect tab.is_disabled("baking") and tab.is_disabled("kitchen")
+}
+
+test "a tap of the button or a key covers the word that the button names" {
+  tab = start_monday()
+  wait_for_target(tab, "baking")
+  match each(0..3) {
+    0 => tab.click("Bleep")
+    1 => tab.press("space")
+    else => tab.press_in("Bleep", "enter")
+  }
+
+  wait_to_hear(tab, "Well, I was ██ in my kitchen, as I do every night.")
+}
+
+test "Space doesn't uncover the word that was last clicked" {
+  tab = start_monday()
+  cover(tab, ["bell"])
+  tab.press("space")
+  wait_to_hear(tab, "Good evening! Our █ has vanished.")
+}
+
+test "holding Space covers every word until it's let go" {
+  tab = start_monday()
+  tab.key_down("space")
+  wait_to_hear(tab, "Well, I was ██ in my ██,")
+  tab.key_up("space")
+  wait_to_hear(tab, "I had just glazed the buns for the vicar.")
+}
+
+test "the button comes up even if the pointer has slid off it" {
+  tab = start_monday()
+  tab.point_at("Bleep", 50, 50)
+  tab.pointer_down()
+  expect tab.count(css(".held")) == 1
+  tab.point_at(css("h1"), 5, 5)
+  tab.pointer_up()
+  expect tab.count(css(".held")) == 0
+}
+
+test "a pause stops the tape, and words can still be covered" {
+  tab = start_monday()
+  wait(4s)
+  tab.click("Pause")
+  wait(1m)
+  tab.click("bell")
+  tab.click("Resume")
+  wait_to_hear(tab, "Good evening! Our █ has vanished.")
+}
+
+test "leaving the tab pauses the show and lets go of the button" {
+  tab = start_monday()
+  tab.key_down("space")
+  tab.hide()
+  tab.show()
+  expect tab.is_visible("Paused")
+  tab.click("Resume")
+  wait_to_hear(tab, "Good evening! Our bell has vanished.")
+}

@@ -1,0 +1,51 @@
+// The bleep button, beside a monitor of what's going out.
+import ../game
+import ../rules/heard { transcript }
+import ../show/broadcast { Broadcast }
+
+pub view Desk(show: Broadcast) {
+  live target = show.reel.in_reach().map(position => show.reel.cues[position].word.text)
+
+  <section class="desk" aria-label="Desk">
+    <Monitor show={show}/>
+    <button
+      class="plain bleep"
+      class.held={game.is_held}
+      aria-label="Bleep"
+      on.pointerdown={if event.button == 0 { game.press_button() }}
+      on.pointermove={}
+      on.pointerup={game.release_button()}
+      on.pointercancel={game.release_button()}
+      on.contextmenu.prevent={}
+      on.click={if event.click_count == 0 { tap_without_pointer() }}
+    >
+      <b>"Bleep"</b>
+      <small class="target">{@target else "Space"}</small>
+    </button>
+  </section>
+}
+
+// Enter and screen readers send only a click.
+fn tap_without_pointer() {
+  game.press_button()
+  game.release_button()
+}
+
+view Monitor(show: Broadcast) {
+  if show.call_on_air() is some(call) {
+    <div class="monitor theme-{call.rumor.teller.obsession.name}">
+      <h2 class="eyebrow">"On the line: {call.rumor.teller.label}"</h2>
+      <p>{call.text}</p>
+    </div>
+  } else if show.line_on_air() is some((speaker, line)) {
+    <div class="monitor">
+      <h2 class="eyebrow">"The town hears {speaker.label()}"</h2>
+      <p>{transcript(line)}</p>
+    </div>
+  } else {
+    <div class="monitor">
+      <h2 class="eyebrow">"The town hears"</h2>
+      <p>"♪ The signature tune ♪"</p>
+    </div>
+  }
+}

@@ -1,0 +1,59 @@
+// The state of the page, and everything that a player can do to it.
+import ./show/broadcast { Broadcast }
+import ./show/season { Season }
+
+// If the browser stalls, the show waits, so that no word slips out unseen.
+const longest_frame = 250
+
+pub var season = Season()
+pub var show: Broadcast? = none
+pub var is_held = false
+pub var is_paused = false
+
+pub live is_running = @show is not none and not @is_paused
+
+pub fn go_on_air() {
+  @show = @season.next_broadcast()
+  @is_paused = false
+  @is_held = false
+}
+
+pub fn toggle_word(position: Int) {
+  if edit @show is some(show) { show.toggle(position) }
+}
+
+pub fn press_button() {
+  if edit @show is some(show) { show.press() }
+  @is_held = true
+}
+
+pub fn release_button() { @is_held = false }
+pub fn set_paused(is_wanted: Bool) { @is_paused = is_wanted }
+
+task run_tape {
+  run while @is_running
+
+  var last_frame = (await Window.next_frame()).round()
+  loop {
+    frame = (await Window.next_frame()).round()
+    advance((frame - last_frame).to_int_clamped(0, longest_frame))
+    last_frame = frame
+  }
+}
+
+fn advance(elapsed: Size) {
+  if edit @show is some(show) { _ = show.advance(elapsed, @is_held) }
+  if @show is some(show) and show.is_over() {
+    @season.record(show)
+    @show = none
+  }
+}
+
+// A key that's let go in another window is never reported, and the player can't be watching.
+task pause_when_away {
+  loop {
+    await Window.wait_for(["blur", "visibilitychange"])
+    @is_held = false
+    @is_paused = true
+  }
+}

@@ -1,0 +1,30 @@
+// Steps that the page tests share.
+import test_tabs { BrowserTab, becomes_true, css, open_tab }
+
+// Opens the page and starts Monday's show. Few frames are drawn, so that a test can play a whole
+// night.
+pub fn start_monday() -> BrowserTab {
+  tab = open_tab("/")
+  tab.set_frame_rate(5)
+  tab.click("Go on air")
+  tab
+}
+
+pub fn wait_for_word(tab: BrowserTab, word: Str) {
+  expect becomes_true(
+    90s,
+    () => tab.count(css(".delayed button[aria-pressed=false]", text: word)) == 1,
+  )
+}
+
+// Clicks each of these words as it's printed.
+pub fn cover(tab: BrowserTab, words: [Str]) {
+  for word in words {
+    wait_for_word(tab, word)
+    tab.click(css(".delayed button[aria-pressed=false]", text: word))
+  }
+}
+
+pub fn wait_to_hear(tab: BrowserTab, line: Str) {
+  expect becomes_true(90s, () => tab.texts(css(".monitor p")) == [line])
+}
