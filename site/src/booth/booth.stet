@@ -3,6 +3,7 @@ import icons { Icon }
 import ../game
 import ../show/broadcast { Broadcast }
 import ./desk { Desk }
+import ./street { Street }
 import ./teleprinter { Teleprinter }
 
 pub view Booth(show: Broadcast) {
@@ -24,5 +25,6 @@ pub view Booth(show: Broadcast) {
       <Teleprinter key={show.part} lines={show.lines} reel={show.reel}/>
       <Desk show={show}/>
     </div>
+    <Street show={show}/>
   </div>
 }
