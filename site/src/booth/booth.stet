@@ -4,6 +4,8 @@ import ../game
 import ../show/broadcast { Broadcast }
 import ./desk { Desk }
 import ./street { Street }
+import ./studio { Studio }
+import ./tape { Tape }
 import ./teleprinter { Teleprinter }
 
 pub view Booth(show: Broadcast) {
@@ -21,7 +23,9 @@ pub view Booth(show: Broadcast) {
         }
       </button>
     </header>
+    <Studio show={show}/>
     <div class="machine">
+      <Tape reel={show.reel}/>
       <Teleprinter key={show.part} lines={show.lines} reel={show.reel}/>
       <Desk show={show}/>
     </div>

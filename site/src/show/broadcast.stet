@@ -2,7 +2,7 @@
 // censor.air returns.
 import ../rules/censor { Said, air, air_word }
 import ../rules/heard { Heard }
-import ../rules/reel { Reel, delay }
+import ../rules/reel { Reel, delay, speaking_time }
 import ../rules/words { Word }
 import ../story/episode { Episode }
 import ../town/listeners { Listener }
@@ -103,6 +103,12 @@ fn Broadcast.start_next_part(edit self) {
   @reel = Reel(@lines.map(line => line.words), max(0, calls_end - delay))
 }
 
+pub fn Broadcast.talking_in_studio(self) -> Person? {
+  cue = try @reel.cues.get(@reel.spoken_count() - 1)
+  if @reel.now > cue.spoken_at + speaking_time(cue.word.syllables, "") { return none }
+  @lines[cue.line].speaker
+}
+
 pub fn Broadcast.call_on_air(self) -> read Call? {
   @calls.first_where(call => call.rings_at <= @reel.now < call.ends_at)
 }
@@ -124,6 +130,12 @@ pub fn Broadcast.thoughts(self) -> List<Rumor> {
 // Every word of the interview that has gone out, in order.
 pub fn Broadcast.said_so_far(self) -> List<Said> {
   @stories.flat_map(story => story.said) + @reel.aired_part(@lines_aired)
+}
+
+// The bleeps that have gone out, and those that are on their way.
+pub fn Broadcast.bleeps_used(self) -> Int {
+  earlier_parts = @stories[..@stories.size - @lines_aired]
+  earlier_parts.sum(story => story.said.count(said => said.is_covered)) + @reel.covered.size
 }
 
 // Plays a new broadcast to its end at once. `covers` is asked about each word, with its position
