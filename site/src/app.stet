@@ -1,5 +1,8 @@
 import ./booth/booth { Booth }
 import ./game
+import ./sound/speaker { Speaker, WebSpeaker }
+
+with Speaker = WebSpeaker {}
 
 view Page() {
   <main class="dark" on.keydown={key_down(event)} on.keyup={key_up(event)}>

@@ -1,6 +1,9 @@
 // The state of the page, and everything that a player can do to it.
 import ./show/broadcast { Broadcast }
 import ./show/season { Season }
+import ./sound/notes { Note }
+import ./sound/score { notes_for }
+import ./sound/speaker { Speaker }
 
 // If the browser stalls, the show waits, so that no word slips out unseen.
 const longest_frame = 250
@@ -9,6 +12,7 @@ pub var season = Season()
 pub var show: Broadcast? = none
 pub var is_held = false
 pub var is_paused = false
+pub var is_muted = false
 
 pub live is_running = @show is not none and not @is_paused
 
@@ -16,6 +20,7 @@ pub fn go_on_air() {
   @show = @season.next_broadcast()
   @is_paused = false
   @is_held = false
+  play(notes_for(:music))
 }
 
 pub fn toggle_word(position: Int) {
@@ -28,7 +33,20 @@ pub fn press_button() {
 }
 
 pub fn release_button() { @is_held = false }
-pub fn set_paused(is_wanted: Bool) { @is_paused = is_wanted }
+
+pub fn toggle_pause() {
+  @is_paused = not @is_paused
+  Speaker.hush()
+}
+
+pub fn toggle_mute() {
+  @is_muted = not @is_muted
+  Speaker.hush()
+}
+
+pub fn play(notes: [Note]) {
+  if not @is_muted { Speaker.play(notes) }
+}
 
 task run_tape {
   run while @is_running
@@ -42,7 +60,8 @@ task run_tape {
 }
 
 fn advance(elapsed: Size) {
-  if edit @show is some(show) { _ = show.advance(elapsed, @is_held) }
+  outputs = if edit @show is some(show) { show.advance(elapsed, @is_held) } else { return }
+  for output in outputs { play(notes_for(output)) }
   if @show is some(show) and show.is_over() {
     @season.record(show)
     @show = none
@@ -54,6 +73,6 @@ task pause_when_away {
   loop {
     await Window.wait_for(["blur", "visibilitychange"])
     @is_held = false
-    @is_paused = true
+    if @is_running { toggle_pause() }
   }
 }

@@ -1,5 +1,15 @@
 // Steps that the page tests share.
 import test_tabs { BrowserTab, becomes_true, css, open_tab }
+import ./sound/notes { Note }
+import ./sound/speaker { Speaker }
+
+// With this in place of Web Audio, a test can run in the simulated browser.
+pub data SilentSpeaker {}
+
+pub SilentSpeaker is Speaker {
+  fn play(self, _notes: [Note]) {}
+  fn hush(self) {}
+}
 
 // Opens the page and starts Monday's show. Few frames are drawn, so that a test can play a whole
 // night.

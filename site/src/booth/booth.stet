@@ -1,6 +1,7 @@
 // The screen for a live broadcast.
 import icons { Icon }
 import ../game
+import ../mute_button { MuteButton }
 import ../show/broadcast { Broadcast }
 import ./desk { Desk }
 import ./street { Street }
@@ -15,13 +16,14 @@ pub view Booth(show: Broadcast) {
         if game.is_paused { "Paused" } else { "On air" }
       </p>
       <h1 tabindex="-1" autofocus>"{show.episode.day}: {show.episode.title}"</h1>
-      <button class="ghost" on.click={game.set_paused(not game.is_paused)}>
+      <button class="ghost" on.click={game.toggle_pause()}>
         if game.is_paused {
           <Icon name={icons.play}/>"Resume"
         } else {
           <Icon name={icons.pause}/>"Pause"
         }
       </button>
+      <MuteButton/>
     </header>
     <Studio show={show}/>
     <div class="machine">

@@ -1,7 +1,8 @@
 import test_tabs { BrowserTab, becomes_true, css, wait }
-import ../playing { cover, start_monday, wait_to_hear }
+import ../playing { SilentSpeaker, cover, start_monday, wait_to_hear }
+import ../sound/speaker { Speaker }
 
-with test_tabs
+with test_tabs, Speaker = SilentSpeaker {}
 
 fn wait_for_target(tab: BrowserTab, word: Str) {
   expect becomes_true(60s, () => tab.texts(css(".target")) == [word])

@@ -1,7 +1,8 @@
 import test_tabs { becomes_true, css }
-import ../playing { cover, start_monday, wait_to_hear }
+import ../playing { SilentSpeaker, cover, start_monday, wait_to_hear }
+import ../sound/speaker { Speaker }
 
-with test_tabs
+with test_tabs, Speaker = SilentSpeaker {}
 
 test "listeners guess only once the bleep has gone out" {
   tab = start_monday()

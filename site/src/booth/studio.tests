@@ -1,7 +1,8 @@
 import test_tabs { css, wait }
-import ../playing { cover, start_monday, wait_for_word, wait_to_hear }
+import ../playing { SilentSpeaker, cover, start_monday, wait_for_word, wait_to_hear }
+import ../sound/speaker { Speaker }
 
-with test_tabs
+with test_tabs, Speaker = SilentSpeaker {}
 
 test "the note is stamped once a secret has gone out" {
   tab = start_monday()

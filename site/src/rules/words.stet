@@ -55,7 +55,7 @@ fn parse_stake(tag: Str) -> Stake {
   }
 }
 
-const vowels = ascii_set("aeiouy")
+pub const vowels = ascii_set("aeiouy")
 
 // Counts the runs of vowels, less a silent ending. It only paces the small words, since the
 // syllables of any word that can be bleeped or guessed are written out by hand.
