@@ -38,6 +38,15 @@ h1, h2, h3, p, ul, ol, dl, dd, figure { margin: 0 }
   text-transform: uppercase;
 }
 
+.cameo {
+  aspect-ratio: 1;
+  padding-top: 0.3rem;
+  overflow: hidden;
+  border: 4px solid var(--amber);
+  border-radius: 50%;
+  background: radial-gradient(circle at top, #7fa39b, #3a5d5e);
+}
+
 button.primary {
   height: auto;
   padding: 0.8rem 1.7rem;

@@ -1,15 +1,17 @@
 import ./booth/booth { Booth }
 import ./game
+import ./screens/briefing { Briefing }
+import ./screens/morning { Morning }
 import ./sound/speaker { Speaker, WebSpeaker }
 
 with Speaker = WebSpeaker {}
 
 view Page() {
   <main class="dark" on.keydown={key_down(event)} on.keyup={key_up(event)}>
-    if game.show is some(show) {
-      <Booth show={show}/>
-    } else {
-      <button class="primary" on.click={game.go_on_air()}>"Go on air"</button>
+    match game.screen {
+      :briefing => if game.next_episode is some(episode) { <Briefing episode={episode}/> }
+      :on_air(show) => <Booth show={show}/>
+      :morning(report) => <Morning report={report}/>
     }
   </main>
 }

@@ -1,34 +1,49 @@
 // The state of the page, and everything that a player can do to it.
 import ./show/broadcast { Broadcast }
-import ./show/season { Season }
+import ./show/report { Report }
+import ./show/season { Season, replay }
 import ./sound/notes { Note }
 import ./sound/score { notes_for }
 import ./sound/speaker { Speaker }
+import ./story/week { episodes }
 
 // If the browser stalls, the show waits, so that no word slips out unseen.
 const longest_frame = 250
 
+pub type Screen = briefing | on_air(Broadcast) | morning(Report)
+
 pub var season = Season()
-pub var show: Broadcast? = none
+pub var screen = Screen.briefing
 pub var is_held = false
 pub var is_paused = false
 pub var is_muted = false
 
-pub live is_running = @show is not none and not @is_paused
+pub live is_running = @screen is :on_air(_) and not @is_paused
+pub live next_episode = copy episodes.get(@season.reports.size)
+
+pub fn carry_on() { @screen = :briefing }
+
+// Forgets the latest broadcast, and all the gossip that came of it.
+pub fn retake() {
+  var log = @season.log()
+  _ = log.pop()
+  @season = replay(log)
+  carry_on()
+}
 
 pub fn go_on_air() {
-  @show = @season.next_broadcast()
+  @screen = :on_air(@season.next_broadcast() else return)
   @is_paused = false
   @is_held = false
   play(notes_for(:music))
 }
 
 pub fn toggle_word(position: Int) {
-  if edit @show is some(show) { show.toggle(position) }
+  if edit @screen is :on_air(show) { show.toggle(position) }
 }
 
 pub fn press_button() {
-  if edit @show is some(show) { show.press() }
+  if edit @screen is :on_air(show) { show.press() }
   @is_held = true
 }
 
@@ -60,11 +75,11 @@ task run_tape {
 }
 
 fn advance(elapsed: Size) {
-  outputs = if edit @show is some(show) { show.advance(elapsed, @is_held) } else { return }
+  outputs = if edit @screen is :on_air(show) { show.advance(elapsed, @is_held) } else { return }
   for output in outputs { play(notes_for(output)) }
-  if @show is some(show) and show.is_over() {
+  if @screen is :on_air(show) and show.is_over() {
     @season.record(show)
-    @show = none
+    @screen = :morning(Report(show))
   }
 }
 

@@ -1,5 +1,5 @@
 // Steps that the page tests share.
-import test_tabs { BrowserTab, becomes_true, css, open_tab }
+import test_tabs { BrowserTab, becomes_true, css, open_tab, wait }
 import ./sound/notes { Note }
 import ./sound/speaker { Speaker }
 
@@ -37,4 +37,9 @@ pub fn cover(tab: BrowserTab, words: [Str]) {
 
 pub fn wait_to_hear(tab: BrowserTab, line: Str) {
   expect becomes_true(90s, () => tab.texts(css(".monitor p")) == [line])
+}
+
+pub fn wait_for_morning(tab: BrowserTab) {
+  wait(3m)
+  expect tab.is_visible("The morning after")
 }

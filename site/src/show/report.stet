@@ -4,9 +4,13 @@ import ../rules/words { Stake }
 import ../story/episode { Episode }
 import ../town/rumor { Rumor }
 import ../town/topics { Person }
-import ./broadcast { Story }
+import ./broadcast { Broadcast, Story }
 
 pub data Report { episode: Episode, stories: List<Story> }
+
+pub fn Report.new(show: Broadcast) -> Report {
+  Report { episode: show.episode, stories: show.stories }
+}
 
 pub type Fate = kept | aired | guessed
 pub type Verdict = protected | smothered | exposed

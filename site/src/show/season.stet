@@ -14,7 +14,7 @@ pub fn Season.next_broadcast(self) -> Broadcast? {
 }
 
 pub fn Season.record(edit self, show: Broadcast) {
-  @reports.push(Report { episode: show.episode, stories: show.stories })
+  @reports.push(Report(show))
   @town = show.town
 }
 

@@ -1,0 +1,39 @@
+// The minute before a broadcast, when the player meets the guest and reads their note.
+import ../booth/note { Note }
+import ../game
+import ../pictures/portrait { Portrait }
+import ../story/episode { Episode }
+import ../story/week { episodes }
+
+pub view Briefing(episode: Episode) {
+  <div class="briefing">
+    <div class="story">
+      <p class="eyebrow">
+        "{episode.day} · Broadcast {game.season.reports.size + 1} of {episodes.size}"
+      </p>
+      <h1 tabindex="-1" autofocus>{episode.title}</h1>
+      <p class="setting">{episode.setting}</p>
+    </div>
+    <div class="guest">
+      <div class="cameo"><Portrait who={:studio(episode.guest)}/></div>
+      <p class="eyebrow">"Tonight: {episode.guest.label()}, the {episode.guest.job}"</p>
+      <Note episode={episode}/>
+    </div>
+    <div class="story">
+      <ol>
+        <li><b>"Read ahead. "</b>"Each word is printed seven seconds before the town hears it."</li>
+        <li>
+          <b>"Click a boxed word to cover it. "</b>
+          "Or hit the red button, or Space, as it turns yellow."
+        </li>
+        <li>
+          <b>"Mind who you provoke. "</b>
+          "The host takes up the keenest caller’s pet subject. A spare bleep near a word like “night” or “heart” can get someone else to the phone first."
+        </li>
+      </ol>
+      <div class="start">
+        <button class="primary" on.click={game.go_on_air()}>"Go on air"</button>
+      </div>
+    </div>
+  </div>
+}

@@ -1,0 +1,60 @@
+import test_tabs { css }
+import ../playing { SilentSpeaker, cover, start_monday, wait_for_morning }
+import ../sound/speaker { Speaker }
+
+with test_tabs, Speaker = SilentSpeaker {}
+
+test "the paper compares each bleeped line with what the town believes" {
+  set_time_limit(120s)
+  tab = start_monday()
+  cover(tab, ["Tilly", "wheelbarrow", "Tilly", "postbag", "Tilly", "wheelbarrow"])
+  wait_for_morning(tab)
+
+  expect tab.texts(css(".said")) == [
+    "Then I saw Tilly creep out of the tower in the dark. — Gus",
+    "So I said, take my wheelbarrow, dear, and bring it back clean. — Gus",
+    "You can always tell Tilly by the postbag. — Gus",
+    "And Tilly, I need the wheelbarrow back by midnight. — Gus",
+  ]
+  expect tab.texts(css(".believed")) == [
+    "Then I saw Otto creep out of the tower in the dark. — Sgt Hobb",
+    "So I said, take my negligee, dear, and bring it back clean. — Mrs Pym",
+    "You can always tell Desmond by the kickback. — Mr Farthing",
+    "And Crispin, I need the skeleton back by midnight. — Nan Crake",
+  ]
+  expect tab.texts(css("mark"))
+    == ["Tilly", "wheelbarrow", "Tilly", "postbag", "Tilly", "wheelbarrow"]
+  expect tab.texts(css(".headline")) == ["vicar in ‘skeleton’ horror"]
+  expect tab.has_text(css(".standfirst"), "had 6 bleeps. By breakfast, the town had 4 rumors.")
+  expect tab.is_visible("Gus is safe") and tab.count(css(".slip")) == 0
+  expect tab.texts(css(".fates li")) == ["Tilly Kept secret", "wheelbarrow Kept secret"]
+
+  tab.click(css("summary"))
+  expect tab.texts(css(".as-aired"))[2..4] == [
+    "Gus: I had just glazed the buns for the vicar.",
+    "Gus: Then I saw ██ creep out of the tower in the dark.",
+  ]
+
+  tab.click("On to Tuesday")
+  expect tab.is_visible("Tuesday · Broadcast 2 of 5") and tab.is_visible("Where we took it")
+}
+
+test "a secret is lost if it's missed once, or if the town works it out" {
+  set_time_limit(120s)
+  tab = start_monday()
+  cover(tab, ["Tilly", "wheelbarrow", "Tilly", "Tilly"])
+  wait_for_morning(tab)
+  expect tab.is_visible("Gus is exposed")
+  expect tab.texts(css(".fates li")) == ["Tilly Guessed", "wheelbarrow Went out"]
+  expect tab.texts(css(".slip")) == ["And Tilly, I need the wheelbarrow back by midnight."]
+  expect tab.texts(css(".slip u")) == ["wheelbarrow"]
+}
+
+test "a night with no bleeps has nothing to compare, and can be done again" {
+  tab = start_monday()
+  wait_for_morning(tab)
+  expect tab.texts(css(".headline")) == ["baker tells all"]
+  expect tab.count(css(".believed")) == 0 and tab.count(css(".slip")) == 4
+  tab.click("Do Monday again")
+  expect tab.is_visible("Monday · Broadcast 1 of 5")
+}
