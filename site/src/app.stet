@@ -2,6 +2,7 @@ import ./booth/booth { Booth }
 import ./game
 import ./screens/briefing { Briefing }
 import ./screens/morning { Morning }
+import ./screens/title { Title }
 import ./sound/speaker { Speaker, WebSpeaker }
 
 with Speaker = WebSpeaker {}
@@ -9,6 +10,7 @@ with Speaker = WebSpeaker {}
 view Page() {
   <main class="dark" on.keydown={key_down(event)} on.keyup={key_up(event)}>
     match game.screen {
+      :title => <Title/>
       :briefing => if game.next_episode is some(episode) { <Briefing episode={episode}/> }
       :on_air(show) => <Booth show={show}/>
       :morning(report) => <Morning report={report}/>

@@ -10,10 +10,10 @@ import ./story/week { episodes }
 // If the browser stalls, the show waits, so that no word slips out unseen.
 const longest_frame = 250
 
-pub type Screen = briefing | on_air(Broadcast) | morning(Report)
+pub type Screen = title | briefing | on_air(Broadcast) | morning(Report)
 
 pub var season = Season()
-pub var screen = Screen.briefing
+pub var screen = Screen.title
 pub var is_held = false
 pub var is_paused = false
 pub var is_muted = false

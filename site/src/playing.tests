@@ -16,6 +16,7 @@ pub SilentSpeaker is Speaker {
 pub fn start_monday() -> BrowserTab {
   tab = open_tab("/")
   tab.set_frame_rate(5)
+  tab.click("Start your shift")
   tab.click("Go on air")
   tab
 }

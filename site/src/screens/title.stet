@@ -1,0 +1,25 @@
+// The first screen, with a line to try the idea on before there's any clock.
+import ../game
+import ../mute_button { MuteButton }
+import ../pictures/skyline { Skyline }
+import ./sound_check { SoundCheck }
+
+pub view Title() {
+  <div class="title">
+    <div class="corner"><MuteButton/></div>
+    <div class="middle">
+      <hgroup>
+        <p class="eyebrow">"Radio Muttering presents"</p>
+        <h1>"Seven Seconds " <i>"of"</i> " " <span>"Delay"</span></h1>
+        <p class="pitch">
+          "You work the bleep button. Whatever you cover, the town will imagine something worse."
+        </p>
+      </hgroup>
+      <SoundCheck/>
+      <div class="choices">
+        <button class="primary" on.click={game.carry_on()}>"Start your shift"</button>
+      </div>
+    </div>
+    <Skyline has_bell={false}/>
+  </div>
+}

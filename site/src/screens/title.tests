@@ -1,0 +1,25 @@
+import test_tabs { css, open_tab, wait }
+import ../playing { SilentSpeaker }
+import ../sound/speaker { Speaker }
+
+with test_tabs, Speaker = SilentSpeaker {}
+
+test "the sound check shows what each listener makes of the covered words" {
+  tab = open_tab("/")
+  expect tab.texts(css(".thought"))
+    == ["underpants?!", "explosives?!", "racehorses?!", "tentacles?!"]
+  tab.click("begonias")
+  expect tab.count(css(".thought")) == 0
+  tab.click("water")
+  expect tab.texts(css(".thought")) == ["seduce?!", "poison?!", "launder?!", "exhume?!"]
+}
+
+test "the page is silent until a click, and the sound check stops when it's left" {
+  tab = open_tab("/")
+  wait(5s)
+  expect Speaker.play.calls.size == 0
+  tab.click("water")
+  tab.click("Start your shift")
+  wait(5s)
+  expect Speaker.play.calls.size == 1
+}
