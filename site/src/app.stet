@@ -1,3 +1,4 @@
+import widgets/dialog
 import ./booth/booth { Booth }
 import ./game
 import ./screens/briefing { Briefing }
@@ -15,6 +16,7 @@ view Page() {
       :on_air(show) => <Booth show={show}/>
       :morning(report) => <Morning report={report}/>
     }
+    <dialog.ConfirmDialog/>
   </main>
 }
 

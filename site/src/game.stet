@@ -1,4 +1,6 @@
 // The state of the page, and everything that a player can do to it.
+import widgets/dialog
+import ./saved
 import ./show/broadcast { Broadcast }
 import ./show/report { Report }
 import ./show/season { Season, replay }
@@ -12,11 +14,10 @@ const longest_frame = 250
 
 pub type Screen = title | briefing | on_air(Broadcast) | morning(Report)
 
-pub var season = Season()
+pub var season = replay(saved.log)
 pub var screen = Screen.title
 pub var is_held = false
 pub var is_paused = false
-pub var is_muted = false
 
 pub live is_running = @screen is :on_air(_) and not @is_paused
 pub live next_episode = copy episodes.get(@season.reports.size)
@@ -28,6 +29,25 @@ pub fn retake() {
   var log = @season.log()
   _ = log.pop()
   @season = replay(log)
+  saved.set_log(log)
+  carry_on()
+}
+
+pub action start_new_week() {
+  skip if running
+
+  detail = "This week’s clippings will be thrown away, and the town will forget everything."
+  if not await dialog.confirm(
+    "Start a new week?",
+    detail: detail,
+    accept: "Start over",
+    is_destructive: true,
+  ) {
+    return
+  }
+
+  @season = Season()
+  saved.set_log([])
   carry_on()
 }
 
@@ -55,12 +75,12 @@ pub fn toggle_pause() {
 }
 
 pub fn toggle_mute() {
-  @is_muted = not @is_muted
+  saved.toggle_mute()
   Speaker.hush()
 }
 
 pub fn play(notes: [Note]) {
-  if not @is_muted { Speaker.play(notes) }
+  if not saved.is_muted { Speaker.play(notes) }
 }
 
 task run_tape {
@@ -79,6 +99,7 @@ fn advance(elapsed: Size) {
   for output in outputs { play(notes_for(output)) }
   if @screen is :on_air(show) and show.is_over() {
     @season.record(show)
+    saved.set_log(@season.log())
     @screen = :morning(Report(show))
   }
 }

@@ -1,4 +1,5 @@
 // Steps that the page tests share.
+import json
 import test_tabs { BrowserTab, becomes_true, css, open_tab, wait }
 import ./sound/notes { Note }
 import ./sound/speaker { Speaker }
@@ -43,4 +44,13 @@ pub fn wait_to_hear(tab: BrowserTab, line: Str) {
 pub fn wait_for_morning(tab: BrowserTab) {
   wait(3m)
   expect tab.is_visible("The morning after")
+}
+
+// Opens the page in a browser that has this week saved.
+pub fn open_with_log(nights: [List<Int>]) -> BrowserTab {
+  tab = open_tab("/")
+  tab.store(:local, "week", "\{\"nights\":{json.encode(copy nights)}}")
+  tab.reload()
+  tab.set_frame_rate(5)
+  tab
 }

@@ -17,9 +17,21 @@ pub view Title() {
       </hgroup>
       <SoundCheck/>
       <div class="choices">
-        <button class="primary" on.click={game.carry_on()}>"Start your shift"</button>
+        <button class="primary" on.click={game.carry_on()}>{way_in()}</button>
+        if not game.season.reports.is_empty() {
+          <button class="ghost" on.click={game.start_new_week()}>"Start a new week"</button>
+        }
       </div>
     </div>
     <Skyline has_bell={false}/>
   </div>
+}
+
+fn way_in() -> Text {
+  if game.season.reports.is_empty() { return "Start your shift" }
+  if game.next_episode is some(episode) {
+    "Carry on with {episode.day}"
+  } else {
+    "Read your clippings"
+  }
 }
