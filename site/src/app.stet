@@ -3,6 +3,7 @@ import ./booth/booth { Booth }
 import ./game
 import ./screens/briefing { Briefing }
 import ./screens/morning { Morning }
+import ./screens/scrapbook { Scrapbook }
 import ./screens/title { Title }
 import ./sound/speaker { Speaker, WebSpeaker }
 
@@ -15,6 +16,7 @@ view Page() {
       :briefing => if game.next_episode is some(episode) { <Briefing episode={episode}/> }
       :on_air(show) => <Booth show={show}/>
       :morning(report) => <Morning report={report}/>
+      :scrapbook => <Scrapbook season={game.season}/>
     }
     <dialog.ConfirmDialog/>
   </main>

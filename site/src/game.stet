@@ -5,14 +5,14 @@ import ./show/broadcast { Broadcast }
 import ./show/report { Report }
 import ./show/season { Season, replay }
 import ./sound/notes { Note }
-import ./sound/score { notes_for }
+import ./sound/score { notes_for, old_agnes }
 import ./sound/speaker { Speaker }
 import ./story/week { episodes }
 
 // If the browser stalls, the show waits, so that no word slips out unseen.
 const longest_frame = 250
 
-pub type Screen = title | briefing | on_air(Broadcast) | morning(Report)
+pub type Screen = title | briefing | on_air(Broadcast) | morning(Report) | scrapbook
 
 pub var season = replay(saved.log)
 pub var screen = Screen.title
@@ -22,7 +22,14 @@ pub var is_paused = false
 pub live is_running = @screen is :on_air(_) and not @is_paused
 pub live next_episode = copy episodes.get(@season.reports.size)
 
-pub fn carry_on() { @screen = :briefing }
+pub fn carry_on() {
+  if @next_episode is none {
+    @screen = :scrapbook
+    play(old_agnes())
+  } else {
+    @screen = :briefing
+  }
+}
 
 // Forgets the latest broadcast, and all the gossip that came of it.
 pub fn retake() {

@@ -1,5 +1,6 @@
 // The words of The Muttering Mercury.
 import ../show/report { Belief, Report }
+import ../show/season { Ending, Season }
 import ../town/topics { Theme }
 
 // The night's most fervent rumor leads the page. The editor prefers one with a juicy word in it.
@@ -30,4 +31,28 @@ pub fn standfirst(report: Report) -> Text {
   bleeps = report.bleeps().with_noun("bleep", "bleeps")
   rumors = report.beliefs().size.with_noun("rumor", "rumors")
   "{interview} had {bleeps}. By breakfast, the town had {rumors}."
+}
+
+pub table last_headline(ending: Ending) -> Str {
+  :forgiven  => "Agnes rings, postwoman forgiven"
+  :old_news  => "Postwoman admits what we all knew"
+  :sacked    => "Bell back, postwoman sacked"
+  :scapegoat => "Bell returns, nobody knows how"
+}
+
+pub fn last_word(season: Season) -> Text {
+  match season.ending() {
+    :forgiven => "Tilly told the truth in her own time, and the mayor has asked her to ring the first peal. The town is a little ashamed of itself, and a little disappointed."
+    :old_news => "Tilly’s secret was out days before she found the courage to tell it. She keeps her round, but your letters have started arriving damp."
+    :sacked => "The whole town had Tilly’s name, and when she tried to own up, it heard a bleep. She hands in her bicycle on Monday."
+    :scapegoat =>
+      "Tilly’s secret is safe for ever, whether she likes it or not. {scapegoat(season)}"
+  }
+}
+
+fn scapegoat(season: Season) -> Text {
+  reputations = season.reputations()
+  worst = reputations.first_where(it => it.person != :tilly)
+    else return "The town is still looking for someone to blame."
+  "The town has settled on {worst.person.label()} the {worst.person.job}, and something to do with {worst.theme.scandal}."
 }

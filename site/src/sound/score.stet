@@ -43,3 +43,20 @@ fn pluck(beat: Int, key: Int, volume: F64) -> Note {
   frequency = 440.0 * 2.0.pow(F64(key - 69) / 12.0)
   Note { at: F64(beat) * beat_seconds, length: 0.8, volume, timbre: :chime(frequency) }
 }
+
+// A church bell's overtones aren't whole multiples of its note, and the low ones last longest.
+pub fn old_agnes() -> List<Note> {
+  var notes = List<Note>()
+  for stroke in 0..3 {
+    for overtone in [0.5, 1.0, 1.19, 1.5, 2.0, 2.74] {
+      notes.push(Note {
+        at: F64(stroke) * 1.4,
+        length: 4.0 / overtone,
+        volume: 0.1,
+        timbre: :chime(262.0 * overtone),
+      })
+    }
+  }
+
+  notes
+}

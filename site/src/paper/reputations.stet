@@ -1,0 +1,29 @@
+// The paper's table of who is now suspected of what.
+import fields
+import extra/data_table
+import ../show/season { Reputation }
+
+pub data Suspect { name: Text, scandal: Text, rumors: Int }
+pub Suspect is fields.Fields
+
+pub view Reputations(reputations: [Reputation]) {
+  live suspects = reputations.map(it => Suspect {
+    name: "{it.person.label()} the {it.person.job}",
+    scandal: it.theme.scandal,
+    rumors: it.rumors,
+  })
+
+  live columns = [
+    data_table.column("name", "Who"),
+    data_table.column("scandal", "Suspected of"),
+    data_table.column("rumors", "Rumors", numeric: true),
+  ]
+  live table = data_table.table(@suspects, suspect => suspect.name, @columns, is_paged: false)
+
+  <data_table.Table
+    table={@table}
+    label="Reputations"
+    empty="Nobody was suspected of anything."
+    cards={false}
+  />
+}

@@ -1,0 +1,40 @@
+import test_tabs { css }
+import ../playing { SilentSpeaker, open_with_log, wait_for_morning }
+import ../show/players { careful_week, play_week }
+import ../sound/speaker { Speaker }
+
+with test_tabs, Speaker = SilentSpeaker {}
+
+test "the fifth broadcast leads to Saturday's paper, and all five clippings" {
+  set_time_limit(120s)
+  tab = open_with_log(careful_week().log()[..4])
+  tab.click("Carry on with Friday")
+  tab.click("Go on air")
+  wait_for_morning(tab)
+  tab.click("See how the week ends")
+
+  expect tab.is_visible("Agnes rings, postwoman forgiven")
+  expect tab.texts(css(".tally li"))[..2] == ["4 of 5 guests safe", "11 of 13 secrets kept"]
+  expect tab.texts(css(".tally li"))[2] == "{tab.count(css(".believed"))} rumors started"
+  expect tab.texts(css(".pasted .standfirst")).map(text => text[..3])
+    == ["Mon", "Tue", "Wed", "Thu", "Fri"]
+}
+
+test "a rumor is counted against those it names, or else its speaker" {
+  // Gus says "baking" by night and "worried" in the fog. Bess says "polished" of Tilly.
+  season = play_week(word => word.text is "baking" | "worried" | "polished")
+  tab = open_with_log(season.log())
+  tab.click("Read your clippings")
+  expect tab.texts(css("tbody td, tbody th"))
+    == ["Gus the baker", "witchcraft", "2", "Tilly the postwoman", "embezzlement", "1"]
+}
+
+test "a week with no bleeps leaves nobody under suspicion" {
+  tab = open_with_log([[], [], [], [], []])
+  tab.click("Read your clippings")
+  expect tab.texts(css(".tally li"))
+    == ["0 of 5 guests safe", "0 of 13 secrets kept", "0 rumors started"]
+  expect tab.is_visible("Nobody was suspected of anything.")
+  tab.click("Do Friday again")
+  expect tab.is_visible("Friday · Broadcast 5 of 5")
+}
