@@ -21,6 +21,10 @@ pub var is_paused = false
 
 pub live is_running = @screen is :on_air(_) and not @is_paused
 pub live next_episode = copy episodes.get(@season.reports.size)
+pub live is_first_night = @season.reports.is_empty()
+
+// The producer marks the dangerous words on the first night, and after that only if she's asked to.
+pub live has_pencil = @is_first_night or saved.wants_pencil
 
 pub fn carry_on() {
   if @next_episode is none {

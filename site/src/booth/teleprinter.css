@@ -36,6 +36,16 @@ button {
 .delayed button[aria-pressed="true"] { background: var(--red-ink); color: white }
 .aired button[aria-pressed="true"] { background: var(--ink); color: #998c76 }
 
+.delayed .circled[aria-pressed="false"]::before {
+  content: "";
+  position: absolute;
+  inset: -0.25em -0.35em;
+  border: solid var(--red);
+  border-width: 2px 3px 3px 2px;
+  border-radius: 50% 42% 55% 45%;
+  rotate: -3deg;
+}
+
 /* The fuse under a word burns down for as long as it's in the delay. */
 .delayed button::after {
   content: "";

@@ -49,6 +49,7 @@ view PrintedWord(word: Word, stage: Stage, is_covered: Bool, is_next: Bool, on.t
       // A disabled button would swallow the Space key if it had the focus.
       <button
         class="plain"
+        class.circled={game.has_pencil and word.stake is :secret(_) | :giveaway}
         class.next={is_next}
         aria-pressed={is_covered}
         aria-disabled={stage != :delayed}

@@ -2,6 +2,7 @@
 import ../booth/note { Note }
 import ../game
 import ../pictures/portrait { Portrait }
+import ../saved
 import ../story/episode { Episode }
 import ../story/week { episodes }
 
@@ -33,6 +34,19 @@ pub view Briefing(episode: Episode) {
       </ol>
       <div class="start">
         <button class="primary" on.click={game.go_on_air()}>"Go on air"</button>
+        if game.is_first_night {
+          <p>"It’s your first night, so the dangerous words are circled."</p>
+        } else {
+          <label>
+            <input
+              type="checkbox"
+              role="switch"
+              checked={saved.wants_pencil}
+              on.change={saved.set_pencil(checked)}
+            />
+            "Circle the dangerous words for me"
+          </label>
+        }
       </div>
     </div>
   </div>

@@ -18,7 +18,7 @@ pub view Title() {
       <SoundCheck/>
       <div class="choices">
         <button class="primary" on.click={game.carry_on()}>{way_in()}</button>
-        if not game.season.reports.is_empty() {
+        if not game.is_first_night {
           <button class="ghost" on.click={game.start_new_week()}>"Start a new week"</button>
         }
       </div>
@@ -28,7 +28,7 @@ pub view Title() {
 }
 
 fn way_in() -> Text {
-  if game.season.reports.is_empty() { return "Start your shift" }
+  if game.is_first_night { return "Start your shift" }
   if game.next_episode is some(episode) {
     "Carry on with {episode.day}"
   } else {

@@ -1,0 +1,21 @@
+import test_tabs { css }
+import ../playing { SilentSpeaker, open_with_log, start_monday, wait_for_word }
+import ../sound/speaker { Speaker }
+
+with test_tabs, Speaker = SilentSpeaker {}
+
+test "on the first night, the secrets and their giveaways are circled" {
+  tab = start_monday()
+  wait_for_word(tab, "postbag")
+  expect tab.texts(css(".circled")) == ["wheelbarrow", "Tilly", "postbag"]
+}
+
+test "on later nights they're circled only for a player who asks" {
+  asks = each(false, true)
+  tab = open_with_log([[]])
+  tab.click("Carry on with Tuesday")
+  if asks { tab.click("Circle the dangerous words for me") }
+  tab.click("Go on air")
+  wait_for_word(tab, "lighthouse")
+  expect tab.count(css(".circled")) == if asks { 1 } else { 0 }
+}
