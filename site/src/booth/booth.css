@@ -25,6 +25,7 @@ h1 { flex: 1; margin-left: 0.7rem; font-size: 1.4rem }
 .lamp.lit { border-color: #ff8d7a; background: var(--red); box-shadow: 0 0 1.6rem #ff4b3599; color: white }
 
 .machine { grid-area: machine; display: flex; flex-direction: column; gap: 0.7rem }
+.platen { position: relative; display: flex; flex: 1 }
 
 @media (max-width: 62rem) {
   .booth {

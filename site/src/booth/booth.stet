@@ -3,6 +3,7 @@ import icons { Icon }
 import ../game
 import ../mute_button { MuteButton }
 import ../show/broadcast { Broadcast }
+import ./caller { Caller }
 import ./desk { Desk }
 import ./street { Street }
 import ./studio { Studio }
@@ -28,7 +29,10 @@ pub view Booth(show: Broadcast) {
     <Studio show={show}/>
     <div class="machine">
       <Tape reel={show.reel}/>
-      <Teleprinter key={show.part} lines={show.lines} reel={show.reel}/>
+      <div class="platen">
+        <Teleprinter key={show.part} lines={show.lines} reel={show.reel}/>
+        if show.call_on_air() is some(call) { <Caller key={call.rings_at} call={call}/> }
+      </div>
       <Desk show={show}/>
     </div>
     <Street show={show}/>

@@ -34,8 +34,8 @@ fn tap_without_pointer() {
 view Monitor(show: Broadcast) {
   if show.call_on_air() is some(call) {
     <div class="monitor theme-{call.rumor.teller.obsession.name}">
-      <h2 class="eyebrow">"On the line: {call.rumor.teller.label}"</h2>
-      <p>{call.text}</p>
+      <h2 class="eyebrow">"The town hears {call.rumor.teller.label}"</h2>
+      <p>"Phone calls go straight to air. You can’t bleep this."</p>
     </div>
   } else if show.line_on_air() is some((speaker, line)) {
     <div class="monitor">

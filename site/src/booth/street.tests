@@ -34,11 +34,10 @@ test "the listener with the fullest meter rings first, and the host takes up the
   )
   expect urges == ["4", "4", "4", "8"]
 
-  wait_to_hear(
-    tab,
-    "The cat heard it too. “Well, I was howling in my kitchen, as I do every night.”",
-  )
+  expect becomes_true(30s, () => tab.is_visible("The town hears Nan Crake"))
+  expect tab.texts(css(".caller p"))
+    == ["The cat heard it too.", "Well, I was howling in my kitchen, as I do every night."]
   expect tab.has_text(css(".calling"), "Nan Crake")
-  expect becomes_true(15s, () => tab.is_visible("On the line: Mrs Pym"))
+  expect becomes_true(15s, () => tab.is_visible("The town hears Mrs Pym"))
   wait_to_hear(tab, "Nan Crake heard “howling”. Do you dabble in the black arts, Gus?")
 }

@@ -30,7 +30,6 @@
 .headings { margin-top: 1rem; padding: 0.3rem 0; border-bottom: 2px solid }
 h3 { font: inherit; letter-spacing: inherit }
 mark { padding: 0 0.25em; border-radius: 0; background: var(--ink); color: var(--paper) }
-strong { color: var(--ink-tint); font-weight: 700; letter-spacing: 0.02em; text-transform: uppercase }
 u { color: var(--red-ink); font-weight: 700 }
 cite { color: var(--faded-ink); font-size: 0.85em; white-space: nowrap }
 details { margin-top: 0.8rem; padding: 0; border: 0 }

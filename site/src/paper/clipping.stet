@@ -2,6 +2,7 @@
 import ../rules/censor { Said, air }
 import ../rules/heard { transcript }
 import ../show/report { Belief, Report }
+import ./retelling { Retelling }
 import ./wording { headline, standfirst }
 
 pub view Newsprint(children: view()) {
@@ -47,11 +48,7 @@ view Comparison(belief: Belief) {
   <div class="pair theme-{belief.rumor.teller.obsession.name}">
     <p class="said"><Original line={belief.said}/><cite>"— {belief.speaker.label()}"</cite></p>
     <p class="believed">
-      for i, piece in belief.rumor.pieces key i {
-        {piece.marks.before}
-        if piece.source is :guessed(_) { <strong>{piece.text()}</strong> } else { {piece.text()} }
-        "{piece.marks.after} "
-      }
+      <Retelling rumor={belief.rumor}/>
       <cite>"— {belief.rumor.teller.label}"</cite>
     </p>
   </div>

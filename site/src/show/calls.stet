@@ -9,28 +9,28 @@ pub const caller_pace = 72
 
 const hang_up_time = 800
 
-pub data Call { rumor: Rumor, text: Text, rings_at: Int, words: List<(Int, Word)>, ends_at: Int }
+pub data Call { rumor: Rumor, opener: Text, rings_at: Int, words: List<(Int, Word)>, ends_at: Int }
 
 // Puts the calls one after another, with the time of each word. `turn` varies how they begin.
 pub fn schedule(rumors: [Rumor], turn: Int) -> List<Call> {
   var calls = List<Call>(), time = 0
   for rumor in rumors {
-    text = "{opener(rumor.teller, turn % 4)} “{rumor.text()}”"
+    opener = opener_for(rumor.teller, turn % 4)
     rings_at = time
     time += hang_up_time
     var words = List<(Int, Word)>()
-    for word in parse_line(text) {
+    for word in parse_line("{opener} {rumor.text()}") {
       words.push((time, word))
       time += speaking_time(word.syllables, word.marks.after) * caller_pace / 100
     }
 
-    calls.push(Call { rumor, text, rings_at, words, ends_at: time })
+    calls.push(Call { rumor, opener, rings_at, words, ends_at: time })
   }
 
   calls
 }
 
-table opener(caller: Listener, turn: Int) -> Str {
+table opener_for(caller: Listener, turn: Int) -> Str {
   :pym      | 0 => "I nearly fainted!"
   :pym      | 1 => "Well, I never!"
   :pym      | 2 => "I’m no gossip, but!"
