@@ -1,6 +1,7 @@
 import widgets/dialog
 import ./booth/booth { Booth }
 import ./game
+import ./keys { key_down, key_up }
 import ./screens/briefing { Briefing }
 import ./screens/morning { Morning }
 import ./screens/scrapbook { Scrapbook }
@@ -20,19 +21,4 @@ view Page() {
     }
     <dialog.ConfirmDialog/>
   </main>
-}
-
-// While the tape runs, Space is the bleep button, whichever control has the focus.
-fn key_down(event: KeyEvent) {
-  if event.key == " " and game.is_running {
-    event.prevent_default()
-    if not event.repeat { game.press_button() }
-  }
-}
-
-fn key_up(event: KeyEvent) {
-  if event.key == " " and game.is_held {
-    event.prevent_default()
-    game.release_button()
-  }
 }

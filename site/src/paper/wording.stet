@@ -5,8 +5,9 @@ import ../town/topics { Theme }
 
 // The night's most fervent rumor leads the page. The editor prefers one with a juicy word in it.
 pub fn headline(report: Report) -> Text {
-  lead =
-    report.beliefs().max_by(belief => (juiciest_word(belief) is not none, belief.rumor.fervor()))
+  beliefs = report.beliefs()
+  lead: read Belief? =
+    beliefs.max_by(belief => (juiciest_word(belief) is not none, belief.rumor.fervor()))
   belief = lead else return "{report.episode.guest.job} tells all"
   job = belief.blamed()[0].job
   word = juiciest_word(belief) else return "Tongues wag about {job}"

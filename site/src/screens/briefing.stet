@@ -1,4 +1,5 @@
 // The minute before a broadcast, when the player meets the guest and reads their note.
+import widgets/shortcuts { KeyCaps }
 import ../booth/note { Note }
 import ../game
 import ../pictures/portrait { Portrait }
@@ -30,6 +31,13 @@ pub view Briefing(episode: Episode) {
         <li>
           <b>"Mind who you provoke. "</b>
           "The host takes up the keenest caller’s pet subject. A spare bleep near a word like “night” or “heart” can get someone else to the phone first."
+        </li>
+        <li>
+          <b>"Take your time. "</b>
+          <KeyCaps keys="p"/>
+          " pauses, and you can still cover words. "
+          <KeyCaps keys="m"/>
+          " mutes."
         </li>
       </ol>
       <div class="start">

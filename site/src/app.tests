@@ -1,0 +1,37 @@
+import test_tabs { css, open_tab, wait }
+import ./playing { open_with_log, start_monday }
+import ./show/players { frantic_week }
+
+// These use the real speaker. A reload hushes it, and a page that's unloading can't reach a fake.
+with test_tabs
+
+test "P pauses and M mutes, once however long they're held" {
+  tab = start_monday()
+  tab.key_down("p")
+  tab.key_repeat("p")
+  tab.key_up("p")
+  tab.press("m")
+  expect tab.is_visible("Paused") and tab.is_visible("Unmute")
+  tab.press("p")
+  expect tab.is_visible("On air")
+}
+
+test "the screens fit a phone" {
+  set_time_limit(120s)
+  tab = open_with_log(frantic_week().log())
+  tab.resize(360, 700)
+  for step in ["Read your clippings", "Do Friday again", "Go on air"] {
+    expect not tab.overflows_horizontally(css("html"))
+    tab.click(step)
+  }
+
+  wait(10s)
+  expect not tab.overflows_horizontally(css("html"))
+}
+
+test "random clicks and reloads don't break the page" {
+  set_time_limit(120s)
+  tab = open_tab("/")
+  tab.set_frame_rate(5)
+  tab.run_random_steps(40)
+}

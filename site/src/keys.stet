@@ -1,0 +1,33 @@
+// The keyboard.
+import widgets/shortcuts { Command, Listener }
+import ./game
+
+type Shortcut = pause | mute
+
+const commands = [
+  Command { id: Shortcut.pause, label: "Pause", keys: "p" },
+  Command { id: Shortcut.mute, label: "Mute", keys: "m" },
+]
+
+var listener = Listener()
+
+// While the tape runs, Space is the bleep button, whichever control has the focus. It isn't among
+// the commands, since it matters how long it's held.
+pub fn key_down(event: KeyEvent) {
+  if event.key == " " and game.is_running {
+    event.prevent_default()
+    if not event.repeat { game.press_button() }
+  } else if not event.repeat and @listener.press(event, commands) is some(shortcut) {
+    match shortcut {
+      :pause => game.toggle_pause()
+      :mute => game.toggle_mute()
+    }
+  }
+}
+
+pub fn key_up(event: KeyEvent) {
+  if event.key == " " and game.is_held {
+    event.prevent_default()
+    game.release_button()
+  }
+}
