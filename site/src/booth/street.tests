@@ -4,13 +4,15 @@ import ../sound/speaker { Speaker }
 
 with test_tabs, Speaker = SilentSpeaker {}
 
-test "listeners guess only once the bleep has gone out" {
+test "listeners guess only once the bleep has gone out, and calm down two lines later" {
   tab = start_monday()
   cover(tab, ["baking"])
   wait_to_hear(tab, "Well, I was")
   expect tab.count(css(".thought")) == 0
   wait_to_hear(tab, "Well, I was ██ in my")
   expect tab.texts(css(".thought")) == ["smooching?!", "looting?!", "cheating?!", "howling?!"]
+  wait_to_hear(tab, "Then I saw Tilly creep out of the tower in the dark.")
+  expect tab.count(css(".thought")) == 0
 }
 
 test "they change their minds when the rest of the line gives a name away" {

@@ -4,7 +4,7 @@
   padding: 0.9rem 1.9rem;
   background: var(--holes) left top / 1.4rem 1.4rem repeat-y, var(--holes) right top / 1.4rem 1.4rem repeat-y, var(--paper);
   color: var(--ink);
-  font: clamp(1.05rem, 2.7vh, 1.4rem) / 1.65 var(--serif);
+  font: clamp(1.05rem, min(3vh, 1.6vw), 1.45rem) / 1.65 var(--serif);
   user-select: none;
   -webkit-user-select: none;
 }
@@ -13,12 +13,13 @@
 .line:not(:has(.delayed, .aired)), .unspoken { visibility: hidden }
 .speaker { color: var(--faded-ink); font-size: 0.66rem }
 .word { white-space: nowrap }
-.aired { color: #8f836d }
+.aired { color: #80745f }
 
 button {
   position: relative;
   display: inline-block;
   min-height: 0;
+  margin: 0 0.1em;
   padding: 0 0.28em;
   border-radius: 0.2em;
   color: inherit;
@@ -29,7 +30,7 @@ button {
   touch-action: manipulation;
 }
 
-.aired button { cursor: default }
+.aired button { background: #241d160f; cursor: default }
 .delayed button { background: #fffdf6; box-shadow: 0 0 0 1px #b3a485, 0 2px 0 1px #b3a485; cursor: pointer }
 .delayed button:hover { background: #ffe9b3 }
 .delayed button.next { background: #ffd777; box-shadow: 0 0 0 2px var(--ink) }
@@ -39,7 +40,7 @@ button {
 .delayed .circled[aria-pressed="false"]::before {
   content: "";
   position: absolute;
-  inset: -0.25em -0.35em;
+  inset: -0.2em -0.28em;
   border: solid var(--red);
   border-width: 2px 3px 3px 2px;
   border-radius: 50% 42% 55% 45%;

@@ -12,6 +12,9 @@ import ../town/town { Town }
 import ./calls { Call, schedule }
 import ./interview { Line, lines_for, recap }
 
+// A guess stays on a listener's face for this many lines.
+const lines_in_mind = 2
+
 // A line that has gone out, and each listener's version of it, with the most believed first.
 pub data Story { speaker: Person, said: List<Said>, versions: List<Rumor> }
 
@@ -124,7 +127,9 @@ pub fn Broadcast.line_on_air(self) -> (Person, List<Heard>)? {
 pub fn Broadcast.thoughts(self) -> List<Rumor> {
   so_far = @town.imagine(air(@reel.aired_part(@lines_aired)))
   if not so_far.is_empty() { return so_far }
-  @stories.last_where(story => not story.versions.is_empty())?.versions else []
+  @stories[max(0, @stories.size - lines_in_mind)..].last_where(
+    story => not story.versions.is_empty()
+  )?.versions else []
 }
 
 // Every word of the interview that has gone out, in order.
