@@ -59,6 +59,11 @@ button.primary {
 
 button.primary:hover { background: #ffcb69 }
 
+/* The newspaper's table is printed straight on the paper. */
+.clipping :is(div:has(table), table, thead, tr, th, td) { background: none }
+.clipping :is(th, td) { height: auto; padding-block: 0.35rem; border-color: #241d1630 }
+.clipping thead th { color: var(--ink); font-weight: 700 }
+
 @media (prefers-reduced-motion: reduce) {
   *, ::before, ::after { animation: none !important; transition: none !important }
 }

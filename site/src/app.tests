@@ -1,5 +1,5 @@
-import test_tabs { css, open_tab, wait }
-import ./playing { open_with_log, start_monday }
+import test_tabs { becomes_true, css, open_tab, wait }
+import ./playing { open_with_log, start_monday, wait_for_word }
 import ./show/players { frantic_week }
 
 // These use the real speaker. A reload hushes it, and a page that's unloading can't reach a fake.
@@ -27,6 +27,21 @@ test "the screens fit a phone" {
 
   wait(10s)
   expect not tab.overflows_horizontally(css("html"))
+}
+
+test "on a small phone, the last word of a long part can be reached in time" {
+  set_time_limit(120s)
+  tab = open_with_log(frantic_week().log()[..3])
+  tab.resize(360, 640)
+  tab.click("Carry on with Thursday")
+  tab.click("Go on air")
+  wait(20s)
+  wait_for_word(tab, "bell")
+  tab.click("Pause")
+  expect becomes_true(
+    5s,
+    () => tab.bounding_box("bell").y + 30.0 < tab.bounding_box(css(".desk")).y,
+  )
 }
 
 test "random clicks and reloads don't break the page" {

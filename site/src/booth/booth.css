@@ -29,7 +29,8 @@ h1 { flex: 1; margin-left: 0.7rem; font-size: 1.4rem }
 
 @media (max-width: 62rem) {
   .booth {
-    grid-template: "top" auto "studio" auto "street" auto "machine" 1fr / minmax(0, 1fr);
+    grid-template: "top" auto "studio" auto "street" auto "machine" minmax(0, 1fr) / minmax(0, 1fr);
+    height: 100dvh;
     gap: 0.45rem;
     padding: 0.4rem 0.5rem 0;
   }
@@ -37,4 +38,10 @@ h1 { flex: 1; margin-left: 0.7rem; font-size: 1.4rem }
   h1 { margin-left: 0.2rem; font-size: 0.95rem; line-height: 1.1 }
   .lamp { width: 4.6rem; padding: 0.25rem 0; font-size: 0.7rem }
   .machine { gap: 0.45rem }
+  .platen { min-height: 10rem; overflow: clip }
+}
+
+/* A phone on its side has the button beside the paper. */
+@media (max-width: 62rem) and (max-height: 30rem) {
+  .machine { flex-direction: row; gap: 1rem }
 }

@@ -20,7 +20,6 @@
 
 @keyframes ring { from { rotate: -1deg } to { rotate: 1deg } }
 
-/* The paper may run off the bottom of a small screen, so this goes just below the host's question. */
 @media (max-width: 62rem) {
-  .caller { inset: 7.5rem 3% auto }
+  .caller { inset: auto 2% 0.4rem; grid-template-columns: 3.6em 1fr; padding: 0.3em 0.6em }
 }

@@ -37,10 +37,14 @@ b { font-size: 1.35rem; letter-spacing: 0.08em; text-transform: uppercase }
 small { color: white; font-size: 0.8rem }
 
 @media (max-width: 62rem) {
-  .desk { position: sticky; bottom: 0; gap: 0.9rem; padding: 0.5rem 0.5rem 0.6rem 0; background: var(--night) }
+  .desk { gap: 0.9rem; padding: 0.5rem 0.5rem 0.6rem 0 }
   .monitor { padding: 0.3rem 0.6rem }
   h2, small { font-size: 0.62rem }
   p { font-size: 0.92rem; line-height: 1.15 }
   .bleep { width: 4.8rem; height: 4.8rem }
   b { font-size: 0.95rem }
+}
+
+@media (max-width: 62rem) and (max-height: 30rem) {
+  .monitor { display: none }
 }

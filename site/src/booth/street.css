@@ -65,3 +65,8 @@ small { display: block; color: var(--dim); font: 0.75rem/1.3 var(--font-sans); l
   .mind { place-items: center; height: 2.2rem; min-height: 0; flex: none }
   .thought { padding: 0.15rem 0.3rem; border-radius: 0.5rem; font-size: 0.76rem }
 }
+
+@media (max-width: 62rem) and (max-height: 30rem) {
+  .window { display: none }
+  .mind { height: 1.3rem }
+}

@@ -10,3 +10,7 @@ span { display: flex; align-items: center; gap: 0.3rem }
 @media (max-width: 40rem) {
   p { top: 4%; font-size: 0.55rem }
 }
+
+@media (max-width: 62rem) and (max-height: 38rem) {
+  .tape { display: none }
+}

@@ -67,3 +67,9 @@ button {
   .line { display: block; padding: 0.1em 0 }
   .speaker { margin-right: 0.5em; font-size: 0.58rem }
 }
+
+/* Where a whole part may not fit, each line rolls away once it has gone out. */
+@media (max-width: 62rem) and (max-height: 54rem) {
+  .line { max-height: 7em; transition: max-height 0.9s linear, padding 0.9s, opacity 0.6s }
+  .line:not(:has(.delayed, .unspoken)) { max-height: 0; padding: 0; opacity: 0; pointer-events: none }
+}

@@ -1,5 +1,5 @@
-// Prints each word as it's spoken. The words to come already take up their room, so nothing moves
-// under the player's finger.
+// Prints each word as it's spoken. The words to come already take up their room, so a line never
+// wraps afresh under the player's finger.
 import ../game
 import ../rules/reel { Reel }
 import ../rules/words { Word }

@@ -1,8 +1,6 @@
 .shadow { min-width: 0; filter: drop-shadow(0 0.5rem 0.7rem #0009) }
 
 .clipping {
-  --background: transparent;
-  --card: transparent;
   --inset: clamp(0.9rem, 3vw, 2rem);
   padding: 1.4rem var(--inset) 1.8rem;
   background: radial-gradient(ellipse at center, var(--paper) 55%, #e7d9b8);
