@@ -50,7 +50,7 @@ fn replace_mixer() {
 }
 
 fn new_mixer(context: AudioContext) -> GainNode {
-  mixer = GainNode(context, gain: 0.8)
+  mixer = GainNode(context, gain: 1.3)
   mixer.connect(context.destination)
   mixer
 }
