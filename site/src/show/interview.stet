@@ -1,13 +1,12 @@
 // What's said in the studio, which depends on who has rung in.
 import ../rules/words { Word, parse_line }
 import ../story/episode { Episode }
-import ../town/listeners { Listener }
 import ../town/rumor { Rumor }
 import ../town/topics { Person }
 
 pub const host = Person.desmond
 
-pub data Line { speaker: Person, words: List<Word>, prompted_by: Listener? = none }
+pub data Line { speaker: Person, words: List<Word> }
 
 // The lines of one part. If the host is following a caller's lead, he drops his own question for
 // theirs. After the last part, he signs off.
@@ -18,17 +17,13 @@ pub fn lines_for(episode: Episode, part_number: Int, lead: Rumor?) -> List<Line>
   call = lead else return [line(host, part.question)] + answer
 
   detour = episode.detour(call.teller.obsession)
-  question = parse_line("{call.teller.label} heard {quote(call)}. {detour.question}")
-  [
-    Line { speaker: host, words: question, prompted_by: call.teller },
-    line(episode.guest, detour.retort),
-  ] + answer
+  question = "{call.teller.label} heard {quote(call)}. {detour.question}"
+  [line(host, question), line(episode.guest, detour.retort)] + answer
 }
 
 // How the host opens a show, if the town is still talking about an earlier one.
 pub fn recap(call: Rumor) -> Line {
-  words = parse_line("All day the town has talked of one word, {quote(call)}.")
-  Line { speaker: host, words, prompted_by: call.teller }
+  line(host, "All day the town has talked of one word, {quote(call)}.")
 }
 
 // A quoted guess is tagged like any other word, so the player can bleep that too.

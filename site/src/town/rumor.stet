@@ -21,8 +21,7 @@ pub data Rumor { teller: Listener, pieces: List<Piece> }
 
 // Fills each gap in turn. There has to be a term that fits each, as the scripts' tests make sure.
 pub fn retell(mind: Mind, line: [Heard], gossip: [Text], terms: [Term]) -> Rumor {
-  claim result.teller == mind.listener and result.pieces.size == line.size
-  claim every i, heard in line { is_faithful(result.pieces[i], heard) }
+  claim result.teller == mind.listener and is_retelling(result, line)
 
   var context = Context { sentence: line.filter_map(clear_text), gossip }
   var pieces = List<Piece>()
@@ -39,8 +38,12 @@ pub fn retell(mind: Mind, line: [Heard], gossip: [Text], terms: [Term]) -> Rumor
   Rumor { teller: mind.listener, pieces }
 }
 
+pub spec fn is_retelling(rumor: Rumor, line: [Heard]) -> Bool {
+  rumor.pieces.size == line.size and every i, heard in line { is_faithful(rumor.pieces[i], heard) }
+}
+
 // A word that was heard is repeated exactly, and a bleep becomes a word of its grammar and length.
-pub spec fn is_faithful(piece: Piece, heard: Heard) -> Bool {
+spec fn is_faithful(piece: Piece, heard: Heard) -> Bool {
   piece.marks == heard.marks and match heard.signal {
     :clear(text) => piece.source == :heard(text)
     :bleep(gap) => piece.source is :guessed(term)

@@ -2,7 +2,7 @@
 import ../rules/heard { Heard }
 import ./listeners { Listener }
 import ./mind { Mind }
-import ./rumor { Rumor, is_faithful, retell }
+import ./rumor { Rumor, is_retelling, retell }
 import ./vocabulary { vocabulary }
 
 const phone_lines = 2
@@ -24,10 +24,7 @@ pub fn Town.new() -> Town {
 // nothing to imagine.
 pub fn Town.imagine(self, line: [Heard]) -> List<Rumor> {
   claim result.size == if any heard in line { heard.signal is :bleep(_) } { @minds.size } else { 0 }
-  claim every rumor in result {
-    rumor.pieces.size == line.size
-      and every i, heard in line { is_faithful(rumor.pieces[i], heard) }
-  }
+  claim every rumor in result { is_retelling(rumor, line) }
 
   if not line.any(heard => heard.signal is :bleep(_)) { return [] }
   gossip = @gossip()
@@ -43,6 +40,9 @@ pub fn Town.gossip(self) -> List<Text> {
 // Takes in a whole line, and returns everyone's version. The first is the one that the town comes
 // to believe.
 pub fn Town.hear(edit self, line: [Heard]) -> List<Rumor> {
+  claim is_permutation(result, (old self).imagine(line))
+  claim every rumor in result { is_retelling(rumor, line) }
+
   versions = @imagine(line)
   for i, version in versions {
     for guess in version.guesses() { @minds[i].remember(guess) }
