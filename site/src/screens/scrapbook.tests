@@ -27,6 +27,10 @@ test "a rumor is counted against those it names, or else its speaker" {
   tab.click("Read your clippings")
   expect tab.texts(css("tbody td, tbody th"))
     == ["Gus the baker", "witchcraft", "2", "Tilly the postwoman", "embezzlement", "1"]
+
+  tab.resize(360, 700)
+  count = tab.bounding_box(css("td", text: "2"))
+  expect count.x + count.width <= 345.0
 }
 
 test "a week with no bleeps leaves nobody under suspicion" {
