@@ -1,3 +1,6 @@
+import ../rules/words { Word, parse_line }
+import ../story/episode { Part }
+import ./report { Verdict }
 import ./players { careful_week, frantic_week, idle_week, literal_week, play_week }
 
 test "with no bleeps, every secret gets out and nobody is slandered" {
@@ -39,4 +42,30 @@ test "a week is rebuilt exactly from its log" {
 test "any log can be replayed, and never gives more than five nights" (log: List<List<u8>>) {
   season = replay(log.map(night => night.map(position => Int(position))))
   expect season.reports.size == min(log.size, 5)
+}
+
+test "a guest is notorious only past their allowance" {
+  (spares, verdict) = each((4, Verdict.protected), (5, Verdict.smothered))
+  decoys = ["knead", "loaves", "Maud", "clean", "worried"][..spares]
+  monday = play_week(word => word.stake != :harmless or decoys.has(word.text)).reports[0]
+  expect monday.bleeps() == 6 + spares and monday.verdict() == verdict
+}
+
+// Whether these extra bleeps keep the guest safe, with no secret said beyond the planned answers.
+fn steers_clear(take show: Broadcast, decoys: [Word]) -> Bool {
+  planned = show.episode.parts.flat_map(answer_words).count(word => word.stake is :secret(_))
+  show.play_through((_, word) => word.stake is :secret(_) | :giveaway or decoys.has(word))
+  blurted = show.said_so_far().count(said => said.word.stake is :secret(_))
+  blurted == planned and Report(show).verdict() == :protected
+}
+
+fn answer_words(part: Part) -> List<Word> {
+  part.answer.flat_map(line => parse_line(line)).filter(word => word.can_be_bleeped())
+}
+
+test "one spare bleep before each round of calls can keep the host off a guest's weak spot" {
+  night = each(0..5)
+  show = replay(careful_week().log()[..night]).next_broadcast() else panic("no broadcast")
+  parts = show.episode.parts.map(answer_words)
+  expect parts[0].any(first => parts[1].any(second => steers_clear(show, [first, second])))
 }

@@ -19,7 +19,7 @@ pub const thursday = Episode {
     Part {
       question: "Bess, the whole town has heard you ing:ham-mer-ing.",
       answer: [
-        "What I do with my noun:an-vil is my own business.",
+        "What I charge for an hour on my noun:an-vil is my own business.",
         "I get it good and adj:hot, and I verb:whack it till the sparks fly.",
         "I was up all night with the noun:bell#1, and she’s coming along nicely.",
       ],

@@ -17,7 +17,7 @@ pub const tuesday = Episode {
     Part {
       question: "Otto, your noun:fer-ry was seen out at midnight. Why?",
       answer: [
-        "I often go ing:fish-ing when the moon is right.",
+        "I often go ing:fish-ing at night, when the moon is right.",
         "It soothes my plural:nerves, and name:Finch says it’s good for my heart.",
         "I certainly went nowhere near the place:light-house#3 with any crates.",
       ],

@@ -18,7 +18,7 @@ pub const wednesday = Episode {
     Part {
       question: "Marigold, I hear that one adj:rare book has left your place:li-brar-y.",
       answer: [
-        "I never discuss what name:Cris-pin does in the place:stacks after dark.",
+        "I never discuss what name:Cris-pin does in the locked place:stacks after dark.",
         "Besides, it is only a beginner’s guide to ing:weld-ing#2.",
         "And dear name:Bess#1 always returns my plural:books so adverb:prompt-ly.",
       ],
@@ -26,7 +26,7 @@ pub const wednesday = Episode {
     Part {
       question: "What do you do when the plural:doors are locked?",
       answer: [
-        "After closing I light the candles and verb:dust the plural:at-las-es.",
+        "At midnight I light the candles, feed the cat and verb:dust the plural:at-las-es.",
         "Sometimes I write plural:po-ems about name:Ot-to#3.",
         "Nobody handles the plural:oars#clue as adverb:ten-der-ly as name:Ot-to#3.",
       ],
