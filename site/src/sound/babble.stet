@@ -66,6 +66,8 @@ fn syllables_of(text: Str) -> List<Syllable> {
     previous = letter
   }
 
+  // A title such as "Mrs" is spelled without its vowels.
+  if found.is_empty() { return [Syllable { consonant: previous, vowel: 'i' }] }
   found.truncate(min(found.size, estimate_syllables(text)))
   found
 }

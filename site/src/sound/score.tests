@@ -7,6 +7,7 @@ fn vowels_of(text: Str, after: Str = "") -> List<Vowel> {
 }
 
 expect ["bell", "glazed", "Otto", "wheelbarrow"].map(word => vowels_of(word).size) == [1, 1, 2, 3]
+expect vowels_of("Mrs").size == 1
 
 test "a question rises, and a statement falls" {
   expect vowels_of("Gus", after: "?").all(vowel => vowel.end_pitch > vowel.pitch)

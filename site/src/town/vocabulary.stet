@@ -53,7 +53,7 @@ table entries(grammar: Grammar, theme: Theme) -> Str {
   :plural         | :crime   => "thugs!! knives! spies! bod-ies!! hand-cuffs! con-victs! ex-plo-sives!! al-i-bis! as-sas-sins!"
   :plural         | :money   => "debts! bribes!! pearls! in-gots!! ru-bies! tax-es race-hors-es!! em-er-alds! div-i-dends"
   :plural         | :occult  => "bones!! bats! newts! de-mons!! en-trails! gob-lins! ten-ta-cles!! ef-fi-gies! am-u-lets"
-  :place          | :romance => "bath!! dunes! bou-doir!! hay-loft! sau-na! bed-cham-ber!! ga-ze-bo! shrub-ber-y!"
+  :place          | :romance => "bath!! barn! bou-doir!! hay-loft! sau-na! bed-cham-ber!! ga-ze-bo! shrub-ber-y!"
   :place          | :crime   => "morgue!! jail! hide-out!! pris-on! gal-lows! un-der-world!! ar-se-nal!"
   :place          | :money   => "vault!! bank! pawn-shop!! race-track! pent-house! ca-si-no!! treas-ur-y!"
   :place          | :occult  => "crypt!! tomb! grave-yard!! dun-geon! a-byss! af-ter-life!! cat-a-comb!"
