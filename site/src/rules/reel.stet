@@ -34,8 +34,6 @@ pub fn Reel.new(lines: [List<Word>], starts_at: Int) -> Reel {
 
   var cues = List<Cue>(), time = starts_at
   for line, words in lines {
-    invariant cues.map(cue => cue.word) == lines[..line].flat_map(done => done)
-
     for at, word in words {
       invariant cues.map(cue => cue.word) == lines[..line].flat_map(done => done) + words[..at]
 
