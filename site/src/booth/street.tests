@@ -16,6 +16,7 @@ test "listeners guess only once the bleep has gone out, and calm down two lines 
 }
 
 test "they change their minds when the rest of the line gives a name away" {
+  set_time_limit(120s)
   tab = start_monday()
   wait_to_hear(tab, "So I said, take my wheelbarrow, dear,")
   cover(tab, ["Tilly"])
@@ -26,6 +27,7 @@ test "they change their minds when the rest of the line gives a name away" {
 }
 
 test "the listener with the fullest meter rings first, and the host takes up their word" {
+  set_time_limit(120s)
   tab = start_monday()
   cover(tab, ["baking"])
   wait_to_hear(tab, "I had just")

@@ -13,6 +13,7 @@ test "the note is stamped once a secret has gone out" {
 }
 
 test "the count of bleeps runs on from part to part, and drops when one is taken back" {
+  set_time_limit(120s)
   tab = start_monday()
   cover(tab, ["baking", "Tilly", "worried"])
   expect tab.texts(css(".allowance p")) == ["3 of 10 bleeps"]

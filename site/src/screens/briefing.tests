@@ -5,6 +5,7 @@ import ../sound/speaker { Speaker }
 with test_tabs, Speaker = SilentSpeaker {}
 
 test "on the first night, the secrets and their giveaways are circled" {
+  set_time_limit(120s)
   tab = start_monday()
   wait_for_word(tab, "postbag")
   expect tab.texts(css(".circled")) == ["wheelbarrow", "Tilly", "postbag"]

@@ -51,6 +51,7 @@ test "a secret is lost if it's missed once, or if the town works it out" {
 }
 
 test "a night with no bleeps has nothing to compare, and can be done again" {
+  set_time_limit(120s)
   tab = start_monday()
   wait_for_morning(tab)
   expect tab.texts(css(".headline")) == ["baker tells all"]

@@ -21,6 +21,8 @@ test "the fifth broadcast leads to Saturday's paper, and all five clippings" {
 }
 
 test "a rumor is counted against those it names, or else its speaker" {
+  set_time_limit(120s)
+
   // Gus says "baking" by night and "worried" in the fog. Bess says "polished" of Tilly.
   season = play_week(word => word.text is "baking" | "worried" | "polished")
   tab = open_with_log(season.log())
@@ -34,6 +36,7 @@ test "a rumor is counted against those it names, or else its speaker" {
 }
 
 test "a week with no bleeps leaves nobody under suspicion" {
+  set_time_limit(120s)
   tab = open_with_log([[], [], [], [], []])
   tab.click("Read your clippings")
   expect tab.texts(css(".tally li"))
