@@ -37,6 +37,8 @@ test "the listener with the fullest meter rings first, and the host takes up the
     it => tab.attribute(css(".theme-{it.obsession.name} [role=meter]"), "aria-valuenow") else ""
   )
   expect urges == ["4", "4", "4", "8"]
+  expect tab.count(css("[role=meter] [style*='20%']")) == 3
+  expect tab.count(css(".theme-occult [role=meter] [style*='40%']")) == 1
 
   expect becomes_true(30s, () => tab.is_visible("The town hears Nan Crake"))
   expect tab.texts(css(".caller p"))

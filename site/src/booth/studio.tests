@@ -42,3 +42,13 @@ test "a covered word's syllables reach the mast as it's bleeped" {
   x = tab.attribute(css(".tape .covered"), "x")?.to_float() else panic("there's no mark")
   expect 595.0 <= x < 618.0
 }
+
+test "the warning comes with the first bleep past the allowance" {
+  set_time_limit(120s)
+  tab = start_monday()
+  cover(tab, ["bell", "baking", "kitchen", "glazed", "buns", "Tilly", "tower"])
+  cover(tab, ["worried", "wheelbarrow", "clean"])
+  expect tab.is_visible("Go over, and the town fears the worst.")
+  cover(tab, ["postbag"])
+  expect tab.is_visible("11 of 10 bleeps") and tab.is_visible("Too many! The town fears the worst.")
+}
