@@ -61,8 +61,13 @@ button.primary:hover { background: #ffcb69 }
 
 /* The newspaper's table is printed straight on the paper. */
 .clipping :is(div:has(table), table, thead, tr, th, td) { background: none }
+.clipping tr { --row-background: transparent }
 .clipping :is(th, td) { height: auto; padding-block: 0.35rem; border-color: #241d1630 }
 .clipping thead th { color: var(--ink); font-weight: 700 }
+
+/* Its columns go by their words, so that a name wraps before anything is cut off. */
+.clipping table { width: 100%; min-width: 0; table-layout: auto }
+.clipping :is(th, td) { width: auto; min-width: 0; overflow-wrap: normal }
 
 @media (prefers-reduced-motion: reduce) {
   *, ::before, ::after { animation: none !important; transition: none !important }

@@ -14,9 +14,9 @@ pub view Reputations(reputations: [Reputation]) {
   })
 
   live columns = [
-    data_table.column("name", "Who", sortable: false, width: 110, cell_class: "wrap"),
-    data_table.column("scandal", "Suspected of", sortable: false, width: 110, cell_class: "wrap"),
-    data_table.column("rumors", "Rumors", sortable: false, width: 80, numeric: true),
+    data_table.column("name", "Who", sortable: false, cell_class: "wrap"),
+    data_table.column("scandal", "Suspected of", sortable: false, cell_class: "wrap"),
+    data_table.column("rumors", "Rumors", sortable: false, numeric: true),
   ]
   live table = data_table.table(@suspects, suspect => suspect.name, @columns, is_paged: false)
 

@@ -1,6 +1,6 @@
 import test_tabs { css }
 import ../playing { SilentSpeaker, open_with_log, wait_for_morning }
-import ../show/players { careful_week, play_week }
+import ../show/players { careful_week, frantic_week, play_week }
 import ../sound/speaker { Speaker }
 
 with test_tabs, Speaker = SilentSpeaker {}
@@ -33,6 +33,28 @@ test "a rumor is counted against those it names, or else its speaker" {
   tab.resize(360, 700)
   count = tab.bounding_box(css("td", text: "2"))
   expect count.x + count.width <= 345.0
+}
+
+test "no word in the table is cut off, and no name wraps where there's room" {
+  set_time_limit(120s)
+  tab = open_with_log(frantic_week().log())
+  tab.click("Read your clippings")
+
+  // These are the longest name and the longest scandal.
+  cells = tab.texts(css("tbody td, tbody th"))
+  expect cells.has("Winifred the headmistress") and cells.has("embezzlement")
+
+  for width in [1280, 768, 360, 320] {
+    tab.resize(width, 900)
+    expect not tab.overflows_horizontally(css("th, td, th *, td *"))
+
+    // The tally is as wide as the paper's column.
+    (table, column) = (tab.bounding_box(css("table")), tab.bounding_box(css(".tally")))
+    expect (table.x - column.x).abs() < 1.0 and (table.width - column.width).abs() < 1.0
+
+    // A row is about 36 high with one line, and 54 with two.
+    expect width < 768 or tab.bounding_boxes(css("tbody tr")).all(row => row.height < 45.0)
+  }
 }
 
 test "a week with no bleeps leaves nobody under suspicion" {
