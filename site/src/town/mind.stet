@@ -38,11 +38,7 @@ pub fn Mind.guess(self, gap: Gap, context: Context, terms: [Term]) -> Term? {
     guess.grammar == gap.grammar and guess.syllables == gap.syllables and terms.has(guess)
   }
 
-  claim if result is some(guess) {
-    every term in terms {
-      if term.fits(gap) { @appeal(term, context) <= @appeal(guess, context) }
-    }
-  }
+  claim if result is some(guess) { @likes_best(guess, context, terms) }
 
   // With all else equal, a listener never passes over what they suspect more.
   claim if result is some(guess) {
@@ -56,6 +52,15 @@ pub fn Mind.guess(self, gap: Gap, context: Context, terms: [Term]) -> Term? {
   }
 
   terms.filter(term => term.fits(gap)).max_by(term => @appeal(term, context))
+}
+
+// The guess is one of the terms, and no other of its grammar and length has more appeal.
+pub spec fn Mind.likes_best(self, guess: Term, context: Context, terms: [Term]) -> Bool {
+  terms.has(guess) and every term in terms {
+    if term.grammar == guess.grammar and term.syllables == guess.syllables {
+      @appeal(term, context) <= @appeal(guess, context)
+    }
+  }
 }
 
 fn Mind.appeal(self, term: Term, context: Context) -> Int {

@@ -22,10 +22,15 @@ pub data Rumor { teller: Listener, pieces: List<Piece> }
 // Fills each gap in turn. There has to be a term that fits each, as the scripts' tests make sure.
 pub fn retell(mind: Mind, line: [Heard], gossip: [Text], terms: [Term]) -> Rumor {
   claim result.teller == mind.listener and is_retelling(result, line)
+  claim is_chosen_by(mind, result.pieces, line, gossip, terms)
 
   var context = Context { sentence: line.filter_map(clear_text), gossip }
   var pieces = List<Piece>()
   for heard in line {
+    invariant context.sentence == line.filter_map(clear_text) + guessed_words(pieces)
+    invariant context.gossip == gossip
+    invariant is_chosen_by(mind, pieces, line, gossip, terms)
+
     source: Source = match heard.signal {
       :clear(text) => :heard(text)
       :bleep(gap) => :guessed(mind.guess(gap, context, terms) else panic("no word fits the gap"))
@@ -50,6 +55,30 @@ spec fn is_faithful(piece: Piece, heard: Heard) -> Bool {
       and term.grammar == gap.grammar
       and term.syllables == gap.syllables
   }
+}
+
+// Each guess is the one that this mind likes best. It goes by the words that were heard, its own
+// guesses earlier in the line, and the gossip.
+pub spec fn is_chosen_by(
+  mind: Mind,
+  pieces: [Piece],
+  line: [Heard],
+  gossip: [Text],
+  terms: [Term],
+) -> Bool {
+  every i, piece in pieces {
+    if piece.source is :guessed(guess) {
+      any context: Context {
+        context.sentence == line.filter_map(clear_text) + guessed_words(pieces[..i])
+          and context.gossip == gossip
+          and mind.likes_best(guess, context, terms)
+      }
+    }
+  }
+}
+
+spec fn guessed_words(pieces: [Piece]) -> [Text] {
+  pieces.flat_map(piece => if piece.source is :guessed(term) { [term.text] } else { [] })
 }
 
 fn clear_text(heard: Heard) -> Text? {

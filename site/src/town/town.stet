@@ -2,7 +2,7 @@
 import ../rules/heard { Heard }
 import ./listeners { Listener }
 import ./mind { Mind }
-import ./rumor { Rumor, is_retelling, retell }
+import ./rumor { Rumor, is_chosen_by, is_retelling, retell }
 import ./vocabulary { vocabulary }
 
 const phone_lines = 2
@@ -15,6 +15,9 @@ pub type Town {
   // What listeners have imagined since the phones were last answered.
   untold: List<Rumor> = [],
 }
+  // Each listener has one mind, which stays theirs.
+  claim @minds.size == Listener.all.size
+  claim every i, mind in @minds { mind.listener == Listener.all[i] }
 
 pub fn Town.new() -> Town {
   Town { minds: Listener.all.map(listener => Mind { listener }) }
@@ -25,10 +28,19 @@ pub fn Town.new() -> Town {
 pub fn Town.imagine(self, line: [Heard]) -> List<Rumor> {
   claim result.size == if any heard in line { heard.signal is :bleep(_) } { @minds.size } else { 0 }
   claim every rumor in result { is_retelling(rumor, line) }
+  claim every i, rumor in result { rumor.teller == Listener.all[i] }
+  claim every rumor in result { @is_tellers_choice(rumor, line) }
 
   if not line.any(heard => heard.signal is :bleep(_)) { return [] }
   gossip = @gossip()
   @minds.map(mind => retell(mind, line, gossip, vocabulary))
+}
+
+// The guesses were chosen by the teller's own mind, as it is in this town.
+pub spec fn Town.is_tellers_choice(self, rumor: Rumor, line: [Heard]) -> Bool {
+  any mind in @minds {
+    mind.listener == rumor.teller and is_chosen_by(mind, rumor.pieces, line, @gossip(), vocabulary)
+  }
 }
 
 // The words that the latest callers put in everyone's head.
@@ -42,6 +54,7 @@ pub fn Town.gossip(self) -> List<Text> {
 pub fn Town.hear(edit self, line: [Heard]) -> List<Rumor> {
   claim is_permutation(result, (old self).imagine(line))
   claim every rumor in result { is_retelling(rumor, line) }
+  claim every rumor in result { (old self).is_tellers_choice(rumor, line) }
 
   versions = @imagine(line)
   for i, version in versions {
