@@ -25,6 +25,8 @@ pub data Mind {
 pub data Context { sentence: List<Text> = [], gossip: List<Text> = [] }
 
 pub fn Mind.suspicion(self, topic: Topic) -> u8 {
+  claim if @raised_suspicions.is_empty() { result == first_suspicion(@listener, topic) }
+
   @raised_suspicions.get(topic) else first_suspicion(@listener, topic)
 }
 
@@ -85,11 +87,20 @@ fn Mind.nudge(self, term: Term, context: Context) -> Int {
 }
 
 pub fn Mind.remember(edit self, guess: Term) {
+  claim identical(self, Mind { ..old self, recent_guesses: @recent_guesses })
+
   @recent_guesses.push(guess.text)
   if @recent_guesses.size > remembered_guesses { _ = @recent_guesses.remove(0) }
 }
 
 pub fn Mind.hear_talk_of(edit self, topic: Topic) {
+  spec before = (old self).suspicion(topic)
+  claim identical(self, Mind { ..old self, raised_suspicions: @raised_suspicions })
+  claim @suspicion(topic) == max(before, min(before + 1, 4))
+  claim every other: Topic {
+    other == topic or @suspicion(other) == (old self).suspicion(other)
+  }
+
   suspicion = @suspicion(topic)
   if suspicion < most_from_hearsay { @raised_suspicions[topic] = suspicion + 1 }
 }

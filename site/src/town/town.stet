@@ -1,8 +1,9 @@
 // The listeners together: what they make of each line, who rings in, and how their gossip spreads.
 import ../rules/heard { Heard }
-import ./listeners { Listener }
+import ./listeners { Listener, first_suspicion }
 import ./mind { Mind }
 import ./rumor { Rumor, is_chosen_by, is_retelling, retell }
+import ./topics { Topic }
 import ./vocabulary { vocabulary }
 
 const phone_lines = 2
@@ -20,6 +21,12 @@ pub type Town {
   claim every i, mind in @minds { mind.listener == Listener.all[i] }
 
 pub fn Town.new() -> Town {
+  claim every mind in result.minds {
+    every topic: Topic {
+      mind.suspicion(topic) == first_suspicion(mind.listener, topic)
+    }
+  }
+
   Town { minds: Listener.all.map(listener => Mind { listener }) }
 }
 
@@ -55,6 +62,12 @@ pub fn Town.hear(edit self, line: [Heard]) -> List<Rumor> {
   claim is_permutation(result, (old self).imagine(line))
   claim every rumor in result { is_retelling(rumor, line) }
   claim every rumor in result { (old self).is_tellers_choice(rumor, line) }
+  claim @untold == old @untold + (old self).imagine(line)
+
+  // A guess doesn't feed the suspicion that chose it.
+  claim every i, mind in @minds {
+    identical(mind.raised_suspicions, (old @minds)[i].raised_suspicions)
+  }
 
   versions = @imagine(line)
   for i, version in versions {
@@ -76,11 +89,35 @@ fn Town.calls_from(self, listener: Listener) -> Int {
 
 // Puts the most worked-up listeners on the air, the keenest first, each with their best story.
 pub fn Town.take_calls(edit self) -> List<Rumor> {
+  // A caller tells only what they've imagined since the last calls.
+  claim every call in result { (old @untold).has(call) }
+  claim @untold.is_empty() and @calls == old @calls + result
+
+  // No suspicion ever falls, and one rises only if a caller brought it up.
+  claim is_swayed_only_by(old @minds, @minds, result)
+
   queue = Listener.all.sorted_by(listener => (-@urge_to_call(listener), @calls_from(listener)))
   calls = queue[..phone_lines].filter_map(caller => @best_story(caller))
   @untold.clear()
   for call in calls { @spread(call) }
   calls
+}
+
+spec fn is_swayed_only_by(before: [Mind], after: [Mind], calls: [Rumor]) -> Bool {
+  before.size == after.size and every i, mind in after {
+    every topic: Topic {
+      mind.suspicion(topic) == before[i].suspicion(topic)
+        or (mind.suspicion(topic) > before[i].suspicion(topic)
+          and any call in calls { brings_up(call, topic) })
+    }
+  }
+}
+
+spec fn brings_up(call: Rumor, topic: Topic) -> Bool {
+  match topic {
+    :theme(theme) => theme == call.teller.obsession
+    :person(person) => call.people().has(person)
+  }
 }
 
 fn Town.best_story(self, listener: Listener) -> Rumor? {
