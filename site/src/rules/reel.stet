@@ -27,15 +27,33 @@ pub type Reel {
   pub readonly now: Int = 0,
   pub readonly ends_at: Int,
 }
+  // Only a boxed word that has been spoken is ever covered.
+  claim every i in @covered {
+    0 <= i < @cues.size and @cues[i].word.grammar != :small and @cues[i].spoken_at <= @now
+  }
+
+pub spec fn Reel.words_of(self, line: Int) -> [Word] {
+  @cues.filter(cue => cue.line == line).map(cue => cue.word)
+}
 
 pub fn Reel.new(lines: [List<Word>], starts_at: Int) -> Reel {
   claim result.covered.size == 0
   claim result.cues.map(cue => cue.word) == lines.flat_map(words => words)
+  claim every line, words in lines { result.words_of(line) == words }
 
   var cues = List<Cue>(), time = starts_at
   for line, words in lines {
+    invariant every n in 0..lines.size {
+      cues.filter(cue => cue.line == n).map(cue => cue.word)
+        == if n < line { lines[n][..] } else { [] }
+    }
+
     for at, word in words {
       invariant cues.map(cue => cue.word) == lines[..line].flat_map(done => done) + words[..at]
+      invariant every n in 0..lines.size {
+        cues.filter(cue => cue.line == n).map(cue => cue.word)
+          == if n < line { lines[n][..] } else if n == line { words[..at] } else { [] }
+      }
 
       cues.push(Cue { word, line, spoken_at: time })
       time += speaking_time(word.syllables, word.marks.after)
@@ -49,9 +67,10 @@ pub fn Reel.spoken_count(self) -> Int { @cues.count(cue => cue.spoken_at <= @now
 pub fn Reel.aired_count(self) -> Int { @cues.count(cue => cue.airs_at() <= @now) }
 
 pub fn Reel.can_change(self, position: Int) -> Bool {
-  claim if result {
-    @cues[position].spoken_at <= @now < @cues[position].spoken_at + 7000
-  }
+  claim result
+    == (0 <= position < @cues.size
+      and @cues[position].word.grammar != :small
+      and @cues[position].spoken_at <= @now < @cues[position].spoken_at + 7000)
 
   cue = @cues.get(position) else return false
   cue.word.can_be_bleeped() and cue.spoken_at <= @now < cue.airs_at()
@@ -74,6 +93,14 @@ pub fn Reel.toggle(edit self, position: Int) {
 
 // The next word that can be bleeped, once it's close to the air.
 pub fn Reel.in_reach(self) -> Int? {
+  claim every i, cue in @cues {
+    if cue.word.grammar != :small and 0 < cue.spoken_at + 7000 - @now <= 1500 {
+      result is some(first) and first <= i
+    } else {
+      result != i
+    }
+  }
+
   @cues.find_where(cue => cue.word.can_be_bleeped() and @now < cue.airs_at() <= @now + reach)
 }
 
@@ -109,11 +136,21 @@ pub fn Reel.advance(edit self, elapsed: Size, is_held: Bool) {
 }
 
 pub fn Reel.said(self, position: Int) -> Said {
+  claim result.word == @cues[position].word and result.is_covered == @covered.has(position)
+
   Said { word: @cues[position].word, is_covered: @covered.has(position) }
 }
 
 // As much of a line as has gone out.
 pub fn Reel.aired_part(self, line: Int) -> List<Said> {
+  claim result
+    == range_list(0, @cues.size)
+      .filter(i => @cues[i].line == line and @cues[i].spoken_at + 7000 <= @now)
+      .map(i => Said { word: @cues[i].word, is_covered: @covered.has(i) })
+
+  // No word of a finished line is lost, added or moved.
+  claim if @has_aired(line) { result.map(said => said.word) == @words_of(line) }
+
   var part = List<Said>()
   for i, cue in @cues {
     if cue.line == line and cue.airs_at() <= @now { part.push(@said(i)) }
@@ -123,5 +160,7 @@ pub fn Reel.aired_part(self, line: Int) -> List<Said> {
 }
 
 pub fn Reel.has_aired(self, line: Int) -> Bool {
+  claim result == every cue in @cues { cue.line != line or cue.spoken_at + 7000 <= @now }
+
   @cues.all(cue => cue.line != line or cue.airs_at() <= @now)
 }
