@@ -126,6 +126,13 @@ pub fn Reel.advance(edit self, elapsed: Size, is_held: Bool) {
         or (is_held and cue.word.can_be_bleeped() and old @now < cue.spoken_at + 7000 <= @now))
   }
 
+  // A line that has gone out can't be changed afterward.
+  claim every line: Int {
+    if (old self).is_past(line) {
+      @is_past(line) and @gone_out(line) == (old self).gone_out(line)
+    }
+  }
+
   for i, cue in @cues {
     if is_held and cue.word.can_be_bleeped() and @now < cue.airs_at() <= @now + elapsed {
       _ = @covered.add(i)
@@ -133,6 +140,20 @@ pub fn Reel.advance(edit self, elapsed: Size, is_held: Bool) {
   }
 
   @now += elapsed
+  prove every line: Int {
+    if (old self).is_past(line) { @gone_out(line) == (old self).gone_out(line) }
+  } by {
+    past_line_is_fixed(old self, self, line)
+  }
+}
+
+proof fn past_line_is_fixed(before: Reel, after: Reel, line: Int) {
+  require before.cues == after.cues and before.now <= after.now and before.is_past(line)
+  require every i, cue in before.cues {
+    cue.line != line or before.covered.has(i) == after.covered.has(i)
+  }
+
+  claim after.gone_out(line) == before.gone_out(line)
 }
 
 pub fn Reel.said(self, position: Int) -> Said {
@@ -141,15 +162,19 @@ pub fn Reel.said(self, position: Int) -> Said {
   Said { word: @cues[position].word, is_covered: @covered.has(position) }
 }
 
+// The words of a line that were spoken at least seven seconds ago, each with its own cover.
+pub spec fn Reel.gone_out(self, line: Int) -> [Said] {
+  range_list(0, @cues.size)
+    .filter(i => @cues[i].line == line and @cues[i].spoken_at + 7000 <= @now)
+    .map(i => Said { word: @cues[i].word, is_covered: @covered.has(i) })
+}
+
 // As much of a line as has gone out.
 pub fn Reel.aired_part(self, line: Int) -> List<Said> {
-  claim result
-    == range_list(0, @cues.size)
-      .filter(i => @cues[i].line == line and @cues[i].spoken_at + 7000 <= @now)
-      .map(i => Said { word: @cues[i].word, is_covered: @covered.has(i) })
+  claim result == @gone_out(line)
 
   // No word of a finished line is lost, added or moved.
-  claim if @has_aired(line) { result.map(said => said.word) == @words_of(line) }
+  claim if @is_past(line) { result.map(said => said.word) == @words_of(line) }
 
   var part = List<Said>()
   for i, cue in @cues {
@@ -159,8 +184,12 @@ pub fn Reel.aired_part(self, line: Int) -> List<Said> {
   part
 }
 
+pub spec fn Reel.is_past(self, line: Int) -> Bool {
+  every cue in @cues { cue.line != line or cue.spoken_at + 7000 <= @now }
+}
+
 pub fn Reel.has_aired(self, line: Int) -> Bool {
-  claim result == every cue in @cues { cue.line != line or cue.spoken_at + 7000 <= @now }
+  claim result == @is_past(line)
 
   @cues.all(cue => cue.line != line or cue.airs_at() <= @now)
 }

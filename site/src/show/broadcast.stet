@@ -6,7 +6,7 @@ import ../rules/reel { Reel, delay, speaking_time }
 import ../rules/words { Word }
 import ../story/episode { Episode }
 import ../town/listeners { Listener }
-import ../town/rumor { Rumor }
+import ../town/rumor { Rumor, is_retelling }
 import ../town/topics { Person }
 import ../town/town { Town }
 import ./calls { Call, schedule }
@@ -35,8 +35,22 @@ pub type Broadcast {
   // The host follows each caller's lead only once a night.
   followed: List<Listener> = [],
 }
+  // The tape holds this part's lines, and the latest stories are those that have gone out.
+  claim every n, line in @lines { @reel.words_of(n) == line.words }
+  claim 0 <= @lines_aired <= min(@lines.size, @stories.size)
+  claim every n in 0..@lines_aired {
+    story = @stories[@stories.size - @lines_aired + n]
+    @reel.is_past(n) and story.said == @reel.gone_out(n) and story.speaker == @lines[n].speaker
+  }
+
+  // Every version of a story is a retelling of that same line, as it aired.
+  claim every story in @stories {
+    every version in story.versions { is_retelling(version, air(story.said)) }
+  }
 
 pub fn Broadcast.new(episode: Episode, town: Town) -> Broadcast {
+  claim identical(result.town, town) and result.reel.covered.is_empty()
+
   var lines = lines_for(episode, 0, none)
   if town.calls.last() is some(call) { lines.insert(0, recap(call)) }
   Broadcast { episode, town, reel: Reel(lines.map(line => line.words), 0), lines }
@@ -46,8 +60,24 @@ pub fn Broadcast.is_over(self) -> Bool {
   @part == @episode.parts.size and @reel.now >= @reel.ends_at
 }
 
-pub fn Broadcast.toggle(edit self, position: Int) { @reel.toggle(position) }
-pub fn Broadcast.press(edit self) { @reel.press() }
+pub fn Broadcast.toggle(edit self, position: Int) {
+  claim identical(self, Broadcast { ..old self, reel: @reel })
+  claim every i: Int {
+    (@reel.covered.has(i) != (old @reel).covered.has(i))
+      == (i == position and (old @reel).can_change(i))
+  }
+
+  @reel.toggle(position)
+}
+
+pub fn Broadcast.press(edit self) {
+  claim identical(self, Broadcast { ..old self, reel: @reel })
+  claim every i: Int {
+    @reel.covered.has(i) == ((old @reel).covered.has(i) or (old @reel).in_reach() == i)
+  }
+
+  @reel.press()
+}
 
 // Runs the show on, as far as the start of the next part, and returns what went out meanwhile.
 pub fn Broadcast.advance(edit self, elapsed: Size, is_held: Bool) -> List<Output> {
@@ -84,6 +114,12 @@ fn Broadcast.outputs_since(self, before: Int) -> List<Output> {
 }
 
 fn Broadcast.finish_line(edit self) {
+  proved require @lines_aired < @lines.size and @reel.is_past(@lines_aired)
+  claim @stories.last() is some(story)
+    and @stories == old @stories + [story]
+    and story.said.map(said => said.word) == @lines[old @lines_aired].words
+    and is_permutation(story.versions, (old @town).imagine(air(story.said)))
+
   said = @reel.aired_part(@lines_aired)
   versions = @town.hear(air(said))
   @stories.push(Story { speaker: @lines[@lines_aired].speaker, said, versions })
