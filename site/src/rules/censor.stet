@@ -21,6 +21,14 @@ pub fn air(line: [Said]) -> List<Heard> {
 }
 
 pub fn air_word(said: Said) -> Heard {
+  claim result.marks == said.word.marks
+  claim result.signal
+    == if said.is_covered {
+      :bleep(Gap { grammar: said.word.grammar, syllables: said.word.syllables })
+    } else {
+      :clear(said.word.text)
+    }
+
   word = said.word
   Heard {
     signal: if said.is_covered { :bleep(word.gap()) } else { :clear(word.text) },

@@ -32,6 +32,9 @@ pub type Reel {
     0 <= i < @cues.size and @cues[i].word.grammar != :small and @cues[i].spoken_at <= @now
   }
 
+  // The tape doesn't end with a word still in the delay.
+  claim every cue in @cues { cue.spoken_at + 7000 <= @ends_at }
+
 pub spec fn Reel.words_of(self, line: Int) -> [Word] {
   @cues.filter(cue => cue.line == line).map(cue => cue.word)
 }
@@ -154,6 +157,13 @@ proof fn past_line_is_fixed(before: Reel, after: Reel, line: Int) {
   }
 
   claim after.gone_out(line) == before.gone_out(line)
+
+  positions = range_list(0, before.cues.size)
+  filter_same(
+    positions,
+    i => before.cues[i].line == line and before.cues[i].spoken_at + 7000 <= before.now,
+    i => after.cues[i].line == line and after.cues[i].spoken_at + 7000 <= after.now,
+  )
 }
 
 pub fn Reel.said(self, position: Int) -> Said {

@@ -8,7 +8,7 @@ pub type Stake = harmless | secret(Int) | giveaway | confession
 pub data Word {
   text: Text,
   grammar: Grammar,
-  syllables: Int,
+  syllables: Size,
   marks: Marks = Marks {},
   stake: Stake = :harmless,
 }

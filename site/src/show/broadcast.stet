@@ -81,6 +81,17 @@ pub fn Broadcast.press(edit self) {
 
 // Runs the show on, as far as the start of the next part, and returns what went out meanwhile.
 pub fn Broadcast.advance(edit self, elapsed: Size, is_held: Bool) -> List<Output> {
+  spec tape = old @reel
+
+  // Each word is played once, when its seven seconds are up. It's a bleep just if the player had
+  // covered it, or it's boxed and the button is down.
+  claim studio_words(result) == due(tape, tape.now, tape.now + elapsed).map(i => air_word(Said {
+    word: tape.cues[i].word,
+    is_covered: tape.covered.has(i) or (is_held and tape.cues[i].word.grammar != :small),
+  }))
+
+  claim @stories.size >= old @stories.size and @stories[..old @stories.size] == old @stories
+
   before = @reel.now
   @reel.advance(elapsed, is_held)
   var outputs = @outputs_since(before)
@@ -93,11 +104,27 @@ pub fn Broadcast.advance(edit self, elapsed: Size, is_held: Bool) -> List<Output
   outputs
 }
 
+spec fn studio_words(outputs: [Output]) -> [Heard] {
+  outputs.flat_map(output => if output is :speech(:studio(_), heard) { [heard] } else { [] })
+}
+
+// The positions of the words that reach the air after `from`, and no later than `to`.
+spec fn due(tape: Reel, from: Int, to: Int) -> [Int] {
+  range_list(0, tape.cues.size).filter(i => from < tape.cues[i].spoken_at + 7000 <= to)
+}
+
 fn Broadcast.outputs_since(self, before: Int) -> List<Output> {
+  claim studio_words(result) == due(@reel, before, @reel.now)
+    .map(i => air_word(Said { word: @reel.cues[i].word, is_covered: @reel.covered.has(i) }))
+
   var outputs = List<Output>()
   for call in @calls {
+    invariant studio_words(outputs).is_empty()
+
     if before < call.rings_at <= @reel.now { outputs.push(:ring) }
     for (time, word) in call.words {
+      invariant studio_words(outputs).is_empty()
+
       if before < time <= @reel.now {
         outputs.push(:speech(:phone(call.rumor.teller), air_word(Said { word })))
       }
@@ -105,6 +132,11 @@ fn Broadcast.outputs_since(self, before: Int) -> List<Output> {
   }
 
   for position, cue in @reel.cues {
+    invariant studio_words(outputs)
+      == range_list(0, position)
+        .filter(i => before < @reel.cues[i].spoken_at + 7000 <= @reel.now)
+        .map(i => air_word(Said { word: @reel.cues[i].word, is_covered: @reel.covered.has(i) }))
+
     if before < cue.airs_at() <= @reel.now {
       outputs.push(:speech(:studio(@lines[cue.line].speaker), air_word(@reel.said(position))))
     }
@@ -127,6 +159,10 @@ fn Broadcast.finish_line(edit self) {
 }
 
 fn Broadcast.start_next_part(edit self) {
+  // No line is dropped when the tape is changed.
+  proved require @lines_aired == @lines.size
+  claim @reel.covered.is_empty()
+
   turn = @town.calls.size / 2
   rumors = @town.take_calls()
   lead = copy rumors.first_where(rumor => not @followed.has(rumor.teller))
