@@ -43,6 +43,18 @@ pub fn Reel.new(lines: [List<Word>], starts_at: Int) -> Reel {
   claim result.covered.size == 0
   claim result.cues.map(cue => cue.word) == lines.flat_map(words => words)
   claim every line, words in lines { result.words_of(line) == words }
+  claim every cue in result.cues { 0 <= cue.line < lines.size }
+
+  // The pace gives away only a word's length and its punctuation.
+  claim every i, cue in result.cues {
+    cue.spoken_at
+      == if i == 0 {
+        starts_at
+      } else {
+        last = result.cues[i - 1]
+        last.spoken_at + speaking_time(last.word.syllables, last.word.marks.after)
+      }
+  }
 
   var cues = List<Cue>(), time = starts_at
   for line, words in lines {

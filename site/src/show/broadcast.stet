@@ -12,6 +12,8 @@ import ../town/town { Town }
 import ./calls { Call, schedule }
 import ./interview { Line, lines_for, recap }
 
+part secrecy
+
 // A guess stays on a listener's face for this many lines.
 const lines_in_mind = 2
 
@@ -37,6 +39,7 @@ pub type Broadcast {
 }
   // The tape holds this part's lines, and the latest stories are those that have gone out.
   claim every n, line in @lines { @reel.words_of(n) == line.words }
+  claim every cue in @reel.cues { 0 <= cue.line < @lines.size }
   claim 0 <= @lines_aired <= min(@lines.size, @stories.size)
   claim every n in 0..@lines_aired {
     story = @stories[@stories.size - @lines_aired + n]
@@ -92,10 +95,21 @@ pub fn Broadcast.advance(edit self, elapsed: Size, is_held: Bool) -> List<Output
 
   claim @stories.size >= old @stories.size and @stories[..old @stories.size] == old @stories
 
+  // All that happens to the town is that it hears the new lines as they aired, and rings in at the
+  // end of a part.
+  claim after_stories(old @town, @stories[old @stories.size..]) is some(town)
+    and identical(some(@town), if @part == old @part { some(town) } else { after_calls(town) })
+
   before = @reel.now
   @reel.advance(elapsed, is_held)
   var outputs = @outputs_since(before)
-  while @lines_aired < @lines.size and @reel.has_aired(@lines_aired) { @finish_line() }
+  while @lines_aired < @lines.size and @reel.has_aired(@lines_aired) {
+    invariant @stories.size >= old @stories.size and @stories[..old @stories.size] == old @stories
+    invariant identical(some(@town), after_stories(old @town, @stories[old @stories.size..]))
+
+    @finish_line()
+  }
+
   if @reel.now >= @reel.ends_at and not @is_over() {
     @start_next_part()
     outputs.push(if @calls.is_empty() { :music } else { :ring })
@@ -113,32 +127,49 @@ spec fn due(tape: Reel, from: Int, to: Int) -> [Int] {
   range_list(0, tape.cues.size).filter(i => from < tape.cues[i].spoken_at + 7000 <= to)
 }
 
+spec fn Broadcast.speech_at(self, position: Int) -> Output {
+  cue = @reel.cues[position]
+  said = Said { word: cue.word, is_covered: @reel.covered.has(position) }
+  :speech(:studio(@lines[cue.line].speaker), air_word(said))
+}
+
 fn Broadcast.outputs_since(self, before: Int) -> List<Output> {
   claim studio_words(result) == due(@reel, before, @reel.now)
     .map(i => air_word(Said { word: @reel.cues[i].word, is_covered: @reel.covered.has(i) }))
+  claim result
+    == phone_outputs(@calls, before, @reel.now)
+      + due(@reel, before, @reel.now).map(i => @speech_at(i))
 
-  var outputs = List<Output>()
-  for call in @calls {
-    invariant studio_words(outputs).is_empty()
-
-    if before < call.rings_at <= @reel.now { outputs.push(:ring) }
-    for (time, word) in call.words {
-      invariant studio_words(outputs).is_empty()
-
-      if before < time <= @reel.now {
-        outputs.push(:speech(:phone(call.rumor.teller), air_word(Said { word })))
-      }
-    }
-  }
-
+  var outputs = phone_outputs(@calls, before, @reel.now)
   for position, cue in @reel.cues {
     invariant studio_words(outputs)
       == range_list(0, position)
         .filter(i => before < @reel.cues[i].spoken_at + 7000 <= @reel.now)
         .map(i => air_word(Said { word: @reel.cues[i].word, is_covered: @reel.covered.has(i) }))
+    invariant outputs
+      == phone_outputs(@calls, before, @reel.now)
+        + range_list(0, position)
+          .filter(i => before < @reel.cues[i].spoken_at + 7000 <= @reel.now)
+          .map(i => @speech_at(i))
 
     if before < cue.airs_at() <= @reel.now {
       outputs.push(:speech(:studio(@lines[cue.line].speaker), air_word(@reel.said(position))))
+    }
+  }
+
+  outputs
+}
+
+fn phone_outputs(calls: [Call], before: Int, now: Int) -> List<Output> {
+  claim studio_words(result).is_empty()
+
+  var outputs = List<Output>()
+  for call in calls {
+    if before < call.rings_at <= now { outputs.push(:ring) }
+    for (time, word) in call.words {
+      if before < time <= now {
+        outputs.push(:speech(:phone(call.rumor.teller), air_word(Said { word })))
+      }
     }
   }
 
@@ -152,6 +183,18 @@ fn Broadcast.finish_line(edit self) {
     and story.said.map(said => said.word) == @lines[old @lines_aired].words
     and is_permutation(story.versions, (old @town).imagine(air(story.said)))
 
+  // The town hears that line as it aired, and is told nothing else.
+  claim @stories.last() is some(story)
+    and identical(some((@town, story.versions)), after_hearing(old @town, air(story.said)))
+  claim identical(self, Broadcast {
+    ..old self,
+    town: @town,
+    stories: @stories,
+    lines_aired: @lines_aired,
+  })
+
+  claim @lines_aired == old @lines_aired + 1
+
   said = @reel.aired_part(@lines_aired)
   versions = @town.hear(air(said))
   @stories.push(Story { speaker: @lines[@lines_aired].speaker, said, versions })
@@ -162,6 +205,8 @@ fn Broadcast.start_next_part(edit self) {
   // No line is dropped when the tape is changed.
   proved require @lines_aired == @lines.size
   claim @reel.covered.is_empty()
+  claim identical(some(@town), after_calls(old @town))
+  claim @part == old @part + 1 and @stories == old @stories
 
   turn = @town.calls.size / 2
   rumors = @town.take_calls()
