@@ -65,6 +65,7 @@ pub fn Broadcast.is_over(self) -> Bool {
 
 pub fn Broadcast.toggle(edit self, position: Int) {
   claim identical(self, Broadcast { ..old self, reel: @reel })
+  claim @reel.cues == old @reel.cues and @reel.now == old @reel.now
   claim every i: Int {
     (@reel.covered.has(i) != (old @reel).covered.has(i))
       == (i == position and (old @reel).can_change(i))
@@ -75,6 +76,7 @@ pub fn Broadcast.toggle(edit self, position: Int) {
 
 pub fn Broadcast.press(edit self) {
   claim identical(self, Broadcast { ..old self, reel: @reel })
+  claim @reel.cues == old @reel.cues and @reel.now == old @reel.now
   claim every i: Int {
     @reel.covered.has(i) == ((old @reel).covered.has(i) or (old @reel).in_reach() == i)
   }
@@ -92,6 +94,17 @@ pub fn Broadcast.advance(edit self, elapsed: Size, is_held: Bool) -> List<Output
     word: tape.cues[i].word,
     is_covered: tape.covered.has(i) or (is_held and tape.cues[i].word.grammar != :small),
   }))
+
+  // Until the tape is changed, it keeps its words and covers, and gains only those that were held.
+  claim if @part == old @part {
+    @reel.cues == tape.cues and @reel.now == tape.now + elapsed and every i, cue in tape.cues {
+      @reel.covered.has(i)
+        == (tape.covered.has(i)
+          or (is_held
+            and cue.word.grammar != :small
+            and tape.now < cue.spoken_at + 7000 <= @reel.now))
+    }
+  }
 
   claim @stories.size >= old @stories.size and @stories[..old @stories.size] == old @stories
 
@@ -242,6 +255,15 @@ pub fn Broadcast.line_on_air(self) -> (Person, List<Heard>)? {
 // What each listener makes of the latest bleeps. They guess as soon as they hear one, and may
 // change their minds as the rest of the line arrives.
 pub fn Broadcast.thoughts(self) -> List<Rumor> {
+  spec line = air(@reel.aired_part(@lines_aired))
+  claim if any heard in line { heard.signal is :bleep(_) } {
+    result.map(rumor => rumor.teller) == Listener.all and every rumor in result {
+      is_retelling(rumor, line) and @town.is_tellers_choice(rumor, line)
+    }
+  } else {
+    result.is_empty() or any story in @stories { story.versions == result }
+  }
+
   so_far = @town.imagine(air(@reel.aired_part(@lines_aired)))
   if not so_far.is_empty() { return so_far }
   @stories[max(0, @stories.size - lines_in_mind)..].last_where(

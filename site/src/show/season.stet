@@ -10,10 +10,15 @@ pub type Season { pub readonly reports: List<Report> = [], town: Town }
 pub fn Season.new() -> Season { Season { town: Town() } }
 
 pub fn Season.next_broadcast(self) -> Broadcast? {
+  claim if result is some(show) { identical(show.town, @town) }
+
   Broadcast(try episodes.get(@reports.size), @town)
 }
 
 pub fn Season.record(edit self, show: Broadcast) {
+  claim identical(@town, show.town)
+  claim @reports == old @reports + [Report { episode: show.episode, stories: show.stories }]
+
   @reports.push(Report(show))
   @town = show.town
 }
