@@ -1,5 +1,7 @@
 // Some ways to play the whole week, for other tests to share.
+import random { Rng }
 import ../rules/words { Word }
+import ./broadcast { Broadcast, Output }
 import ./season { Season }
 
 pub fn play_week(covers: fn(Word) -> Bool) -> Season {
@@ -15,3 +17,46 @@ pub fn idle_week() -> Season { play_week(_ => false) }
 pub fn frantic_week() -> Season { play_week(_ => true) }
 pub fn literal_week() -> Season { play_week(word => word.stake is :secret(_)) }
 pub fn careful_week() -> Season { play_week(word => word.stake is :secret(_) | :giveaway) }
+
+pub type Move = wait(Size) | hold(Size) | tap | click(Int)
+
+pub fn make_move(edit show: Broadcast, move: Move) -> List<Output> {
+  match move {
+    :wait(time) => return show.advance(time, false)
+    :hold(time) => return show.advance(time, true)
+    :tap => show.press()
+    :click(position) => show.toggle(position)
+  }
+
+  []
+}
+
+// Plays a show to its end as a person might, and returns each move with what the radio played.
+pub fn play_live(edit show: Broadcast, edit rng: Rng) -> List<(Move, List<Output>)> {
+  // On some nights the player is frantic, and on others hardly stirs.
+  calm = [8, 20, 150][rng.below(3)]
+  var history = List<(Move, List<Output>)>()
+  while not show.is_over() {
+    move = draw_move(show, calm, edit rng)
+    history.push((move, make_move(edit show, move)))
+  }
+
+  history
+}
+
+fn draw_move(show: Broadcast, calm: Int, edit rng: Rng) -> Move {
+  match rng.below(calm) {
+    0 => :tap
+    1 => :hold(rng.below(1500))
+
+    // This may be too early or too late, or land on a word with no box.
+    2 | 3 => :click(show.reel.spoken_count() + 2 - rng.below(22))
+
+    // A change of mind about the last covered word.
+    4 => :click(
+      List.filled_by(show.reel.cues.size, i => Int(i)).last_where(i => show.reel.covered.has(i))
+        else 0
+    )
+    else => :wait(rng.below(1000))
+  }
+}

@@ -1,7 +1,11 @@
+import random
 import ../rules/words { Word, parse_line }
 import ../story/episode { Part }
+import ./broadcast { Output }
 import ./report { Verdict }
-import ./players { careful_week, frantic_week, idle_week, literal_week, play_week }
+import ./players {
+  careful_week, frantic_week, idle_week, literal_week, make_move, play_live, play_week,
+}
 
 test "with no bleeps, every secret gets out and nobody is slandered" {
   season = idle_week()
@@ -37,6 +41,53 @@ test "Tilly is sacked if she's found out, and then isn't heard owning up" {
 test "a week is rebuilt exactly from its log" {
   season = careful_week()
   expect replay(season.log()) == season
+}
+
+// The positions of the bleeps among the interview's words, as someone at a radio would count them.
+fn bleeps_heard(outputs: [Output]) -> List<Int> {
+  var bleeps = List<Int>(), position = 0
+  for output in outputs {
+    :speech(:studio(_), heard) = output else continue
+    if heard.signal is :bleep(_) { bleeps.push(position) }
+    position += 1
+  }
+
+  bleeps
+}
+
+test "a week that was played live is rebuilt exactly from its log, up to any night" (seed: u32) {
+  set_time_limit(120s)
+  var rng = random.new(seed), season = Season(), heard = List<List<Int>>()
+  for _ in 0..5 {
+    var show = season.next_broadcast() else panic("the week is too short")
+    history = play_live(edit show, edit rng)
+    season.record(show)
+    heard.push(bleeps_heard(history.flat_map(((_, outputs)) => outputs)))
+
+    expect season.log() == heard
+    expect replay(heard) == season
+  }
+}
+
+test "the live player covers words in every way, and takes some back" {
+  start = Season().next_broadcast() else panic("no broadcast")
+  var rng = random.new(1), changes = Set<Text>()
+  for _ in 0..5 {
+    var played = copy start, show = copy start
+    for (move, _) in play_live(edit played, edit rng) {
+      before = show.bleeps_used()
+      _ = make_move(edit show, move)
+      if show.bleeps_used() == before { continue }
+      _ = changes.add(match move {
+        :wait(_) => "wait"
+        :hold(_) => "hold"
+        :tap => "tap"
+        :click(_) => if show.bleeps_used() > before { "cover" } else { "uncover" }
+      })
+    }
+  }
+
+  expect changes == Set.of<Text>(["hold", "tap", "cover", "uncover"])
 }
 
 test "any log can be replayed, and never gives more than five nights" (log: List<List<u8>>) {
