@@ -50,3 +50,20 @@ test "a listener tires of a word, but not of a name" {
   expect guess_of(hobb, :noun, 1).text == "gun"
   expect guess_of(hobb, :name, 1).text == "Maud"
 }
+
+test "a word is fresh again after 24 other guesses" {
+  var hobb = Mind { listener: :hobb }
+  hobb.remember(guess_of(hobb, :noun, 1))
+  for _ in 0..23 { hobb.remember(guess_of(hobb, :name, 1)) }
+  expect guess_of(hobb, :noun, 1).text == "gun"
+  hobb.remember(guess_of(hobb, :name, 1))
+  expect guess_of(hobb, :noun, 1).text == "corpse"
+}
+
+test "a bored listener takes up another's word only if the sentence points that way too" {
+  var pym = Mind { listener: :pym, recent_guesses: ["bath", "barn"] }
+  for _ in 0..2 { pym.hear_talk_of(:theme(:occult)) }
+  (word, guess) = each(("noon", "bath"), ("midnight", "crypt"))
+  context = Context { sentence: [word], gossip: ["crypt"] }
+  expect guess_of(pym, :place, 1, context: context).text == guess
+}

@@ -58,3 +58,39 @@ test "a name that callers keep repeating spreads to other listeners" {
 
   expect town.imagine(question)[3].text() == "Was it Otto?"
 }
+
+test "a call makes everyone more suspicious of the caller's obsession, and of whoever it names" {
+  var town = Town()
+  _ = town.hear(bleeped("I paid name:Til-ly in the dark."))
+  expect town.take_calls().map(call => (call.teller, call.worst_guess().text))
+    == [(:hobb, "Otto"), (:farthing, "Desmond")]
+
+  // Pet ideas are too strong already for talk to add to them.
+  expect town.minds.map(mind => mind.suspicion(:theme(:crime))) == [3, 7, 3, 3]
+  expect town.minds.map(mind => mind.suspicion(:person(:desmond))) == [3, 3, 5, 3]
+  expect town.minds.map(mind => mind.suspicion(:theme(:occult))) == [2, 2, 2, 7]
+}
+
+test "each listener tires of their own guesses" {
+  var town = Town()
+  line = bleeped("It was the noun:bell.")
+  _ = town.hear(line)
+  expect town.imagine(line).map(rumor => rumor.worst_guess().text)
+    == ["fling", "gun", "yacht", "ghost"]
+}
+
+test "the gossip is that of the last four calls" {
+  var town = Town()
+  for word in ["noun:bell", "place:shed", "plural:buns"] {
+    _ = town.hear(bleeped("I paid for the {word} in the dark."))
+    _ = town.take_calls()
+  }
+
+  expect town.gossip() == ["morgue", "vault", "thugs", "bribes"]
+}
+
+test "the word that a rumor is known by is its most scandalous guess" {
+  rumor = Town().imagine(bleeped("So name:Til-ly past:cracked it for name:Gus."))[0]
+  expect rumor.guesses().map(term => term.text) == ["Crispin", "kissed", "Finch"]
+  expect rumor.worst_guess().text == "kissed"
+}
