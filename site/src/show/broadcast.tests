@@ -1,7 +1,9 @@
+import random
 import ../rules/heard { transcript }
 import ../story/monday { monday }
 import ../story/tuesday { tuesday }
 import ../story/week { episodes }
+import ./players { play_live }
 
 fn played(episode: Episode, covered: [Str]) -> Broadcast {
   var show = Broadcast(episode, Town())
@@ -82,4 +84,22 @@ test "whatever the player does, the radio plays what the transcript says" (
   })
 
   expect played_words == air(show.said_so_far())
+}
+
+test "each caller rings, and then says their opener and their whole rumor in their own voice" (
+  seed: u32,
+) {
+  var rng = random.new(seed), show = Broadcast(episodes[seed % 5], Town())
+  var calls = List<List<(Listener, Heard)>>()
+  for output in play_live(edit show, edit rng).flat_map(((_, outputs)) => outputs) {
+    if output is :ring { calls.push([]) }
+    if output is :speech(:phone(caller), heard) { calls[calls.size - 1].push((caller, heard)) }
+  }
+
+  expect calls.size == show.town.calls.size
+  for i, rumor in show.town.calls {
+    opener = schedule([rumor], i / 2)[0].opener
+    expect transcript(calls[i].map(((_, heard)) => heard)) == "{opener} {rumor.text()}"
+    expect calls[i].all(((caller, _)) => caller == rumor.teller)
+  }
 }
