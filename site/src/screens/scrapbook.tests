@@ -1,6 +1,9 @@
+import random
 import test_tabs { css }
 import ../playing { SilentSpeaker, open_with_log, wait_for_morning }
-import ../show/players { careful_week, frantic_week, play_week }
+import ../rules/heard { Heard, transcript }
+import ../show/players { careful_week, frantic_week, play_live, play_week }
+import ../show/season { Season }
 import ../sound/speaker { Speaker }
 
 with test_tabs, Speaker = SilentSpeaker {}
@@ -18,6 +21,32 @@ test "the fifth broadcast leads to Saturday's paper, and all five clippings" {
   expect tab.texts(css(".tally li"))[2] == "{tab.count(css(".believed"))} rumors started"
   expect tab.texts(css(".pasted .standfirst")).map(text => text[..3])
     == ["Mon", "Tue", "Wed", "Thu", "Fri"]
+}
+
+test "a saved week's clippings print what the radio played, and what the town believed then" {
+  set_time_limit(120s)
+  var rng = random.new(1), season = Season(), played = List<Heard>()
+  for _ in 0..5 {
+    var show = season.next_broadcast() else panic("the week is too short")
+    for output in play_live(edit show, edit rng).flat_map(((_, outputs)) => outputs) {
+      if output is :speech(:studio(_), heard) { played.push(heard) }
+    }
+
+    season.record(show)
+  }
+
+  tab = open_with_log(season.log())
+  tab.click("Read your clippings")
+  for night in 1..=5 { tab.click(css(":nth-child({night} of .pasted) summary")) }
+
+  // Each line begins with its speaker's name.
+  printed = tab.texts(css(".as-aired")).map(line => "{line.cut_text(": ").1 else ""}")
+  expect printed.join(" ") == transcript(played)
+
+  beliefs = season.reports.flat_map(report => report.beliefs())
+  expect beliefs.size > 20
+  expect tab.texts(css(".believed"))
+    == beliefs.map(it => "{it.rumor.text()} — {it.rumor.teller.label}")
 }
 
 test "a rumor is counted against those it names, or else its speaker" {

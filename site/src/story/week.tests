@@ -1,3 +1,5 @@
+import ../rules/censor { Said, air }
+import ../rules/heard { Grammar, transcript }
 import ../rules/words { Word, estimate_syllables, parse_line }
 import ../town/topics { Person, Theme, Topic }
 import ../town/vocabulary { vocabulary }
@@ -6,7 +8,7 @@ fn planned_lines(episode: Episode) -> List<Text> {
   episode.parts.flat_map(part => [part.question] + part.answer)
 }
 
-fn every_line() -> List<List<Word>> {
+fn every_script_line() -> List<Text> {
   var lines = List<Text>()
   for episode in episodes {
     lines.extend(planned_lines(episode))
@@ -15,11 +17,25 @@ fn every_line() -> List<List<Word>> {
     }
   }
 
-  lines.map(line => parse_line(line))
+  lines
 }
+
+fn every_line() -> List<List<Word>> { every_script_line().map(line => parse_line(line)) }
 
 fn tagged_words() -> List<Word> {
   every_line().flat_map(line => line.filter(word => word.can_be_bleeped()))
+}
+
+test "with nothing covered, every line airs just as it's written, less its labels" {
+  for line in every_script_line() {
+    var plain = " {line}"
+    for grammar in Grammar.all { plain = plain.replace(" {grammar.name}:", " ") }
+    for label in ["-", "#1", "#2", "#3", "#clue", "#confession"] {
+      plain = plain.replace(label, "")
+    }
+
+    expect transcript(air(parse_line(line).map(word => Said { word }))) == plain.trim()
+  }
 }
 
 test "whatever is bleeped, there are several names that fit, or a word for every theme" {
