@@ -52,7 +52,12 @@ pub fn twins_think_alike(one: Broadcast, other: Broadcast) -> Bool {
   claim result
 
   proof lines_air_alike(one.reel, other.reel, one.lines_aired)
-  one.thoughts() == other.thoughts()
+  heard = air(one.reel.aired_part(one.lines_aired))
+  twin_heard = air(other.reel.aired_part(other.lines_aired))
+  prove heard == twin_heard
+  prove one.stories.size == other.stories.size
+  prove every i, story in one.stories { other.stories[i].versions == story.versions }
+  heard == twin_heard and one.thoughts() == other.thoughts()
 }
 
 pub fn twins_play_alike(one: Broadcast, other: Broadcast, since: Int) -> Bool {
@@ -76,6 +81,8 @@ pub fn twins_hear_alike(edit one: Broadcast, edit other: Broadcast) {
   proof lines_air_alike(one.reel, other.reel, one.lines_aired)
   one.finish_line()
   other.finish_line()
+  prove air(one.stories[one.stories.size - 1].said)
+    == air(other.stories[other.stories.size - 1].said)
 }
 
 // A claim can't call what edits the town, so broadcast.stet's claims call these. To a proof, their

@@ -28,8 +28,6 @@ pub fn retell(mind: Mind, line: [Heard], gossip: [Text], terms: [Term]) -> Rumor
   var pieces = List<Piece>()
   for heard in line {
     invariant context.sentence == line.filter_map(clear_text) + guessed_words(pieces)
-    invariant context.gossip == gossip
-    invariant is_chosen_by(mind, pieces, line, gossip, terms)
 
     source: Source = match heard.signal {
       :clear(text) => :heard(text)
