@@ -30,32 +30,71 @@ after each night, and a reload in the middle of a show starts that night again.
 
 ## The rules that it keeps
 
-**Listeners never have access to a bleeped word.** It's proved that swapping the covered words for any
-others of the same grammar and length leaves the aired line exactly the same (`rules/censor.stet`).
-That the listeners and the voices are given nothing but aired lines is only tested: two scripts with
-different words under the bleeps leave the town in the same state. A listener can still guess right.
+The proofs are about calls that return, and don't rule out a panic. None says what a view draws, or
+that the page hands the player's clicks to the show. Page tests check those.
 
-**Each guess fits the gap's grammar and syllable count.** It's proved that every listener's version of
-a line repeats the words that were heard, and fills each bleep with a word that's labeled with the same
-grammar and number of syllables (`town/rumor.stet`, `town/town.stet`). The labels are written by hand.
-Tests compare the syllables with a count of the vowels, and check that every word in the scripts has
-guesses that fit, and that none could need "an" for "a". Nothing checks the grammar labels themselves.
+### Listeners never have access to a bleeped word
 
-**Each guess is chosen by that listener's existing suspicions.** It's proved that no fitting word has
-more appeal for the listener than their guess, and that with all else equal they never pass over
-something that they suspect more (`town/mind.stet`). Appeal is suspicion times scandal, plus a nudge
-from the sentence, recent gossip and boredom. That nudge, and how calls spread suspicion, are only tested.
+A listener can still guess right.
 
-**The aired transcript differs from the original only in the words you covered.** It's proved that the
-tape holds the words that it was given, none of them covered; that a click or a tap changes at most one
-word, which is still in the delay; that running the tape covers only what goes out while the button is
-held (`rules/reel.stet`); and that airing a line bleeps the covered words and changes nothing else
-(`rules/censor.stet`). Reading the scripts, collecting each line from the tape and printing it are only
-tested.
+- **Proved.** Swapping the covered words for others of the same grammar and length leaves the aired
+  line exactly the same (`rules/censor.stet`). The tape's pace goes only by syllables and punctuation
+  (`rules/reel.stet`). As a show runs, all that happens to the town is that it hears finished lines as
+  they aired, and rings in (`show/broadcast.stet`). If two shows differ only in words that haven't been
+  heard, the listeners have the same thoughts in mid-line, each stretch of tape plays the same words and
+  bleeps, and finishing a line leaves the same town (`show/secrecy.stet`).
+- **Only tested.** Those proofs stop where one part gives way to the next: at the host's next question,
+  the calls' timing, and the ring or tune between parts. `show/twins.tests` plays drawn weeks live, and
+  makes the same moves on scripts with other words under the bleeps. After every move it compares the
+  town, its thoughts, the calls, what the radio plays and when.
 
-Everything else is only tested: the calls, the host's questions, the verdicts, the papers, saving, and
-all that the page shows and plays. The tests also play whole weeks, to check that every guest can be
-protected and that each ending can be reached. No test says how the voices sound.
+### Each guess fits the gap's grammar and syllable count
+
+- **Proved.** Every listener's version of a line repeats the words that were heard, and fills each bleep
+  with a word that's labeled with the same grammar and number of syllables (`town/rumor.stet`,
+  `town/town.stet`). That holds of thoughts in mid-line, and of the versions that a show keeps for the
+  paper (`show/broadcast.stet`).
+- **Checked on every guess.** If no word fits a gap, the page panics. A test finds guesses that fit for
+  every word in the scripts.
+- **Only tested.** The labels are written by hand. Tests compare the syllables with a count of the
+  vowels, and check that no guess could need "an" for "a". Nothing checks the grammar labels themselves.
+
+### Each guess is chosen by that listener's existing suspicions
+
+A word's appeal is suspicion times scandal, plus a nudge from the sentence, recent gossip and boredom.
+
+- **Proved.** No fitting word has more appeal for a listener than their guess, and with all else equal
+  they never pass over something that they suspect more (`town/mind.stet`). Each of the four has one
+  version of a bleeped line, and their own mind, as it was before that line, chooses every guess in it
+  (`town/rumor.stet`, `town/town.stet`). Guessing changes no suspicion. A round of calls lowers none,
+  and raises only those that a caller brought up. Each night starts with the town that the last one left
+  (`show/season.stet`).
+- **Only tested.** The claims use the code's own appeal, so the weight of scandal and the nudges are only
+  tested. So are which calls count as gossip, whom a call names, and that a call does raise suspicion.
+
+### The aired transcript differs from the original only in the words you covered
+
+- **Proved.** A new tape holds the lines that it was given, with nothing covered. A click or a tap
+  changes at most one word, which is boxed and still in the delay, and running the tape covers only what
+  goes out while the button is held. A line comes off the tape with its own words and their own covers
+  (`rules/reel.stet`). Airing it bleeps the covered words and changes nothing else (`rules/censor.stet`).
+  The radio is handed each word once, when its seven seconds are up, as a bleep just if it was covered.
+  The show keeps each finished line as it came off the tape, never changes it afterward, and drops none
+  between parts (`show/broadcast.stet`).
+- **Only tested.** Reading the scripts, choosing a part's lines, printing them, and turning words into
+  sound. Tests air every line of every script, and compare a whole week's clippings with what the radio
+  played.
+
+### Everything else is only tested
+
+That's who rings in, the host's questions, the verdicts, the papers, saving, and all that the page shows
+and plays.
+
+- Drawn weeks are played live, with taps, holds, clicks and changes of mind. After each night, the log
+  has to list just the bleeps that the radio played, and rebuild the week exactly.
+- Other weeks check that every guest can be protected, and that each ending can be reached.
+- Saturday's table is measured at four widths from 320 to 1280 pixels, and no word may be cut off.
+- No test says how the voices sound, or sees a color, such as that of the row under the pointer.
 
 ## Where things are
 
