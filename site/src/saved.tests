@@ -41,6 +41,23 @@ test "a new week is started only once that's confirmed" {
   expect tab.is_visible("Start your shift")
 }
 
+test "a tab that was left open doesn't erase the nights that another has played since" {
+  set_time_limit(120s)
+  left_open = start_monday()
+  wait_for_morning(left_open)
+
+  other = open_tab("/")
+  other.set_frame_rate(5)
+  other.click("Carry on with Tuesday")
+  other.click("Go on air")
+  wait_for_morning(other)
+
+  if left_open.is_visible("Do Monday again") { left_open.click("Do Monday again") }
+  other.reload()
+  expect other.is_visible("Carry on with Wednesday")
+  expect left_open.is_visible("Carry on with Wednesday")
+}
+
 test "a damaged save doesn't stop the game" {
   tab = open_with_log([[-1, 0, 100_000]])
   expect tab.is_visible("Carry on with Tuesday")
