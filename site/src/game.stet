@@ -19,6 +19,9 @@ pub var screen = Screen.title
 pub var is_held = false
 pub var is_paused = false
 
+// Whether another tab's change to the week has brought this one back to the title.
+pub var was_overtaken = false
+
 pub live is_running = @screen is :on_air(_) and not @is_paused
 pub live next_episode = copy episodes.get(@season.reports.size)
 pub live is_first_night = @season.reports.is_empty()
@@ -27,6 +30,7 @@ pub live is_first_night = @season.reports.is_empty()
 pub live has_pencil = @is_first_night or saved.wants_pencil
 
 pub fn carry_on() {
+  @was_overtaken = false
   if @next_episode is none {
     @screen = :scrapbook
     play(old_agnes())
@@ -39,9 +43,7 @@ pub fn carry_on() {
 pub fn retake() {
   var log = @season.log()
   _ = log.pop()
-  @season = replay(log)
-  saved.set_log(log)
-  carry_on()
+  if change_season(replay(log)) { carry_on() }
 }
 
 pub action start_new_week() {
@@ -57,9 +59,23 @@ pub action start_new_week() {
     return
   }
 
-  @season = Season()
-  saved.set_log([])
-  carry_on()
+  if change_season(Season()) { carry_on() }
+}
+
+// Returns false if another tab got there first, and then this one follows it.
+fn change_season(take changed: Season) -> Bool {
+  if not saved.save_log(changed.log()) { return false }
+  @season = changed
+  true
+}
+
+task follow_other_tabs {
+  run while saved.is_out_of_date
+
+  saved.load_log()
+  @season = replay(saved.log)
+  @screen = :title
+  @was_overtaken = true
 }
 
 pub fn go_on_air() {
@@ -109,9 +125,9 @@ fn advance(elapsed: Size) {
   outputs = if edit @screen is :on_air(show) { show.advance(elapsed, @is_held) } else { return }
   for output in outputs { play(notes_for(output)) }
   if @screen is :on_air(show) and show.is_over() {
-    @season.record(show)
-    saved.set_log(@season.log())
-    @screen = :morning(Report(show))
+    var longer = @season
+    longer.record(show)
+    if change_season(longer) { @screen = :morning(Report(show)) }
   }
 }
 

@@ -12,12 +12,28 @@ Settings is Json
 live week = storage.slot("week", Week {})
 live settings = storage.slot("settings", Settings {})
 
-pub live log = @week.value.nights
+// The log as this tab last loaded or saved it. Another tab may have saved since.
+pub var log = @week.value.nights
+pub live is_out_of_date = @log != @week.value.nights
+
 pub live wants_pencil = @settings.value.wants_pencil
 pub live is_muted = @settings.value.is_muted
 
-// Each night depends on the ones before it, so two tabs' weeks can't be merged. The later one wins.
-pub fn set_log(nights: List<List<Int>>) { @week.set(Week { nights }) }
+pub fn load_log() { @log = @week.value.nights }
+
+// Each night depends on the ones before it, so two tabs' weeks can't be merged. If another tab has
+// changed the week, this leaves it alone and returns false.
+pub fn save_log(nights: List<List<Int>>) -> Bool {
+  known = copy @log
+  was_current = @week.change(it => {
+    if it.nights != known { return false }
+    it.nights = nights
+    true
+  })
+
+  if was_current { @log = nights }
+  was_current
+}
 
 pub fn toggle_mute() { @settings.change(it => it.is_muted = not it.is_muted) }
 pub fn set_pencil(is_wanted: Bool) { @settings.change(it => it.wants_pencil = is_wanted) }

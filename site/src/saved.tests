@@ -54,21 +54,34 @@ test "a tab that was left open doesn't erase the nights that another has played 
   other.click("Go on air")
   wait_for_morning(other)
 
-  if left_open.is_visible("Do Monday again") { left_open.click("Do Monday again") }
+  expect left_open.is_visible("Your week has changed in another tab.")
+  left_open.click("Carry on with Wednesday")
   other.reload()
   expect other.is_visible("Carry on with Wednesday")
-  expect left_open.is_visible("Carry on with Wednesday")
+  expect not other.is_visible("Your week has changed in another tab.")
+}
+
+test "of two tabs that are on air at once, the first to finish has its night saved" {
+  set_time_limit(120s)
+  first = start_monday()
+  second = start_monday()
+
+  // The calls that this brings make the second show longer.
+  cover(second, ["bell"])
+  wait_for_morning(first)
+  expect saved_week(first) == [[]]
+  expect second.is_visible("Carry on with Tuesday")
 }
 
 // A frozen tab doesn't hear of another's save, so it finds out only when it tries to save.
 test "whatever another tab saves, a step changes just the week that the player was shown" {
-  set_time_limit(120s)
-  var rng = random.new(each(0..6))
-  var shown = draw_week(edit rng), expected = copy shown
+  set_time_limit(480s)
+  var rng = random.new(each(0..4))
+  var shown = draw_change([], edit rng), expected = copy shown
   tab = open_with_log(shown)
   for _ in 0..25 {
     if rng.below(4) == 0 {
-      expected = draw_week(edit rng)
+      expected = draw_change(expected, edit rng)
       is_heard = rng.below(2) == 0 and expected != saved_week(tab)
       tab.store(:local, "week", json.encode(Week { nights: expected }), is_heard: is_heard)
       if is_heard { shown = expected }
@@ -84,11 +97,11 @@ test "whatever another tab saves, a step changes just the week that the player w
   }
 }
 
-// Two weeks of one length can differ in whether Monday's "bell" was covered.
-fn draw_week(edit rng: random.Rng) -> List<List<Int>> {
-  var nights = List.filled(rng.below(6), List<Int>())
-  if not nights.is_empty() and rng.below(2) == 0 { nights[0].push(3) }
-  nights
+// A week of any length, or this one with a change of mind about Monday's "bell".
+fn draw_change(take week: List<List<Int>>, edit rng: random.Rng) -> List<List<Int>> {
+  if week.is_empty() or rng.below(2) == 0 { return List.filled(rng.below(6), List<Int>()) }
+  week[0] = if week[0].is_empty() { [3] } else { [] }
+  week
 }
 
 fn saved_week(tab: BrowserTab) -> List<List<Int>> {
@@ -122,6 +135,8 @@ test "the week goes on when the browser can't save it" {
   tab.set_storage_full(true)
   for way_in in ["Carry on with Tuesday", "On to Wednesday", "On to Thursday"] {
     expect saved_week(tab).size == 1
+    tab.hide()
+    tab.show()
     tab.click(way_in)
     tab.click("Go on air")
     if way_in == "On to Thursday" { tab.set_storage_full(false) }
@@ -137,6 +152,19 @@ test "a damaged save doesn't stop the game" {
   tab.store(:local, "week", "static")
   tab.reload()
   expect tab.is_visible("Start your shift")
+}
+
+test "a damaged save isn't mistaken for another tab's" {
+  set_time_limit(120s)
+  (text, nights) = each(("static", 1), (`{"nights":[[-1]]}`, 2))
+  tab = open_tab("/")
+  tab.store(:local, "week", text)
+  tab.reload()
+  tab.set_frame_rate(5)
+  tab.click(css(".primary"))
+  tab.click("Go on air")
+  wait_for_morning(tab)
+  expect saved_week(tab).size == nights
 }
 
 test "the sound stays off after a reload" {

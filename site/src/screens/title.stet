@@ -16,6 +16,9 @@ pub view Title() {
         </p>
       </hgroup>
       <SoundCheck/>
+      if game.was_overtaken {
+        <p class="overtaken" role="alert">"Your week has changed in another tab."</p>
+      }
       <div class="choices">
         <button class="primary" on.click={game.carry_on()}>{way_in()}</button>
         if not game.is_first_night {
