@@ -1,5 +1,5 @@
 import test_tabs { BrowserTab, becomes_true, css, wait }
-import ../playing { SilentSpeaker, cover, start_monday, wait_to_hear }
+import ../playing { SilentSpeaker, cover, start_monday, wait_for_morning, wait_to_hear }
 import ../sound/speaker { Speaker }
 
 with test_tabs, Speaker = SilentSpeaker {}
@@ -60,6 +60,25 @@ test "the button comes up even if the pointer has slid off it" {
   tab.point_at(css("h1"), 5, 5)
   tab.pointer_up()
   expect tab.count(css(".held")) == 0
+}
+
+test "a click on the button doesn't end a hold of Space" {
+  tab = start_monday()
+  tab.key_down("space")
+  tab.click("Bleep")
+  wait_to_hear(tab, "Good evening! Our █ has vanished.")
+}
+
+test "Space works in the morning, though the mouse held the button as the show ended" {
+  set_time_limit(120s)
+  tab = start_monday()
+  wait_to_hear(tab, "That’s all we have time for.")
+  tab.point_at("Bleep", 50, 50)
+  tab.pointer_down()
+  wait_for_morning(tab)
+  tab.pointer_up()
+  tab.press_in("On to Tuesday", "space")
+  expect tab.is_visible("Go on air")
 }
 
 test "a pause stops the tape, and words can still be covered" {
