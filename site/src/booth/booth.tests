@@ -1,3 +1,4 @@
+import random
 import test_tabs { BrowserTab, becomes_true, css, wait }
 import ../playing { SilentSpeaker, cover, start_monday, wait_for_morning, wait_to_hear }
 import ../sound/speaker { Speaker }
@@ -79,6 +80,46 @@ test "Space works in the morning, though the mouse held the button as the show e
   tab.pointer_up()
   tab.press_in("On to Tuesday", "space")
   expect tab.is_visible("Go on air")
+}
+
+type Grip = space | mouse | finger(Int)
+
+test "the button is down just while a key, the mouse or a finger is holding it" {
+  set_time_limit(120s)
+  grips: List<Grip> = [:space, :mouse, :finger(1), :finger(2)]
+  var rng = random.new(1), holding = Set<Grip>()
+  tab = start_monday()
+  tab.point_at("Bleep", 50, 50)
+  for _ in 0..80 {
+    if grips.get(rng.below(grips.size + 1)) is some(grip) {
+      if holding.add(grip) {
+        take_hold(tab, grip)
+      } else {
+        _ = holding.swap_remove(grip)
+        let_go(tab, grip)
+      }
+    } else {
+      tab.press_in("Bleep", "enter")
+    }
+
+    expect tab.count(css(".held")) == min(1, holding.size)
+  }
+}
+
+fn take_hold(tab: BrowserTab, grip: Grip) {
+  match grip {
+    :space => tab.key_down("space")
+    :mouse => tab.pointer_down()
+    :finger(number) => tab.finger_down("Bleep", 35.0 * F64(number), 50, finger: number)
+  }
+}
+
+fn let_go(tab: BrowserTab, grip: Grip) {
+  match grip {
+    :space => tab.key_up("space")
+    :mouse => tab.pointer_up()
+    :finger(number) => tab.finger_up(finger: number)
+  }
 }
 
 test "a pause stops the tape, and words can still be covered" {
