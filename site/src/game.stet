@@ -14,14 +14,18 @@ const longest_frame = 250
 
 pub type Screen = title | briefing | on_air(Broadcast) | morning(Report) | scrapbook
 
+// Something that's holding the bleep button down. The mouse and each finger have their own id.
+pub type Holder = space | pointer(Int)
+
 pub var season = replay(saved.log)
 pub var screen = Screen.title
-pub var is_held = false
+var holders = Set<Holder>()
 pub var is_paused = false
 
 // Whether another tab's change to the week has brought this one back to the title.
 pub var was_overtaken = false
 
+pub live is_held = not @holders.is_empty()
 pub live is_running = @screen is :on_air(_) and not @is_paused
 pub live next_episode = copy episodes.get(@season.reports.size)
 pub live is_first_night = @season.reports.is_empty()
@@ -81,7 +85,7 @@ task follow_other_tabs {
 pub fn go_on_air() {
   @screen = :on_air(@season.next_broadcast() else return)
   @is_paused = false
-  @is_held = false
+  @holders.clear()
   play(notes_for(:music))
 }
 
@@ -89,12 +93,17 @@ pub fn toggle_word(position: Int) {
   if edit @screen is :on_air(show) { show.toggle(position) }
 }
 
-pub fn press_button() {
+pub fn tap_button() {
   if edit @screen is :on_air(show) { show.press() }
-  @is_held = true
 }
 
-pub fn release_button() { @is_held = false }
+pub fn hold_button(holder: Holder) {
+  tap_button()
+  _ = @holders.add(holder)
+}
+
+pub fn release_button(holder: Holder) { _ = @holders.swap_remove(holder) }
+pub fn is_held_by(holder: Holder) -> Bool { @holders.has(holder) }
 
 pub fn toggle_pause() {
   @is_paused = not @is_paused
@@ -135,7 +144,7 @@ fn advance(elapsed: Size) {
 task pause_when_away {
   loop {
     await Window.wait_for(["blur", "visibilitychange"])
-    @is_held = false
+    @holders.clear()
     if @is_running { toggle_pause() }
   }
 }

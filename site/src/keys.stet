@@ -16,7 +16,7 @@ var listener = Listener()
 pub fn key_down(event: KeyEvent) {
   if event.key == " " and game.is_running {
     event.prevent_default()
-    if not event.repeat { game.press_button() }
+    if not event.repeat { game.hold_button(:space) }
   } else if not event.repeat and @listener.press(event, commands) is some(shortcut) {
     match shortcut {
       :pause => game.toggle_pause()
@@ -26,8 +26,8 @@ pub fn key_down(event: KeyEvent) {
 }
 
 pub fn key_up(event: KeyEvent) {
-  if event.key == " " and game.is_held {
+  if event.key == " " and game.is_held_by(:space) {
     event.prevent_default()
-    game.release_button()
+    game.release_button(:space)
   }
 }

@@ -8,27 +8,22 @@ pub view Desk(show: Broadcast) {
 
   <section class="desk" aria-label="Desk">
     <Monitor show={show}/>
+    // Enter and screen readers send only a click, with a count of 0.
     <button
       class="plain bleep"
       class.held={game.is_held}
       aria-label="Bleep"
-      on.pointerdown={if event.button == 0 { game.press_button() }}
+      on.pointerdown={if event.button == 0 { game.hold_button(:pointer(event.id)) }}
       on.pointermove={}
-      on.pointerup={game.release_button()}
-      on.pointercancel={game.release_button()}
+      on.pointerup={game.release_button(:pointer(event.id))}
+      on.pointercancel={game.release_button(:pointer(event.id))}
       on.contextmenu.prevent={}
-      on.click={if event.click_count == 0 { tap_without_pointer() }}
+      on.click={if event.click_count == 0 { game.tap_button() }}
     >
       <b>"Bleep"</b>
       <small class="target">{@target else "Space"}</small>
     </button>
   </section>
-}
-
-// Enter and screen readers send only a click.
-fn tap_without_pointer() {
-  game.press_button()
-  game.release_button()
 }
 
 view Monitor(show: Broadcast) {
