@@ -5,11 +5,12 @@ import ./sound/notes { Note }
 import ./sound/speaker { Speaker }
 
 // With this in place of Web Audio, a test can run in the simulated browser.
-pub data SilentSpeaker {}
+pub data SilentSpeaker { is_suspended: Bool = false }
 
 pub SilentSpeaker is Speaker {
   fn play(self, _notes: [Note]) {}
   fn hush(self) {}
+  fn is_asleep(self) -> Bool { @is_suspended }
 }
 
 // Opens the page and starts Monday's show. Few frames are drawn, so that a test can play a whole

@@ -8,6 +8,10 @@ pub port Speaker {
 
   // Cuts off all that's playing, or waiting to.
   hush()
+
+  // While the browser has the sound suspended, its clock stands still. Notes that are played
+  // meanwhile wait, and all start together when it wakes.
+  is_asleep() -> Bool
 }
 
 pub data WebSpeaker {}
@@ -15,6 +19,7 @@ pub data WebSpeaker {}
 pub WebSpeaker is Speaker {
   fn play(self, notes: [Note]) { play_notes(notes) }
   fn hush(self) { replace_mixer() }
+  fn is_asleep(self) -> Bool { is_suspended() }
 }
 
 data Rig { context: AudioContext, mixer: GainNode, noise: AudioBuffer }
@@ -29,11 +34,13 @@ fn play_notes(notes: [Note]) {
   }
 
   if @rig is some(rig) {
-    if rig.context.state != :running { wake(rig.context) }
+    if is_suspended() { wake(rig.context) }
     now = rig.context.current_time + 0.02
     for note in notes { play_note(rig, note, now + note.at) }
   }
 }
+
+fn is_suspended() -> Bool { @rig is some(rig) and rig.context.state != :running }
 
 // A phone suspends the sound when it's locked. If it won't resume, the next note asks again.
 action wake(context: AudioContext) {

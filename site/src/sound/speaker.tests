@@ -25,6 +25,15 @@ test "muting cuts the sound off until it's turned back on"
   expect Speaker.play.calls.size > 1
 }
 
+test "sounds don't pile up while the browser has them suspended"
+    with test_tabs, Speaker = SilentSpeaker { is_suspended: true } {
+  tab = start_monday()
+  wait_to_hear(tab, "Good evening! Our bell has")
+
+  // The tune and five words have each cut off whatever was waiting.
+  expect (Speaker.play.calls.size, Speaker.hush.calls.size) == (6, 6)
+}
+
 test "Web Audio accepts the tune, the voices and a bleep, before and after a pause" with test_tabs {
   set_time_limit(120s)
   tab = start_monday()
