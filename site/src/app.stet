@@ -10,6 +10,9 @@ import ./sound/speaker { Speaker, WebSpeaker }
 
 with Speaker = WebSpeaker {}
 
+// Only game.play makes a sound, so its claims hold for the whole page.
+claim never uses Speaker.play except [game.play]
+
 view Page() {
   <main class="dark" on.keydown={key_down(event)} on.keyup={key_up(event)}>
     match game.screen {

@@ -116,6 +116,11 @@ pub fn toggle_mute() {
 }
 
 pub fn play(notes: [Note]) {
+  // No sound ever waits on top of another for the speaker to wake.
+  claim before Speaker.play(_) {
+    last Speaker.is_asleep returned false or (Speaker.hush called and Speaker.play never called)
+  }
+
   if not saved.is_muted { Speaker.play(notes) }
 }
 
