@@ -121,7 +121,9 @@ pub fn play(notes: [Note]) {
     last Speaker.is_asleep returned false or (Speaker.hush called and Speaker.play never called)
   }
 
-  if not saved.is_muted { Speaker.play(notes) }
+  if saved.is_muted { return }
+  if Speaker.is_asleep() { Speaker.hush() }
+  Speaker.play(notes)
 }
 
 task run_tape {
