@@ -53,7 +53,22 @@ pub fn Mind.guess(self, gap: Gap, context: Context, terms: [Term]) -> Term? {
     }
   }
 
+  // Left to themselves, they never pass over a fresh word that has more suspicion times scandal.
+  claim if result is some(guess) and not is_prompted(guess, context) {
+    every term in terms {
+      if term.fits(gap)
+          and not context.sentence.has(term.text)
+          and not @recent_guesses.has(term.text) {
+        Int(@suspicion(term.topic)) * term.scandal <= Int(@suspicion(guess.topic)) * guess.scandal
+      }
+    }
+  }
+
   terms.filter(term => term.fits(gap)).max_by(term => @appeal(term, context))
+}
+
+spec fn is_prompted(term: Term, context: Context) -> Bool {
+  context.gossip.has(term.text) or any word in context.sentence { term.topic.is_suggested_by(word) }
 }
 
 // The guess is one of the terms, and no other of its grammar and length has more appeal.
