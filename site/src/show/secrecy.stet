@@ -85,6 +85,17 @@ pub fn twins_hear_alike(edit one: Broadcast, edit other: Broadcast) {
     == air(other.stories[other.stories.size - 1].said)
 }
 
+// Between two parts, the same calls go out at the same times, and the host follows the same caller.
+pub fn twins_ring_alike(edit one: Broadcast, edit other: Broadcast) {
+  proved require are_twins(one, other) and one.followed == other.followed
+  proved require one.lines_aired == one.lines.size
+  claim identical(one.town, other.town)
+  claim one.calls == other.calls and one.followed == other.followed
+
+  one.start_next_part()
+  other.start_next_part()
+}
+
 // A claim can't call what edits the town, so broadcast.stet's claims call these. To a proof, their
 // result is none if the call doesn't return.
 fn after_hearing(take town: Town, line: [Heard]) -> (Town, List<Rumor>)? {
