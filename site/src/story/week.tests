@@ -83,3 +83,24 @@ test "a word is marked as a giveaway just when it points to a secret name in its
     }
   }
 }
+
+test "the grammar labels agree with the words' endings, but for the words that fool that" {
+  labeled = tagged_words().map(word => (word.text, word.grammar))
+    + vocabulary.map(term => (term.text, term.grammar))
+  odd = labeled.filter(((text, grammar)) => not looks_like(text, grammar))
+  expect odd.map(((text, grammar)) => "{grammar.name}:{text}") == [
+    "past:held", "adj:wobbly", "place:stacks", "place:stables", "noun:fling", "place:gallows",
+    "past:shot", "adj:deadly", "past:sold", "adverb:backwards",
+  ]
+}
+
+// No ending tells a noun, a place, a plain verb and an adjective apart.
+fn looks_like(word: Str, grammar: Grammar) -> Bool {
+  if Person.all.any(person => person.label() == word) { return grammar == :name }
+  if word.ends_with("ed") { return grammar is :past | :adj }
+  if word.ends_with("ing") { return grammar == :ing }
+  if word.ends_with("ly") { return grammar == :adverb }
+  if word.ends_with("ous") { return grammar == :adj }
+  if word.ends_with("s") and not word.ends_with("ss") { return grammar == :plural }
+  grammar is :noun | :place | :verb | :adj
+}
