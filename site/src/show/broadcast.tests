@@ -1,8 +1,10 @@
 import random
 import ../rules/heard { transcript }
+import ../rules/words { parse_line }
 import ../story/monday { monday }
 import ../story/tuesday { tuesday }
 import ../story/week { episodes }
+import ../town/topics { Theme }
 import ./players { play_live }
 
 fn played(episode: Episode, covered: [Str]) -> Broadcast {
@@ -84,6 +86,19 @@ test "whatever the player does, the radio plays what the transcript says" (
   })
 
   expect played_words == air(show.said_so_far())
+}
+
+test "whoever rings in, the guest gives every planned answer, once and in order" (seed: u32) {
+  episode = episodes[seed % 5]
+  var rng = random.new(seed), show = Broadcast(episode, Town())
+  _ = play_live(edit show, edit rng)
+
+  retorts = Theme.all.map(theme => parse_line(episode.detour(theme).retort))
+  answers = show.stories
+    .filter(story => story.speaker == episode.guest)
+    .map(story => story.said.map(said => said.word))
+    .filter(words => not retorts.has(words))
+  expect answers == episode.parts.flat_map(part => part.answer).map(line => parse_line(line))
 }
 
 test "each caller rings, and then says their opener and their whole rumor in their own voice" (
