@@ -43,6 +43,20 @@ test "a week is rebuilt exactly from its log" {
   expect replay(season.log()) == season
 }
 
+// If this fails, an edit has moved the bleeps in players' saved weeks. Changing a script can do
+// that, and so can anything that changes who rings in.
+test "a week that's already saved still covers the same words" {
+  season = replay([
+    [35, 80, 91, 94, 137, 141],
+    [48, 62, 65, 80, 89, 98, 145, 149],
+    [41, 44, 66, 91, 95, 99, 131, 138, 143],
+    [52, 72, 75, 84, 92, 98, 103, 111, 138, 150, 156, 161],
+    [29, 37, 39, 74, 77, 81, 91],
+  ])
+
+  expect season == careful_week()
+}
+
 // The positions of the bleeps among the interview's words, as someone at a radio would count them.
 fn bleeps_heard(outputs: [Output]) -> List<Int> {
   var bleeps = List<Int>(), position = 0
