@@ -12,6 +12,24 @@ It's written in Stet, whose web pages are experimental. It has been tried only i
     stet test           # some of the tests need Chromium
     stet prove
 
+## Open questions for the owner
+
+The spec doesn't settle these.
+
+- **Should every night be winnable?** A player who covers only the secrets from Monday to Thursday can't
+  save Tilly on Friday. The gossip makes the town guess Otto, whatever is bleeped, and only Friday can be
+  done again by then. The gossip could fade overnight, or any night could be retaken.
+- **Does half a confession count?** Today it doesn't. Cover only "cracked", and the town can believe "It
+  was me. I shot the bell" while Saturday's paper says that her secret is safe for ever. "It was me"
+  can't be covered. Either word going out could count as owning up.
+- **Is a secret lost when a caller says it?** Today it isn't. Sgt Hobb can rightly name Otto on the air,
+  and the paper still says "Kept secret" if the town believes another's version. It could count as guessed.
+- **Should "Do Monday again" ask first?** One click throws that night away, even if the retake is never
+  finished. It could ask, or keep the old night until then.
+- **How much is "the gap's grammar"?** It's the covered word's own label. So in "glazed the █" listeners
+  know that it was a plural, and not a singular or a place, which the sentence doesn't tell them. A gap
+  could allow every kind of word that its sentence does.
+
 ## How to play
 
 - Read the guest's note, which says what mustn't go out.
@@ -24,9 +42,12 @@ It's written in Stet, whose web pages are experimental. It has been tried only i
   that makes them blurt, and a spare bleep in the right sentence gets someone else to the phone.
 - P pauses and M mutes. You can cover words during a pause, so the game needn't be a race.
 
-The town believes the version of a line whose teller is most excited by it. A secret is lost if it goes
-out even once, or if that version has the right word in the right gap. The week is saved in the browser
-after each night, and a reload in the middle of a show starts that night again.
+The town believes the version of a line whose teller is most excited by it. A secret is lost if the
+guest is heard to say it even once, or if that version has the right word in the right gap.
+
+The week is saved in the browser after each night, and a reload in the middle of a show starts that night
+again. If another tab changes the week, this one drops any show that's under way, and goes back to the
+title to offer the saved week.
 
 ## The rules that it keeps
 
@@ -42,11 +63,12 @@ A listener can still guess right.
   (`rules/reel.stet`). As a show runs, all that happens to the town is that it hears finished lines as
   they aired, and rings in (`show/broadcast.stet`). If two shows differ only in words that haven't been
   heard, the listeners have the same thoughts in mid-line, each stretch of tape plays the same words and
-  bleeps, and finishing a line leaves the same town (`show/secrecy.stet`).
-- **Only tested.** Those proofs stop where one part gives way to the next: at the host's next question,
-  the calls' timing, and the ring or tune between parts. `show/twins.tests` plays drawn weeks live, and
-  makes the same moves on scripts with other words under the bleeps. After every move it compares the
-  town, its thoughts, the calls, what the radio plays and when.
+  bleeps, and finishing a line leaves the same town. After a part, the same calls go out at the same
+  times, and the host follows the same caller (`show/secrecy.stet`).
+- **Only tested.** Those proofs leave out the wording of the host's next question, when its tape starts,
+  and the ring or tune between parts. `show/twins.tests` plays drawn weeks live, and makes the same moves
+  on scripts with other words under the bleeps. After every move it compares the town, its thoughts, the
+  calls, what the radio plays and when.
 
 ### Each guess fits the gap's grammar and syllable count
 
@@ -57,20 +79,23 @@ A listener can still guess right.
 - **Checked on every guess.** If no word fits a gap, the page panics. A test finds guesses that fit for
   every word in the scripts.
 - **Only tested.** The labels are written by hand. Tests compare the syllables with a count of the
-  vowels, and check that no guess could need "an" for "a". Nothing checks the grammar labels themselves.
+  vowels and the grammar with the word's ending, and check that no guess could need "an" for "a".
+  Nothing tells a noun, a place, a plain verb and an adjective apart. The voices go by the count of
+  vowels, so a few words, such as "naked", are babbled with a beat too few or too many.
 
 ### Each guess is chosen by that listener's existing suspicions
 
 A word's appeal is suspicion times scandal, plus a nudge from the sentence, recent gossip and boredom.
 
 - **Proved.** No fitting word has more appeal for a listener than their guess, and with all else equal
-  they never pass over something that they suspect more (`town/mind.stet`). Each of the four has one
-  version of a bleeped line, and their own mind, as it was before that line, chooses every guess in it
-  (`town/rumor.stet`, `town/town.stet`). Guessing changes no suspicion. A round of calls lowers none,
-  and raises only those that a caller brought up. Each night starts with the town that the last one left
-  (`show/season.stet`).
-- **Only tested.** The claims use the code's own appeal, so the weight of scandal and the nudges are only
-  tested. So are which calls count as gossip, whom a call names, and that a call does raise suspicion.
+  they never pass over something that they suspect more. Unless the sentence or the gossip suggests
+  their guess, no fitting word has more suspicion times scandal, apart from those that are in the
+  sentence or that they guessed lately (`town/mind.stet`). Each of the four has one version of a bleeped
+  line, and their own mind, as it was before that line, chooses every guess in it (`town/rumor.stet`,
+  `town/town.stet`). Guessing changes no suspicion. A round of calls lowers none, and raises only those
+  that a caller brought up. Each night starts with the town that the last one left (`show/season.stet`).
+- **Only tested.** The size of each nudge, which words suggest a topic, which guesses count as recent and
+  which calls as gossip, whom a call names, and that a call does raise suspicion.
 
 ### The aired transcript differs from the original only in the words you covered
 
@@ -82,8 +107,14 @@ A word's appeal is suspicion times scandal, plus a nudge from the sentence, rece
   The show keeps each finished line as it came off the tape, never changes it afterward, and drops none
   between parts (`show/broadcast.stet`).
 - **Only tested.** Reading the scripts, choosing a part's lines, printing them, and turning words into
-  sound. Tests air every line of every script, and compare a whole week's clippings with what the radio
-  played.
+  sound. Tests air every line of every script, check that drawn nights leave out no answer, and compare
+  a whole week's clippings with what the radio played.
+
+### Sounds don't pile up while the browser has them suspended
+
+- **Proved.** The page hands the speaker a sound only after finding it awake, or hushing it
+  (`game.stet`, `app.stet`).
+- **Measured by hand.** That the real speaker knows when it's suspended, and that a hush silences it.
 
 ### Everything else is only tested
 
@@ -92,7 +123,12 @@ and plays.
 
 - Drawn weeks are played live, with taps, holds, clicks and changes of mind. After each night, the log
   has to list just the bleeps that the radio played, and rebuild the week exactly.
-- Other weeks check that every guest can be protected, and that each ending can be reached.
+- Other weeks check that careful play from Monday on protects every guest, and that each ending can be
+  reached.
+- While another tab saves drawn weeks, no step may change a week that the player wasn't shown.
+- One save is written out in a test, which fails if an edit moves its bleeps. It doesn't take every
+  one of the host's detours.
+- The bleep button has to be down just while Space, the mouse or a finger holds it, in drawn orders.
 - Saturday's table is measured at four widths from 320 to 1280 pixels, and no word may be cut off.
 - No test says how the voices sound, or sees a color, such as that of the row under the pointer.
 
@@ -102,7 +138,7 @@ and plays.
 |-|-|
 | `rules/` | Words, the delay machine and the censor |
 | `town/` | The listeners, their vocabulary and their gossip. Of `rules/` it imports only `heard.stet` |
-| `story/` | The five scripts. A save holds positions of words, so editing a script changes saved weeks |
+| `story/` | The five scripts. A save holds positions of words, so a change to a script, or to who rings in, changes saved weeks |
 | `show/` | A broadcast, its report and the week. None of these four folders has a var or a view |
 | `game.stet`, `saved.stet`, `keys.stet` | The page's state |
 | `booth/`, `paper/`, `screens/`, `pictures/` | The views |
