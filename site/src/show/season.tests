@@ -29,9 +29,9 @@ test "covering everything protects nobody" {
   expect frantic_week().reports.all(report => report.verdict() != :protected)
 }
 
-test "half a confession isn't one" {
+test "half a confession is one" {
   season = play_week(word => word.stake is :secret(_) | :giveaway or word.text == "cracked")
-  expect season.ending() == :scapegoat
+  expect season.ending() == :forgiven
 }
 
 test "Tilly is sacked if she's found out, and then isn't heard owning up" {
