@@ -67,6 +67,13 @@ pub fn Season.reputations(self) -> List<Reputation> {
 pub type Ending = forgiven | old_news | sacked | scapegoat
 
 pub fn Season.ending(self) -> Ending {
+  // Tilly has owned up just if some word of her confession went out.
+  claim (result is :forgiven | :old_news) == any report in @reports {
+    any story in report.stories {
+      any said in story.said { said.word.stake == :confession and not said.is_covered }
+    }
+  }
+
   ending_for(@reports.any(report => report.has_confession()), @reports.any(gives_tilly_away))
 }
 
