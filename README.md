@@ -19,9 +19,6 @@ The spec doesn't settle these.
 - **Should every night be winnable?** A player who covers only the secrets from Monday to Thursday can't
   save Tilly on Friday. The gossip makes the town guess Otto, whatever is bleeped, and only Friday can be
   done again by then. The gossip could fade overnight, or any night could be retaken.
-- **Does half a confession count?** Today it doesn't. Cover only "cracked", and the town can believe "It
-  was me. I shot the bell" while Saturday's paper says that her secret is safe for ever. "It was me"
-  can't be covered. Either word going out could count as owning up.
 - **Is a secret lost when a caller says it?** Today it isn't. Sgt Hobb can rightly name Otto on the air,
   and the paper still says "Kept secret" if the town believes another's version. It could count as guessed.
 - **Should "Do Monday again" ask first?** One click throws that night away, even if the retake is never
@@ -44,6 +41,8 @@ The spec doesn't settle these.
 
 The town believes the version of a line whose teller is most excited by it. A secret is lost if the
 guest is heard to say it even once, or if that version has the right word in the right gap.
+
+Tilly has owned up if either "cracked" or "bell" goes out in her confession. Only covering both stops her.
 
 The week is saved in the browser after each night, and a reload in the middle of a show starts that night
 again. If another tab changes the week, this one drops any show that's under way, and goes back to the

@@ -63,11 +63,8 @@ pub fn Report.verdict(self) -> Verdict {
   if @bleeps() > @episode.allowance { :smothered } else { :protected }
 }
 
-// Half a confession is just another rumor, so every word of it has to go out.
-pub fn Report.has_confession(self) -> Bool {
-  words = @stories.flat_map(story => story.said.filter(said => said.word.stake == :confession))
-  not words.is_empty() and words.all(said => not said.is_covered)
-}
+// "It was me" can't be covered, so any word of the rest is enough.
+pub fn Report.has_confession(self) -> Bool { @let_through(:confession) }
 
 // The lines in which a secret went out.
 pub fn Report.slips(self) -> List<Story> {
