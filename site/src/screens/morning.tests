@@ -1,5 +1,6 @@
 import test_tabs { css }
-import ../playing { SilentSpeaker, cover, start_monday, wait_for_morning }
+import ../playing { SilentSpeaker, cover, open_with_log, start_monday, wait_for_morning }
+import ../show/players { careful_week }
 import ../sound/speaker { Speaker }
 
 with test_tabs, Speaker = SilentSpeaker {}
@@ -48,6 +49,24 @@ test "a secret is lost if it's missed once, or if the town works it out" {
   expect tab.texts(css(".fates li")) == ["Tilly Guessed", "wheelbarrow Went out"]
   expect tab.texts(css(".slip")) == ["And Tilly, I need the wheelbarrow back by midnight."]
   expect tab.texts(css(".slip u")) == ["wheelbarrow"]
+}
+
+test "a secret is lost if a caller names it, and the paper quotes the call" {
+  set_time_limit(120s)
+  tab = open_with_log(careful_week().log()[..2])
+  tab.click("Carry on with Wednesday")
+  tab.click("Go on air")
+  cover(tab, ["Crispin", "stacks", "welding", "Bess", "Otto", "oars", "Otto"])
+  cover(tab, ["Otto", "Bess", "horseshoes", "welding"])
+  wait_for_morning(tab)
+
+  expect tab.texts(css(".fates li")) == ["Bess Kept secret", "welding Kept secret", "Otto Guessed"]
+  expect tab.is_visible("Marigold is exposed")
+  expect tab.texts(css(".believed"))
+    .has("Nobody handles the thighs as tenderly as Crispin. — Mrs Pym")
+
+  // Sgt Hobb rang about Otto too, but in a gap that was Crispin's.
+  expect tab.texts(css(".call")) == ["Nobody handles the bribes as tenderly as Otto. — Mr Farthing"]
 }
 
 test "a night with no bleeps has nothing to compare, and can be done again" {

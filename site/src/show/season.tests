@@ -21,6 +21,23 @@ test "covering the secrets and what gives them away protects every guest" {
   expect season.ending() == :forgiven
 }
 
+test "a right guess loses nothing if it's neither aired nor believed" {
+  wednesday = careful_week().reports[2]
+  hobbs_guesses = wednesday.stories
+    .filter(story => story.said.any(said => said.word.text == "Otto"))
+    .flat_map(story => story.versions.filter(version => version.teller == :hobb))
+    .map(version => version.guesses().last()?.text else "")
+  expect hobbs_guesses == ["Otto", "Otto", "Otto"]
+  expect wednesday.fates() == [:kept, :kept, :kept]
+}
+
+test "a right guess that a caller airs loses the secret" {
+  earlier = careful_week().log()[..2]
+  season = replay(earlier + [[25, 30, 41, 44, 90, 94, 98, 114, 132, 139, 144]])
+  expect season.reports[2].fates() == [:kept, :kept, :guessed]
+  expect season.reports[2].verdict() == :exposed
+}
+
 test "covering only the secrets lets the town guess a name every night" {
   expect literal_week().reports.all(report => report.fates().has(:guessed))
 }
