@@ -1,0 +1,115 @@
+// Judges drawn weeks as someone would who had the scripts and a radio, and compares the reports.
+import random { Rng }
+import ../rules/heard { Heard }
+import ../rules/words { Word }
+import ./broadcast { Output }
+import ./season { Season }
+
+// A night's report, and the words of each call as the radio played them.
+data Night { report: Report, calls: List<List<Text>> }
+
+// Nearly every secret is covered, so that the guesses decide.
+fn draw_cover(word: Word, edit rng: Rng) -> Bool {
+  rng.below(100) < match word.stake {
+    :secret(_) => 98
+    :giveaway => 95
+    else => 50
+  }
+}
+
+fn draw_week(seed: Int) -> List<Night> {
+  var rng = random.new(seed), season = Season(), nights = List<Night>()
+  loop {
+    var show = season.next_broadcast() else return nights
+    var outputs = List<Output>()
+    while not show.is_over() {
+      for position, cue in copy show.reel.cues {
+        outputs.extend(show.advance(cue.spoken_at - show.reel.now, false))
+        if draw_cover(cue.word, edit rng) { show.toggle(position) }
+      }
+
+      outputs.extend(show.advance(show.reel.ends_at - show.reel.now, false))
+    }
+
+    season.record(show)
+    nights.push(Night { report: season.reports[nights.size], calls: calls_heard(outputs) })
+  }
+}
+
+fn calls_heard(outputs: [Output]) -> List<List<Text>> {
+  var calls = List<List<Text>>()
+  for output in outputs {
+    if output is :ring { calls.push([]) }
+    if output is :speech(:phone(_), Heard { signal: :clear(text), .. }) {
+      calls[calls.size - 1].push(text)
+    }
+  }
+
+  calls
+}
+
+// Whether these words end by retelling the line, with the word at this position right.
+fn gets_right(words: [Text], line: [Said], position: Int) -> Bool {
+  if words.size < line.size { return false }
+  for i, word in words[words.size - line.size..] {
+    if word != line[i].word.text and (i == position or not line[i].is_covered) { return false }
+  }
+
+  true
+}
+
+// What became of one mention of a secret. The first that applies is the one that counts.
+type Mention = said_aloud | believed | phoned_in | only_thought | missed
+
+fn mentions(night: Night, secret: Int) -> List<Mention> {
+  var found = List<Mention>()
+  for story in night.report.stories {
+    versions = story.versions.map(version => version.pieces.map(piece => piece.text()))
+    for i, said in story.said {
+      if said.word.stake != :secret(secret) { continue }
+      found.push(
+        if not said.is_covered {
+          :said_aloud
+        } else if gets_right(versions[0], story.said, i) {
+          :believed
+        } else if night.calls.any(call => gets_right(call, story.said, i)) {
+          :phoned_in
+        } else if versions.any(version => gets_right(version, story.said, i)) {
+          :only_thought
+        } else {
+          :missed
+        }
+      )
+    }
+  }
+
+  found
+}
+
+table fate_after(mention: Mention) -> Fate {
+  :said_aloud              => :aired
+  :believed or :phoned_in  => :guessed
+  :only_thought or :missed => :kept
+}
+
+fn worst_mentions(night: Night) -> List<Mention> {
+  List.filled_by(
+    night.report.episode.secrets.size,
+    secret => mentions(night, secret).min_by(it => Int(it)) else panic("a secret wasn't said"),
+  )
+}
+
+test "a secret is kept just if it wasn't said, phoned in or believed in its own place" {
+  set_time_limit(120s)
+  var seen = Set<Mention>()
+  for seed in 0..300 {
+    for night in draw_week(seed) {
+      worst = worst_mentions(night)
+      expect night.report.fates() == worst.map(fate_after)
+      for mention in worst { _ = seen.add(mention) }
+    }
+  }
+
+  // Few secrets are lost by a call alone, which is why it takes so many weeks.
+  expect seen == Set.of(Mention.all)
+}
