@@ -19,8 +19,6 @@ The spec doesn't settle these.
 - **Should every night be winnable?** A player who covers only the secrets from Monday to Thursday can't
   save Tilly on Friday. The gossip makes the town guess Otto, whatever is bleeped, and only Friday can be
   done again by then. The gossip could fade overnight, or any night could be retaken.
-- **Is a secret lost when a caller says it?** Today it isn't. Sgt Hobb can rightly name Otto on the air,
-  and the paper still says "Kept secret" if the town believes another's version. It could count as guessed.
 - **Should "Do Monday again" ask first?** One click throws that night away, even if the retake is never
   finished. It could ask, or keep the old night until then.
 - **How much is "the gap's grammar"?** It's the covered word's own label. So in "glazed the █" listeners
@@ -39,8 +37,11 @@ The spec doesn't settle these.
   that makes them blurt, and a spare bleep in the right sentence gets someone else to the phone.
 - P pauses and M mutes. You can cover words during a pause, so the game needn't be a race.
 
-The town believes the version of a line whose teller is most excited by it. A secret is lost if the
-guest is heard to say it even once, or if that version has the right word in the right gap.
+The town believes the version of a line whose teller is most excited by it. A secret went out if the
+guest is heard to say it even once. Otherwise it's guessed if that version, or any call that goes out, has
+the right word in that secret's own gap. The note is stamped as such a call begins, and the night's
+clipping quotes it, even if the secret was lost in another way too. A right guess that's neither aired nor
+believed loses nothing, and nor does the right word in another gap.
 
 Tilly has owned up if either "cracked" or "bell" goes out in her confession. Only covering both stops her.
 

@@ -26,7 +26,7 @@
 
 .standfirst { font-size: 1.1em; font-style: italic; text-align: center; text-wrap: balance }
 .pair { display: grid; grid-template-columns: 1fr 1fr; gap: var(--inset) }
-.pair, .slip { padding: 0.55rem 0; border-bottom: 1px solid #241d1630 }
+.pair, .slip, .call { padding: 0.55rem 0; border-bottom: 1px solid #241d1630 }
 .headings { margin-top: 1rem; padding: 0.3rem 0; border-bottom: 2px solid }
 h3 { font: inherit; letter-spacing: inherit }
 mark { padding: 0 0.25em; border-radius: 0; background: var(--ink); color: var(--paper) }

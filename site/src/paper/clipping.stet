@@ -22,6 +22,7 @@ pub view Banner(headline: Str, standfirst: Str) {
 pub view Clipping(report: Report) {
   live beliefs = report.beliefs()
   live slips = report.slips()
+  live lucky_calls = report.lucky_calls()
 
   <Newsprint>
     <Banner headline={headline(report)} standfirst={standfirst(report)}/>
@@ -34,6 +35,15 @@ pub view Clipping(report: Report) {
     if not @slips.is_empty() {
       <div class="headings eyebrow"><h3>"Heard loud and clear"</h3></div>
       for i, slip in @slips key i { <p class="slip"><Original line={slip.said}/></p> }
+    }
+    if not @lucky_calls.is_empty() {
+      <div class="headings eyebrow"><h3>"A caller got it right"</h3></div>
+      for i, call in @lucky_calls key i {
+        <p class="call theme-{call.teller.obsession.name}">
+          <Retelling rumor={call}/>
+          <cite>"— {call.teller.label}"</cite>
+        </p>
+      }
     }
     <details>
       <summary>"The whole broadcast, as it aired"</summary>

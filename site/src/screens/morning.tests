@@ -1,4 +1,4 @@
-import test_tabs { css }
+import test_tabs { becomes_true, css }
 import ../playing { SilentSpeaker, cover, open_with_log, start_monday, wait_for_morning }
 import ../show/players { careful_week }
 import ../sound/speaker { Speaker }
@@ -57,6 +57,13 @@ test "a secret is lost if a caller names it, and the paper quotes the call" {
   tab.click("Carry on with Wednesday")
   tab.click("Go on air")
   cover(tab, ["Crispin", "stacks", "welding", "Bess", "Otto", "oars", "Otto"])
+
+  // Mr Farthing rings second, and the note doesn't tell of his guess until he does.
+  expect becomes_true(30s, () => tab.is_visible("The town hears Mrs Pym"))
+  expect tab.count(css(".stamp")) == 0
+  expect becomes_true(30s, () => tab.is_visible("The town hears Mr Farthing"))
+  expect tab.texts(css(".note li")).last() == "Who my poems are about guessed"
+
   cover(tab, ["Otto", "Bess", "horseshoes", "welding"])
   wait_for_morning(tab)
 

@@ -49,6 +49,17 @@ test "a saved week's clippings print what the radio played, and what the town be
     == beliefs.map(it => "{it.rumor.text()} — {it.rumor.teller.label}")
 }
 
+test "a caller's right guess in a saved week counts toward the tally, and is quoted" {
+  set_time_limit(120s)
+  wednesday: List<Int> = [25, 30, 41, 44, 90, 94, 98, 114, 132, 139, 144]
+  tab = open_with_log(careful_week().log()[..2] + [wednesday, [], []])
+  tab.click("Read your clippings")
+  expect tab.texts(css(".tally li"))[..2] == ["2 of 5 guests safe", "7 of 13 secrets kept"]
+  expect tab.texts(css(":nth-child(3 of .pasted) .call"))
+    == ["Nobody handles the bribes as tenderly as Otto. — Mr Farthing"]
+  expect tab.count(css(".call")) == 1
+}
+
 test "a rumor is counted against those it names, or else its speaker" {
   set_time_limit(120s)
 

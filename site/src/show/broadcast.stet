@@ -29,7 +29,9 @@ pub type Broadcast {
   pub readonly episode: Episode,
   pub readonly town: Town,
   pub readonly part: Int = 0,
+  // The calls that came just before this part, and tonight's before those.
   pub readonly calls: List<Call> = [],
+  earlier_calls: List<Rumor> = [],
   pub readonly lines: List<Line>,
   pub readonly reel: Reel,
   pub readonly lines_aired: Int = 0,
@@ -220,6 +222,7 @@ fn Broadcast.start_next_part(edit self) {
   claim @reel.covered.is_empty()
   claim identical(some(@town), after_calls(old @town))
   claim @part == old @part + 1 and @stories == old @stories
+  claim @earlier_calls == old @earlier_calls + (old @calls).map(call => call.rumor)
 
   turn = @town.calls.size / 2
   rumors = @town.take_calls()
@@ -227,6 +230,7 @@ fn Broadcast.start_next_part(edit self) {
   if lead is some(rumor) { @followed.push(rumor.teller) }
 
   @part += 1
+  @earlier_calls.extend(@calls.map(call => call.rumor))
   @calls = schedule(rumors, turn)
   @lines = lines_for(@episode, @part, lead)
   @lines_aired = 0
@@ -244,6 +248,11 @@ pub fn Broadcast.talking_in_studio(self) -> Person? {
 
 pub fn Broadcast.call_on_air(self) -> read Call? {
   @calls.first_where(call => call.rings_at <= @reel.now < call.ends_at)
+}
+
+// Tonight's calls, less any that is still waiting its turn.
+pub fn Broadcast.calls_so_far(self) -> List<Rumor> {
+  @earlier_calls + @calls.filter(call => call.rings_at <= @reel.now).map(call => call.rumor)
 }
 
 // The line that's going out, as far as it has got, or else the last one that did.

@@ -6,10 +6,10 @@ import ../town/rumor { Rumor }
 import ../town/topics { Person }
 import ./broadcast { Broadcast, Story }
 
-pub data Report { episode: Episode, stories: List<Story> }
+pub data Report { episode: Episode, stories: List<Story>, calls: List<Rumor> }
 
 pub fn Report.new(show: Broadcast) -> Report {
-  Report { episode: show.episode, stories: show.stories }
+  Report { episode: show.episode, stories: show.stories, calls: show.calls_so_far() }
 }
 
 pub type Fate = kept | aired | guessed
@@ -24,13 +24,19 @@ pub fn Belief.blamed(self) -> List<Person> {
   if named.is_empty() { [@speaker] } else { named }
 }
 
-// Whether the town has hit on a bleeped word that matters in this way.
-fn Belief.uncovers(self, stake: Stake) -> Bool {
-  for i, said in @said {
-    if said.word.stake == stake and @rumor.pieces[i].text() == said.word.text { return true }
+// Whether this version of a line has the right word in one of this secret's own gaps.
+fn uncovers(version: Rumor, line: [Said], secret: Int) -> Bool {
+  for i, said in line {
+    is_its_gap = said.is_covered and said.word.stake == :secret(secret)
+    if is_its_gap and version.pieces[i].text() == said.word.text { return true }
   }
 
   false
+}
+
+// A call is one listener's version of one of tonight's lines.
+fn Report.call_uncovers(self, call: Rumor, secret: Int) -> Bool {
+  @stories.any(story => story.versions.has(call) and uncovers(call, story.said, secret))
 }
 
 pub fn Report.beliefs(self) -> List<Belief> {
@@ -51,7 +57,8 @@ pub fn Report.let_through(self, stake: Stake) -> Bool {
 
 pub fn Report.fate(self, secret: Int) -> Fate {
   if @let_through(:secret(secret)) { return :aired }
-  if @beliefs().any(belief => belief.uncovers(:secret(secret))) { :guessed } else { :kept }
+  if @beliefs().any(belief => uncovers(belief.rumor, belief.said, secret)) { return :guessed }
+  if @calls.any(call => @call_uncovers(call, secret)) { :guessed } else { :kept }
 }
 
 pub fn Report.fates(self) -> List<Fate> {
@@ -71,4 +78,10 @@ pub fn Report.slips(self) -> List<Story> {
   @stories.filter(
     story => story.said.any(said => said.word.stake is :secret(_) and not said.is_covered)
   )
+}
+
+// The calls in which a secret was guessed.
+pub fn Report.lucky_calls(self) -> List<Rumor> {
+  secrets = List.filled_by(@episode.secrets.size, secret => Int(secret))
+  @calls.filter(call => secrets.any(secret => @call_uncovers(call, secret)))
 }

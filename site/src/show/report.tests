@@ -99,6 +99,29 @@ fn worst_mentions(night: Night) -> List<Mention> {
   )
 }
 
+// The calls that have the right word in a secret's own gap.
+fn right_calls(night: Night) -> List<List<Text>> {
+  night.calls.filter(call => night.report.stories.any(story => {
+    positions = List.filled_by(story.said.size, i => Int(i))
+    positions.any(
+      i => story.said[i].word.stake is :secret(_)
+        and story.said[i].is_covered
+        and gets_right(call, story.said, i)
+    )
+  }))
+}
+
+test "the paper is given just the calls that guessed a secret, in order" (seed: u32) {
+  for night in draw_week(seed) {
+    quoted = night.report.lucky_calls().map(call => call.pieces.map(piece => piece.text()))
+    expected = right_calls(night)
+    expect quoted.size == expected.size
+
+    // Each call began with an opener, which isn't quoted.
+    for i, call in expected { expect call[call.size - quoted[i].size..] == quoted[i] }
+  }
+}
+
 test "a secret is kept just if it wasn't said, phoned in or believed in its own place" {
   set_time_limit(120s)
   var seen = Set<Mention>()

@@ -17,7 +17,9 @@ pub fn Season.next_broadcast(self) -> Broadcast? {
 
 pub fn Season.record(edit self, show: Broadcast) {
   claim identical(@town, show.town)
-  claim @reports == old @reports + [Report { episode: show.episode, stories: show.stories }]
+  claim @reports
+    == old @reports
+      + [Report { episode: show.episode, stories: show.stories, calls: show.calls_so_far() }]
 
   @reports.push(Report(show))
   @town = show.town
