@@ -6,7 +6,15 @@ import ../town/rumor { Rumor }
 import ../town/topics { Person }
 import ./broadcast { Broadcast, Story }
 
-pub data Report { episode: Episode, stories: List<Story>, calls: List<Rumor> }
+pub type Report {
+  pub readonly episode: Episode,
+  pub readonly stories: List<Story>,
+  pub readonly calls: List<Rumor>,
+}
+  // A version has one piece for each word of its line.
+  claim every story in @stories {
+    every version in story.versions { version.pieces.size == story.said.size }
+  }
 
 pub fn Report.new(show: Broadcast) -> Report {
   Report { episode: show.episode, stories: show.stories, calls: show.calls_so_far() }
@@ -55,7 +63,26 @@ pub fn Report.let_through(self, stake: Stake) -> Bool {
   @stories.any(story => story.said.any(said => said.word.stake == stake and not said.is_covered))
 }
 
+// This version of the story has the secret's word just where the guest said it.
+spec fn has_in_place(version: Rumor, story: Story, secret: Int) -> Bool {
+  any i, said in story.said {
+    said.word.stake == :secret(secret) and version.pieces[i].text() == said.word.text
+  }
+}
+
 pub fn Report.fate(self, secret: Int) -> Fate {
+  claim (result == :aired) == any story in @stories {
+    any said in story.said { said.word.stake == :secret(secret) and not said.is_covered }
+  }
+
+  // It's kept just if it didn't go out, and no version that has it was believed or phoned in.
+  claim (result == :kept)
+    == (result != :aired and every story in @stories {
+      every rank, version in story.versions {
+        if rank == 0 or @calls.has(version) { not has_in_place(version, story, secret) }
+      }
+    })
+
   if @let_through(:secret(secret)) { return :aired }
   if @beliefs().any(belief => uncovers(belief.rumor, belief.said, secret)) { return :guessed }
   if @calls.any(call => @call_uncovers(call, secret)) { :guessed } else { :kept }
@@ -66,6 +93,8 @@ pub fn Report.fates(self) -> List<Fate> {
 }
 
 pub fn Report.verdict(self) -> Verdict {
+  claim (result == :exposed) == any secret in 0..@episode.secrets.size { @fate(secret) != :kept }
+
   if @fates().any(fate => fate != :kept) { return :exposed }
   if @bleeps() > @episode.allowance { :smothered } else { :protected }
 }
@@ -82,6 +111,17 @@ pub fn Report.slips(self) -> List<Story> {
 
 // The calls in which a secret was guessed.
 pub fn Report.lucky_calls(self) -> List<Rumor> {
+  // The paper always has something to show for a secret that it calls guessed.
+  claim every secret in 0..@episode.secrets.size {
+    if @fate(secret) == :guessed {
+      any story in @stories {
+        any rank, version in story.versions {
+          has_in_place(version, story, secret) and (rank == 0 or result.has(version))
+        }
+      }
+    }
+  }
+
   secrets = List.filled_by(@episode.secrets.size, secret => Int(secret))
   @calls.filter(call => secrets.any(secret => @call_uncovers(call, secret)))
 }

@@ -17,9 +17,11 @@ pub fn Season.next_broadcast(self) -> Broadcast? {
 
 pub fn Season.record(edit self, show: Broadcast) {
   claim identical(@town, show.town)
-  claim @reports
-    == old @reports
-      + [Report { episode: show.episode, stories: show.stories, calls: show.calls_so_far() }]
+  claim @reports.last() is some(report)
+    and @reports == old @reports + [report]
+    and report.episode == show.episode
+    and report.stories == show.stories
+    and report.calls == show.calls_so_far()
 
   @reports.push(Report(show))
   @town = show.town
