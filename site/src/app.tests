@@ -20,7 +20,7 @@ test "the screens fit a phone" {
   set_time_limit(120s)
   tab = open_with_log(frantic_week().log())
   tab.resize(360, 700)
-  for step in ["Read your clippings", "Do Friday again", "Go on air"] {
+  for step in ["Read your clippings", "Do Friday again", "Start Friday over", "Go on air"] {
     expect not tab.overflows_horizontally(css("html"))
     tab.click(step)
   }

@@ -27,6 +27,7 @@ test "a night that's taken back stays forgotten, and the earlier ones are kept" 
   tab.click("Go on air")
   wait_for_morning(tab)
   tab.click("Do Tuesday again")
+  tab.click("Start Tuesday over")
   tab.reload()
   expect tab.is_visible("Carry on with Tuesday")
 }
@@ -41,6 +42,23 @@ test "a new week is started only once that's confirmed" {
   expect tab.is_visible("Monday · Broadcast 1 of 5")
   tab.reload()
   expect tab.is_visible("Start your shift")
+}
+
+test "a question is withdrawn if another tab changes the week while it's open" {
+  set_time_limit(120s)
+  left_open = open_with_log([[]])
+  left_open.click("Start a new week")
+  expect left_open.is_visible("Start over")
+
+  other = open_tab("/")
+  other.set_frame_rate(5)
+  other.click("Carry on with Tuesday")
+  other.click("Go on air")
+  wait_for_morning(other)
+
+  expect not left_open.is_visible("Start over")
+  expect left_open.is_visible("Carry on with Wednesday")
+  expect saved_week(left_open) == [[], []]
 }
 
 test "a tab that was left open doesn't erase the nights that another has played since" {

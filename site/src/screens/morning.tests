@@ -83,5 +83,19 @@ test "a night with no bleeps has nothing to compare, and can be done again" {
   expect tab.texts(css(".headline")) == ["baker tells all"]
   expect tab.count(css(".believed")) == 0 and tab.count(css(".slip")) == 4
   tab.click("Do Monday again")
+  tab.click("Start Monday over")
   expect tab.is_visible("Monday · Broadcast 1 of 5")
+}
+
+test "Do Monday again asks first, and declining changes nothing" {
+  set_time_limit(120s)
+  tab = start_monday()
+  wait_for_morning(tab)
+  morning = tab.screen()
+  tab.click("Do Monday again")
+  expect tab.has_text(css("dialog"), "Monday’s clipping will be thrown away")
+  if each(true, false) { tab.click("Cancel") } else { tab.press("escape") }
+  expect tab.screen() == morning
+  tab.reload()
+  expect tab.is_visible("Carry on with Tuesday")
 }

@@ -105,5 +105,19 @@ test "a week with no bleeps leaves nobody under suspicion" {
     == ["0 of 5 guests safe", "0 of 13 secrets kept", "0 rumors started"]
   expect tab.is_visible("Nobody was suspected of anything.")
   tab.click("Do Friday again")
+  tab.click("Start Friday over")
   expect tab.is_visible("Friday · Broadcast 5 of 5")
+}
+
+test "Do Friday again asks first, and declining changes nothing" {
+  set_time_limit(120s)
+  tab = open_with_log([[], [], [], [], []])
+  tab.click("Read your clippings")
+  saturday = tab.screen()
+  tab.click("Do Friday again")
+  expect tab.has_text(css("dialog"), "Friday’s clipping will be thrown away")
+  tab.click("Cancel")
+  expect tab.screen() == saturday
+  tab.reload()
+  expect tab.is_visible("Read your clippings")
 }
