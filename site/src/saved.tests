@@ -96,18 +96,23 @@ test "whatever another tab saves, a step changes just the week that the player w
   set_time_limit(480s)
   var rng = random.new(each(0..4))
   var shown = draw_change([], edit rng), expected = copy shown
+  var question: Question? = none
   tab = open_with_log(shown)
-  for _ in 0..25 {
+  for _ in 0..30 {
     if rng.below(4) == 0 {
       expected = draw_change(expected, edit rng)
       is_heard = rng.below(2) == 0 and expected != saved_week(tab)
       tab.store(:local, "week", json.encode(Week { nights: expected }), is_heard: is_heard)
-      if is_heard { shown = expected }
-    } else if take_step(tab, shown, edit rng) is some(asked_for) {
+      if is_heard and shown != expected {
+        shown = expected
+        question = none
+      }
+    } else if take_step(tab, shown, edit question, edit rng) is some(asked_for) {
       if shown == expected { expected = asked_for }
       shown = expected
     }
 
+    expect tab.is_visible("Cancel") == (question is not none)
     expect saved_week(tab) == expected
     if tab.is_visible("Go on air") {
       expect tab.is_visible("{episodes[shown.size].day} · Broadcast {shown.size + 1} of 5")
@@ -126,9 +131,23 @@ fn saved_week(tab: BrowserTab) -> List<List<Int>> {
   json.decode<Week>(tab.stored(:local, "week") else panic("nothing is saved")).nights
 }
 
-// Sits out the show, or presses any button. If that asks for a change to the week, this returns
-// what the week should become.
-fn take_step(tab: BrowserTab, week: [List<Int>], edit rng: random.Rng) -> List<List<Int>>? {
+// The button that says yes, and how many nights that leaves.
+data Question { yes: Text, kept: Int }
+
+// Answers the question, sits out the show, or presses any button. If that asks for a change to the
+// week, this returns what the week should become.
+fn take_step(
+  tab: BrowserTab,
+  week: [List<Int>],
+  edit question: Question?,
+  edit rng: random.Rng,
+) -> List<List<Int>>? {
+  if question.take() is some(asked) {
+    agrees = rng.below(4) > 0
+    tab.click(if agrees { asked.yes[..] } else { "Cancel" })
+    return if agrees { week[..asked.kept] } else { none }
+  }
+
   if tab.is_visible("Bleep") {
     wait(3m)
     return week + [List<Int>()]
@@ -137,14 +156,30 @@ fn take_step(tab: BrowserTab, week: [List<Int>], edit rng: random.Rng) -> List<L
   buttons = tab.texts(css(".primary, .ghost:not(.icon)"))
   button = buttons[rng.below(buttons.size)]
   tab.click(button)
-  if button == "Start a new week" {
-    tab.click("Start over")
-    return []
+  if button == "Start a new week" { question = Question { yes: "Start over", kept: 0 } }
+  if episodes.find_where(episode => button == "Do {episode.day} again") is some(night) {
+    expect night == week.size - 1
+    question = Question { yes: "Start {episodes[night].day} over", kept: night }
   }
 
-  night = try episodes.find_where(episode => button == "Do {episode.day} again")
-  expect night == week.size - 1
-  week[..night]
+  none
+}
+
+test "a yes never costs a night of a week that changed while the question was open" {
+  set_time_limit(120s)
+  (button, yes) = each(("Do Friday again", "Start Friday over"), ("Start a new week", "Start over"))
+  changed: List<List<Int>> = each([[], [], [], []], [[], [], [], [], [111]])
+  is_heard = each(true, false)
+
+  tab = open_with_log([[], [], [], [], []])
+  tab.click("Read your clippings")
+  tab.click(button)
+  expect tab.is_visible(yes)
+  tab.store(:local, "week", json.encode(Week { nights: changed }), is_heard: is_heard)
+  if tab.is_visible(yes) { tab.click(yes) }
+
+  expect saved_week(tab) == changed
+  expect tab.is_visible("Your week has changed in another tab.")
 }
 
 test "the week goes on when the browser can't save it" {
