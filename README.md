@@ -19,8 +19,6 @@ The spec doesn't settle these.
 - **Should every night be winnable?** A player who covers only the secrets from Monday to Thursday can't
   save Tilly on Friday. The gossip makes the town guess Otto, whatever is bleeped, and only Friday can be
   done again by then. The gossip could fade overnight, or any night could be retaken.
-- **Should "Do Monday again" ask first?** One click throws that night away, even if the retake is never
-  finished. It could ask, or keep the old night until then.
 - **How much is "the gap's grammar"?** It's the covered word's own label. So in "glazed the █" listeners
   know that it was a plural, and not a singular or a place, which the sentence doesn't tell them. A gap
   could allow every kind of word that its sentence does.
@@ -46,7 +44,8 @@ believed loses nothing, and nor does the right word in another gap.
 Tilly has owned up if either "cracked" or "bell" goes out in her confession. Only covering both stops her.
 
 The week is saved in the browser after each night, and a reload in the middle of a show starts that night
-again. If another tab changes the week, this one drops any show that's under way, and goes back to the
+again. Doing the latest night again, or starting a new week, first asks whether to throw those nights away.
+If another tab changes the week, this one drops any show or question that's under way, and goes back to the
 title to offer the saved week.
 
 ## The rules that it keeps

@@ -45,25 +45,29 @@ pub fn carry_on() {
 
 // Forgets the latest broadcast, and all the gossip that came of it.
 pub fn retake() {
-  var log = @season.log()
-  _ = log.pop()
-  if change_season(replay(log)) { carry_on() }
+  day = (@season.reports.last() else return).episode.day
+  ask_to_go_back(
+    @season.reports.size - 1,
+    "Do {day} again?",
+    "{day}’s clipping will be thrown away, and the town will forget that night.",
+    "Start {day} over",
+  )
 }
 
-pub action start_new_week() {
+pub fn start_new_week() {
+  detail = "This week’s clippings will be thrown away, and the town will forget everything."
+  ask_to_go_back(0, "Start a new week?", detail, "Start over")
+}
+
+// If the player agrees, throws away all but the first few nights.
+action ask_to_go_back(nights_kept: Int, question: Text, detail: Text, accept: Text) {
   skip if running
 
-  detail = "This week’s clippings will be thrown away, and the town will forget everything."
-  if not await dialog.confirm(
-    "Start a new week?",
-    detail: detail,
-    accept: "Start over",
-    is_destructive: true,
-  ) {
+  if not await dialog.confirm(question, detail: detail, accept: accept, is_destructive: true) {
     return
   }
 
-  if change_season(Season()) { carry_on() }
+  if change_season(replay(@season.log()[..nights_kept])) { carry_on() }
 }
 
 // Returns false if another tab got there first, and then this one follows it.
@@ -76,6 +80,8 @@ fn change_season(take changed: Season) -> Bool {
 task follow_other_tabs {
   run while saved.is_out_of_date
 
+  // A question that's still open was about the old week.
+  ask_to_go_back.stop()
   saved.load_log()
   @season = replay(saved.log)
   @screen = :title
