@@ -1,0 +1,45 @@
+// Measures the booth in a laptop's window.
+import test_tabs { BrowserTab, becomes_true, css }
+import ../playing { SilentSpeaker, open_with_log }
+import ../show/players { frantic_week }
+import ../sound/speaker { Speaker }
+
+with test_tabs, Speaker = SilentSpeaker {}
+
+// Starts a night after a week that has left the town with plenty to say.
+fn go_on_air(night: Int) -> BrowserTab {
+  tab = open_with_log(frantic_week().log()[..night])
+  tab.resize(1024, 540)
+  tab.click(css(".primary"))
+  tab.click("Go on air")
+  tab
+}
+
+// The button, what the town hears, the secrets, the count of bleeps and the listeners.
+const always_shown = ".bleep, .monitor, .note ul, .allowance, .listener"
+
+// How many of those, of the words in the delay and of the callers are out of sight in this window.
+fn out_of_sight(tab: BrowserTab, width: Int, height: Int) -> Int {
+  tab.resize(width, height)
+  expect tab.bounding_boxes(css(always_shown)).size == 8
+  boxes = tab.bounding_boxes(css("{always_shown}, .delayed, .caller"))
+  boxes.count(
+    box => box.x < 0.0
+      or box.y < 0.0
+      or box.x + box.width > F64(width)
+      or box.y + box.height > F64(height)
+      or boxes.count(other => other.overlaps(box)) > 1
+  )
+}
+
+test "a short window shows all that the player needs, in the interview and during a call" {
+  set_time_limit(120s)
+  tab = go_on_air(each(0, 3))
+  tab.key_down("space")
+  for moment in [".thought", ".caller"] {
+    expect becomes_true(90s, () => tab.count(css(moment)) > 0 and tab.count(css(".delayed")) > 10)
+    for (width, height) in [(1024, 600), (1280, 560), (1024, 540)] {
+      expect out_of_sight(tab, width, height) == 0
+    }
+  }
+}
