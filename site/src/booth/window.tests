@@ -1,5 +1,6 @@
 // Measures the booth in a laptop's window.
-import test_tabs { BrowserTab, becomes_true, css }
+import random
+import test_tabs { BrowserTab, becomes_true, css, wait }
 import ../playing { SilentSpeaker, open_with_log }
 import ../show/players { frantic_week }
 import ../sound/speaker { Speaker }
@@ -41,5 +42,28 @@ test "a short window shows all that the player needs, in the interview and durin
     for (width, height) in [(1024, 600), (1280, 560), (1024, 540)] {
       expect out_of_sight(tab, width, height) == 0
     }
+  }
+}
+
+// The least room that each arrangement of the booth gets, at its narrowest and at its widest.
+const tightest_windows = [
+  (1024, 540), (1265, 540), (1920, 540), (1024, 609), (1920, 609), (1024, 761), (1920, 761),
+]
+
+// Holding Space fills the listeners' heads and brings the detours. With no bleeps, every secret is
+// stamped.
+test "any window from 1024 by 540 shows all that the player needs, all through every night" {
+  set_time_limit(600s)
+  (night, is_frantic) = each((0, true), (1, true), (2, true), (3, true), (4, true), (3, false))
+  var rng = random.new(night)
+  tab = go_on_air(night)
+  if is_frantic { tab.key_down("space") }
+  while tab.is_visible("Bleep") {
+    drawn = (1024 + rng.below(500), 540 + rng.below(360))
+    for (width, height) in [tightest_windows[0], tightest_windows[1 + rng.below(6)], drawn] {
+      expect (width, height, out_of_sight(tab, width, height)) == (width, height, 0)
+    }
+
+    wait(3s)
   }
 }
