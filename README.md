@@ -48,6 +48,10 @@ again. Doing the latest night again, or starting a new week, first asks whether 
 If another tab changes the week, this one drops any show or question that's under way, and goes back to the
 title to offer the saved week.
 
+In any window at least 1024 wide and 540 high, the whole button, every word in the delay, what the town
+hears, the guest's secrets, the count of bleeps and all four listeners are in sight without scrolling. The
+picture of the tape is left out of a window that's both short and narrow.
+
 ## The rules that it keeps
 
 The proofs are about calls that return, and don't rule out a panic. None says what a view draws, or

@@ -27,6 +27,13 @@ h1 { flex: 1; margin-left: 0.7rem; font-size: 1.4rem }
 .machine { grid-area: machine; display: flex; flex-direction: column; gap: 0.7rem }
 .platen { position: relative; display: flex; flex: 1 }
 
+/* A short laptop window keeps the three columns, and each of them tightens up at this same size. */
+@media (width > 62rem) and (max-height: 47.5rem) {
+  .booth { row-gap: 0.4rem; padding-block: 0.4rem }
+  .lamp { padding: 0.25rem 0 }
+  .machine { gap: 0.6rem }
+}
+
 @media (max-width: 62rem) {
   .booth {
     grid-template: "top" auto "studio" auto "street" auto "machine" minmax(0, 1fr) / minmax(0, 1fr);

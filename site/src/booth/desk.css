@@ -36,6 +36,14 @@ p { font: 1.25rem/1.3 var(--serif) }
 b { font-size: 1.35rem; letter-spacing: 0.08em; text-transform: uppercase }
 small { color: white; font-size: 0.8rem }
 
+@media (width > 62rem) and (max-height: 47.5rem) {
+  .monitor { padding: 0.3rem 0.8rem }
+  p { font-size: 1.1rem; line-height: 1.2 }
+  .bleep { width: 5.6rem; height: 5.6rem }
+  b { font-size: 1.1rem }
+  small { font-size: 0.72rem }
+}
+
 @media (max-width: 62rem) {
   .desk { gap: 0.9rem; padding: 0.5rem 0.5rem 0.6rem 0 }
   .monitor { padding: 0.3rem 0.6rem }

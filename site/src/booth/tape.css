@@ -11,6 +11,7 @@ span { display: flex; align-items: center; gap: 0.3rem }
   p { top: 4%; font-size: 0.55rem }
 }
 
-@media (max-width: 62rem) and (max-height: 38rem) {
+/* In a window that's both short and narrow, the lines wrap and need the room. */
+@media (max-width: 79rem) and (max-height: 38rem) {
   .tape { display: none }
 }

@@ -62,6 +62,11 @@ button {
 
 @keyframes burn { to { transform: scaleX(0) } }
 
+@media (width > 62rem) and (max-height: 47.5rem) {
+  .paper { padding: 0.4rem 1.6rem; line-height: 1.55 }
+  .line { grid-template-columns: 4.8rem 1fr; padding: 0.1em 0 }
+}
+
 @media (max-width: 40rem) {
   .paper { padding: 0.4rem 0.7rem; background: var(--paper); font-size: 1.05rem }
   .line { display: block; padding: 0.1em 0 }
