@@ -83,8 +83,13 @@ A listener can still guess right.
   every word in the scripts.
 - **Only tested.** The labels are written by hand. Tests compare the syllables with a count of the
   vowels and the grammar with the word's ending, and check that no guess could need "an" for "a".
-  Nothing tells a noun, a place, a plain verb and an adjective apart. The voices go by the count of
-  vowels, so a few words, such as "naked", are babbled with a beat too few or too many.
+  Every noun, place, plain verb and adjective in the scripts and the vocabulary has to agree with a
+  second list, in `story/dictionary.tests`.
+- **Limits.** That list is written by hand too, and no test reads the sentence. So a new word that's
+  wrong in both places gets through, as does a listed word that a new line uses in another sense under
+  its old label. The scripts can't use a word that's listed in two senses, which today is only "bribe".
+  The voices go by the count of vowels, so a few words, such as "naked", are babbled with a beat too few
+  or too many.
 
 ### Each guess is chosen by that listener's existing suspicions
 

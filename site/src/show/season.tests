@@ -55,6 +55,11 @@ test "Tilly is sacked if she's found out, and then isn't heard owning up" {
   expect play_week(word => word.stake == :confession).ending() == :sacked
 }
 
+test "a covered verb is guessed to be a verb" {
+  expect replay([[97]]).reports[0].beliefs().map(belief => belief.rumor.text())
+    == ["I just want to say that I kiss all my loaves by hand."]
+}
+
 test "a week is rebuilt exactly from its log" {
   season = careful_week()
   expect replay(season.log()) == season

@@ -3,6 +3,7 @@ import ../rules/heard { Grammar, transcript }
 import ../rules/words { Word, estimate_syllables, parse_line }
 import ../town/topics { Person, Theme, Topic }
 import ../town/vocabulary { vocabulary }
+import ./dictionary { look_up }
 
 fn planned_lines(episode: Episode) -> List<Text> {
   episode.parts.flat_map(part => [part.question] + part.answer)
@@ -94,7 +95,6 @@ test "the grammar labels agree with the words' endings, but for the words that f
   ]
 }
 
-// No ending tells a noun, a place, a plain verb and an adjective apart.
 fn looks_like(word: Str, grammar: Grammar) -> Bool {
   if Person.all.any(person => person.label() == word) { return grammar == :name }
   if word.ends_with("ed") { return grammar is :past | :adj }
@@ -103,4 +103,23 @@ fn looks_like(word: Str, grammar: Grammar) -> Bool {
   if word.ends_with("ous") { return grammar == :adj }
   if word.ends_with("s") and not word.ends_with("ss") { return grammar == :plural }
   grammar is :noun | :place | :verb | :adj
+}
+
+// What the dictionary should say of a word that has this label and no other.
+fn senses(grammar: Grammar) -> List<Grammar> {
+  if grammar is :noun | :place | :verb | :adj { [grammar] } else { [] }
+}
+
+test "the scripts label each noun, place, plain verb and adjective as the dictionary does" {
+  odd = tagged_words().filter(word => look_up(word.text) != senses(word.grammar))
+  expect odd.map(word => "{word.grammar.name}:{word.text}") == []
+}
+
+test "the vocabulary has each word in just the senses that the dictionary gives" {
+  odd = vocabulary.filter(term => {
+    uses = vocabulary.filter(other => other.text == term.text)
+    Set.of(look_up(term.text)) != Set.of(uses.flat_map(other => senses(other.grammar)))
+  })
+
+  expect odd.map(term => "{term.grammar.name}:{term.text}") == []
 }
