@@ -118,6 +118,15 @@ A word's appeal is suspicion times scandal, plus a nudge from the sentence, rece
   sound. Tests air every line of every script, check that drawn nights leave out no answer, and compare
   a whole week's clippings with what the radio played.
 
+### A saved week covers the words that the player covered
+
+- **Only tested.** `show/outline.txt` has every line that can air, with its number of words, its boxed
+  words, and the words that the town reacts to, since they decide who rings in. An edit that changes any
+  of those fails a test. Saves that are written out in `show/saves.tests` have a bleep in each of the
+  twenty detours.
+- **Limit.** A change to the vocabulary or to how listeners think can also change who rings in. That's
+  caught only if it changes a week that some test plays.
+
 ### Sounds don't pile up while the browser has them suspended
 
 - **Proved.** The page hands the speaker a sound only after finding it awake, or hushing it
@@ -134,8 +143,6 @@ and plays.
 - Other weeks check that careful play from Monday on protects every guest, and that each ending can be
   reached.
 - While another tab saves drawn weeks, no step may change a week that the player wasn't shown.
-- One save is written out in a test, which fails if an edit moves its bleeps. It doesn't take every
-  one of the host's detours.
 - The bleep button has to be down just while Space, the mouse or a finger holds it, in drawn orders.
 - Saturday's table is measured at four widths from 320 to 1280 pixels, and no word may be cut off.
 - No test says how the voices sound, or sees a color, such as that of the row under the pointer.

@@ -1,0 +1,115 @@
+// A save holds the positions of the covered words. If a test here fails, an edit has moved the
+// bleeps in players' saved weeks.
+import ../rules/words { Word, parse_line }
+import ../story/week { episodes }
+import ../town/listeners { Listener }
+import ../town/rumor { Piece, Rumor }
+import ../town/topics { Person, Theme, Topic }
+import ../town/vocabulary { vocabulary }
+import ../rules/heard { Marks }
+import ./interview { Line, lines_for, recap }
+import ./report { Report }
+import ./season { replay }
+
+fn call_from(teller: Listener) -> Rumor {
+  Rumor { teller, pieces: [Piece { source: :guessed(vocabulary[0]), marks: Marks {} }] }
+}
+
+// The recap, and then each night's planned parts, its sign-off and its four detours.
+fn every_line_that_can_air() -> List<Line> {
+  var lines: List<Line> = [recap(call_from(:pym))]
+  for episode in episodes {
+    for part in 0..=episode.parts.size { lines.extend(lines_for(episode, part, none)) }
+    for caller in Listener.all { lines.extend(lines_for(episode, 1, call_from(caller))[..2]) }
+  }
+
+  lines
+}
+
+// A word with no box still counts if the town reacts to it, since that can change who rings in, and
+// so which detour comes before the later bleeps.
+fn outline(word: Word) -> Text {
+  if word.can_be_bleeped() { return "{word.grammar.name}:{word.text}:{word.syllables}" }
+  topics = Theme.all.map(it => Topic.theme(it)) + Person.all.map(it => Topic.person(it))
+  is_noticed = topics.any(topic => topic.is_suggested_by(word.text))
+    or vocabulary.any(term => term.text == word.text)
+  if is_noticed { word.text } else { "_" }
+}
+
+// It has a row for each of those lines, as it was when players saved their weeks.
+const saved_outline: [u8] = embed "outline.txt"
+
+test "every line that can air has its boxed words, and those that the town notices, where they were" {
+  lines = every_line_that_can_air().map(line => line.words.map(outline).join(" "))
+  saved = (saved_outline.utf8() else panic("the outline isn't text")).lines()
+  for i in 0..min(lines.size, saved.size) { expect lines[i] == saved[i] }
+  expect lines.size == saved.size
+}
+
+// A night as it was saved, and the words that its player covered.
+data Night { positions: List<Int>, words: Text }
+
+const saved_weeks: List<List<Night>> = [
+  [
+    Night {
+      positions: [26, 78, 89, 92, 107, 110, 134, 138],
+      words: "glazed wheelbarrow Tilly postbag Tilly wheelbarrow Tilly wheelbarrow",
+    },
+  ],
+  [
+    Night { positions: [35, 60, 112, 140], words: "Tilly trifle wheelbarrow wheelbarrow" },
+    Night { positions: [12, 69, 114, 149], words: "ferry singing bell lighthouse" },
+    Night { positions: [44, 66, 120, 144], words: "Bess Otto loud welding" },
+    Night { positions: [26, 74, 127, 162], words: "anvil pokers wrestled bicycle" },
+    Night {
+      positions: [25, 64, 113, 150, 157],
+      words: "whispering sausages Desmond bell peaceful",
+    },
+  ],
+  [
+    Night {
+      positions: [14, 61, 82, 88, 108, 143],
+      words: "baking crumpets wheelbarrow clean oven wheelbarrow",
+    },
+    Night {
+      positions: [35, 73, 82, 94, 95, 120, 155],
+      words: "Finch banjo kippers Tilly held teapot lighthouse",
+    },
+    Night { positions: [70, 100, 130], words: "dust basement welding" },
+    Night {
+      positions: [9, 39, 52, 75, 125, 161],
+      words: "graveyard whack bell bell hinges bicycle",
+    },
+    Night { positions: [39, 52, 114, 155], words: "Otto Desmond fragrant peaceful" },
+  ],
+  [
+    Night { positions: [113], words: "Tilly" },
+    Night { positions: [129], words: "lighthouse" },
+    Night { positions: [41, 67, 109, 141], words: "welding cushion scolded welding" },
+    Night { positions: [133], words: "bicycle" },
+    Night { positions: [39, 64, 114, 154], words: "Otto Desmond sandwiches peaceful" },
+  ],
+]
+
+fn reopen(week: [Night]) -> List<Report> { replay(week.map(night => night.positions)).reports }
+
+fn covered_words(report: Report) -> Text {
+  said = report.stories.flat_map(story => story.said)
+  said.filter(it => it.is_covered).map(it => it.word.text).join(" ")
+}
+
+test "saved weeks still cover the words that their players covered" {
+  for week in saved_weeks {
+    expect reopen(week).map(covered_words) == week.map(night => night.words)
+  }
+}
+
+test "those weeks have a bleep in each of the twenty detours" {
+  bleeped_lines = saved_weeks
+    .flat_map(week => reopen(week))
+    .flat_map(report => report.beliefs())
+    .map(belief => belief.said.map(said => said.word))
+  retorts = episodes.flat_map(episode => Theme.all.map(theme => episode.detour(theme).retort))
+  expect retorts.size == 20
+  expect retorts.filter(retort => not bleeped_lines.has(parse_line(retort))) == []
+}
