@@ -12,17 +12,6 @@ It's written in Stet, whose web pages are experimental. It has been tried only i
     stet test           # some of the tests need Chromium
     stet prove
 
-## Open questions for the owner
-
-The spec doesn't settle these.
-
-- **Should every night be winnable?** A player who covers only the secrets from Monday to Thursday can't
-  save Tilly on Friday. The gossip makes the town guess Otto, whatever is bleeped, and only Friday can be
-  done again by then. The gossip could fade overnight, or any night could be retaken.
-- **How much is "the gap's grammar"?** It's the covered word's own label. So in "glazed the █" listeners
-  know that it was a plural, and not a singular or a place, which the sentence doesn't tell them. A gap
-  could allow every kind of word that its sentence does.
-
 ## How to play
 
 - Read the guest's note, which says what mustn't go out.
@@ -40,6 +29,8 @@ guest is heard to say it even once. Otherwise it's guessed if that version, or a
 the right word in that secret's own gap. The note is stamped as such a call begins, and the night's
 clipping quotes it, even if the secret was lost in another way too. A right guess that's neither aired nor
 believed loses nothing, and nor does the right word in another gap.
+
+Not every night need be winnable. Gossip lasts all week, so careless nights may cost the player Friday.
 
 Tilly has owned up if either "cracked" or "bell" goes out in her confession. Only covering both stops her.
 
@@ -75,6 +66,8 @@ A listener can still guess right.
 
 ### Each guess fits the gap's grammar and syllable count
 
+A gap's grammar is the covered word's own label. So in "glazed the █" listeners know that it was a plural.
+
 - **Proved.** Every listener's version of a line repeats the words that were heard, and fills each bleep
   with a word that's labeled with the same grammar and number of syllables (`town/rumor.stet`,
   `town/town.stet`). That holds of thoughts in mid-line, and of the versions that a show keeps for the
@@ -88,8 +81,8 @@ A listener can still guess right.
 - **Limits.** That list is written by hand too, and no test reads the sentence. So a new word that's
   wrong in both places gets through, as does a listed word that a new line uses in another sense under
   its old label. The scripts can't use a word that's listed in two senses, which today is only "bribe".
-  The voices go by the count of vowels, so a few words, such as "naked", are babbled with a beat too few
-  or too many.
+  A guess that fits can still be clumsy, as in "returns my books so backwards". The voices go by the count
+  of vowels, so a few words, such as "naked", are babbled with a beat too few or too many.
 
 ### Each guess is chosen by that listener's existing suspicions
 
@@ -118,6 +111,27 @@ A word's appeal is suspicion times scandal, plus a nudge from the sentence, rece
   sound. Tests air every line of every script, check that drawn nights leave out no answer, and compare
   a whole week's clippings with what the radio played.
 
+### The paper never calls a secret kept if it was said, phoned in or believed in its own place
+
+- **Proved.** Of the lines and calls in a night's report, a secret went out just if one of its words
+  wasn't covered. It's kept just if none went out, and no believed version or call has the right word in
+  one of its gaps. The guest is exposed just if some secret wasn't kept. For each guessed secret, either a
+  believed version has it or a call that's picked for quoting does (`show/report.stet`). The ending has
+  Tilly own up just if a word of her confession went out (`show/season.stet`).
+- **Only tested.** That the report has just the calls that the radio played, that no other call is quoted,
+  the tally, and whether the ending has Tilly found out. `show/report.tests` judges 300 drawn weeks from
+  the scripts and the callers' words as they were played. Which words are secrets is marked by hand.
+
+### No saved night is thrown away unless the player agreed to lose that very night
+
+- **Proved.** The page saves a week only after a yes, or when it has more nights than this tab had
+  (`app.stet`).
+- **Only tested.** That the question names the right night, that a yes loses no other, and that it loses
+  none if another tab has changed the week. Tests have another tab save drawn weeks, heard or unheard,
+  between any two steps, including a question and its answer.
+- **Limit.** A browser has no lock on its storage, so if two tabs save within a few milliseconds of each
+  other, one save can be lost.
+
 ### A saved week covers the words that the player covered
 
 - **Only tested.** `show/outline.txt` has every line that can air, with its number of words, its boxed
@@ -135,15 +149,16 @@ A word's appeal is suspicion times scandal, plus a nudge from the sentence, rece
 
 ### Everything else is only tested
 
-That's who rings in, the host's questions, the verdicts, the papers, saving, and all that the page shows
+That's who rings in, the host's questions, the allowance, the papers' wording, and all that the page shows
 and plays.
 
 - Drawn weeks are played live, with taps, holds, clicks and changes of mind. After each night, the log
   has to list just the bleeps that the radio played, and rebuild the week exactly.
 - Other weeks check that careful play from Monday on protects every guest, and that each ending can be
   reached.
-- While another tab saves drawn weeks, no step may change a week that the player wasn't shown.
 - The bleep button has to be down just while Space, the mouse or a finger holds it, in drawn orders.
+- The booth is measured every three seconds of all five nights, at 1024 by 540 and in other tight and drawn
+  windows. That doesn't take every detour, and uses only the fonts that the test's machine has.
 - Saturday's table is measured at four widths from 320 to 1280 pixels, and no word may be cut off.
 - No test says how the voices sound, or sees a color, such as that of the row under the pointer.
 
