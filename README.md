@@ -139,7 +139,7 @@ A word's appeal is suspicion times scandal, plus a nudge from the sentence, rece
   of those fails a test. Saves that are written out in `show/saves.tests` have a bleep in each of the
   twenty detours.
 - **Limit.** A change to the vocabulary or to how listeners think can also change who rings in. That's
-  caught only if it changes a week that some test plays.
+  caught only if it moves the bleeps in a save that's written out in a test.
 
 ### Sounds don't pile up while the browser has them suspended
 

@@ -3,10 +3,10 @@ import random { Rng }
 import ../rules/heard { Heard }
 import ../rules/words { Word }
 import ./broadcast { Output }
-import ./season { Season }
+import ./season { Ending, Season }
 
-// A night's report, and the words of each call as the radio played them.
-data Night { report: Report, calls: List<List<Text>> }
+// A night's report, the words of each call as the radio played them, and the week's ending so far.
+data Night { report: Report, calls: List<List<Text>>, ending: Ending }
 
 // Nearly every secret is covered, so that the guesses decide.
 fn draw_cover(word: Word, edit rng: Rng) -> Bool {
@@ -32,7 +32,11 @@ fn draw_week(seed: Int) -> List<Night> {
     }
 
     season.record(show)
-    nights.push(Night { report: season.reports[nights.size], calls: calls_heard(outputs) })
+    nights.push(Night {
+      report: season.reports[nights.size],
+      calls: calls_heard(outputs),
+      ending: season.ending(),
+    })
   }
 }
 
@@ -111,14 +115,34 @@ fn right_calls(night: Night) -> List<List<Text>> {
   }))
 }
 
-test "the paper is given just the calls that guessed a secret, in order" (seed: u32) {
-  for night in draw_week(seed) {
-    quoted = night.report.lucky_calls().map(call => call.pieces.map(piece => piece.text()))
-    expected = right_calls(night)
-    expect quoted.size == expected.size
+// Each call began with an opener, which isn't part of its rumor.
+fn expect_same_calls(rumors: [Rumor], calls: [List<Text>]) {
+  expect rumors.size == calls.size
+  for i, call in calls {
+    words = rumors[i].pieces.map(piece => piece.text())
+    expect call[call.size - words.size..] == words
+  }
+}
 
-    // Each call began with an opener, which isn't quoted.
-    for i, call in expected { expect call[call.size - quoted[i].size..] == quoted[i] }
+test "a report has just the night's calls, and quotes just those that guessed a secret" (
+  seed: u32,
+) {
+  for night in draw_week(seed) {
+    expect_same_calls(night.report.calls, night.calls)
+    expect_same_calls(night.report.lucky_calls(), right_calls(night))
+  }
+}
+
+test "the ending has Tilly found out just if her name was lost on some night" (seed: u32) {
+  var is_lost = false
+  for night in draw_week(seed) {
+    for i, mention in worst_mentions(night) {
+      if night.report.episode.secrets[i].word == "Tilly" and fate_after(mention) != :kept {
+        is_lost = true
+      }
+    }
+
+    expect (night.ending is :old_news | :sacked) == is_lost
   }
 }
 
