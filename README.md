@@ -4,7 +4,7 @@ You work the bleep button at Radio Muttering. The town bell has vanished, your f
 and five guests in a row can't keep their mouths shut. You read each word seven seconds before it goes
 out. Whatever you cover, four listeners fill in with something worse, and then they ring the host.
 Each morning's paper sets what was said beside what the town believes. A week takes about a quarter
-of an hour, and has four endings. The page synthesizes all of its sound.
+of an hour, and has five endings. The page synthesizes all of its sound.
 
 It's written in Stet, whose web pages are experimental. It has been tried only in Chromium.
 
@@ -34,14 +34,57 @@ Not every night need be winnable. Gossip lasts all week, so careless nights may 
 
 Tilly has owned up if either "cracked" or "bell" goes out in her confession. Only covering both stops her.
 
-The week is saved in the browser after each night, and a reload in the middle of a show starts that night
-again. Doing the latest night again, or starting a new week, first asks whether to throw those nights away.
-If another tab changes the week, this one drops any show or question that's under way, and goes back to the
+### Ruin
+
+A believed rumor stands against everyone that it names, or else against whoever was speaking, until they get
+an apology. Anyone with six or more standing when a show ends is ruined for the rest of the week. Monday's
+briefing warns of this, and that night's clipping reports it, once. Listeners still guess the ruined, whose
+rumors go on mounting, and a ruined guest still comes on.
+
+A guest who would be safe, but is ruined by the end of their own show, is called ruined instead, sends no
+thanks and doesn't count as safe. "Exposed" and "notorious" outrank that, and a later ruin changes no earlier
+verdict.
+
+Saturday's table and the scapegoat go by standing rumors, but "rumors started" counts them all. The table
+marks the ruined, and every ending names them. If Tilly would be forgiven but anyone is ruined, the ending is
+"Agnes rings, but at a price".
+
+### Apologies
+
+From Tuesday on, the briefing has a parish noticeboard. It shows everyone with rumors standing, worst off
+first, and you may choose one who isn't ruined, even if they've been chosen on an earlier night. Nobody is
+chosen at first. Desmond opens the show with the apology, which has no boxed words, and the clipping records
+it. It neither loses nor restores a secret, and does three things:
+
+- The rumors standing against that person are withdrawn. One that names someone else too still stands
+  against them.
+- Every listener's suspicion of that person, even a pet one, falls to where Tilly's begins. Calls can raise
+  it again, but only as far as they raise any other.
+- The name stops being gossip until a later call has it as a guess. Desmond's recap still quotes the last
+  call, even if its word is that name.
+
+The board forecasts the name that each listener would put in a gap of one, two and three syllables, and marks
+those that your choice changes. That holds until the night's first calls, unless another word in the
+listener's version of the line names or suggests someone.
+
+### Saving
+
+The week is saved in the browser after each night, with that night's apology. A reload in the middle of a
+show starts that night again, with nobody chosen. Doing the latest night again, or starting a new week, first
+asks whether to throw those nights away, and their apologies and ruins go with them. If another tab changes
+the week, even by just an apology, this one drops any show or question that's under way, and goes back to the
 title to offer the saved week.
+
+A week that was saved before there were apologies has none, and is judged by today's rules. A saved apology
+that isn't allowed, or is to nobody in the town, counts as none. The saved positions of the bleeps don't count
+an apology's words, so ignoring one doesn't shift them, though it may change who rings in.
+
+### The window
 
 In any window at least 1024 wide and 540 high, the whole button, every word in the delay, what the town
 hears, the guest's secrets, the count of bleeps and all four listeners are in sight without scrolling. The
-picture of the tape is left out of a window that's both short and narrow.
+picture of the tape is left out of a window that's both short and narrow. The noticeboard works by keyboard,
+and at 360 pixels wide without scrolling sideways.
 
 ## The rules that it keeps
 
