@@ -147,9 +147,10 @@ fn advance(elapsed: Size) {
   outputs = if edit @screen is :on_air(show) { show.advance(elapsed, @is_held) } else { return }
   for output in outputs { play(notes_for(output)) }
   if @screen is :on_air(show) and show.is_over() {
+    report = Report(show, @season.standings)
     var longer = @season
     longer.record(show)
-    if change_season(longer) { @screen = :morning(Report(show)) }
+    if change_season(longer) { @screen = :morning(report) }
   }
 }
 

@@ -8,7 +8,7 @@ import ./note { Note }
 
 pub view Studio(show: Broadcast) {
   live talker = if game.is_paused { none } else { show.talking_in_studio() }
-  live fates = Report(show).fates()
+  live fates = Report(show, game.season.standings).fates()
 
   <section class="studio" aria-label="Studio">
     <div class="glass">

@@ -29,6 +29,10 @@
 .pair, .slip, .call { padding: 0.55rem 0; border-bottom: 1px solid #241d1630 }
 .headings { margin-top: 1rem; padding: 0.3rem 0; border-bottom: 2px solid }
 h3 { font: inherit; letter-spacing: inherit }
+.notice { margin-top: 0.9rem; padding: 0.6rem 0.9rem; border: 1px solid; text-align: center; text-wrap: balance }
+.notice h3 { margin-bottom: 0.15rem; font: 700 0.72rem/1.4 var(--font-sans); letter-spacing: 0.14em }
+.ruin { border-width: 4px }
+.ruin h3 { color: var(--red-ink) }
 mark { padding: 0 0.25em; border-radius: 0; background: var(--ink); color: var(--paper) }
 u { color: var(--red-ink); font-weight: 700 }
 cite { color: var(--faded-ink); font-size: 0.85em; white-space: nowrap }

@@ -3,7 +3,7 @@ import ../rules/censor { Said, air }
 import ../rules/heard { transcript }
 import ../show/report { Belief, Report }
 import ./retelling { Retelling }
-import ./wording { headline, standfirst }
+import ./wording { headline, ruin_notice, standfirst }
 
 pub view Newsprint(children: view()) {
   <div class="shadow">
@@ -26,6 +26,12 @@ pub view Clipping(report: Report) {
 
   <Newsprint>
     <Banner headline={headline(report)} standfirst={standfirst(report)}/>
+    for ruin in report.ruins() {
+      <section class="notice ruin">
+        <h3 class="eyebrow">"A reputation in ruins"</h3>
+        <p>{ruin_notice(ruin)}</p>
+      </section>
+    }
     if not @beliefs.is_empty() {
       <div class="pair headings eyebrow">
         <h3>"What was said"</h3><h3>"What the town believes"</h3>

@@ -1,7 +1,7 @@
 // The paper's table of who is now suspected of what.
 import fields
 import extra/data_table
-import ../show/season { Reputation }
+import ../show/standings { Reputation }
 
 pub data Suspect { name: Text, scandal: Text, rumors: Int }
 pub Suspect is fields.Fields

@@ -1,7 +1,8 @@
 // The words of The Muttering Mercury.
 import ../show/report { Belief, Report }
 import ../show/season { Ending, Season }
-import ../town/topics { Theme }
+import ../show/standings { Reputation }
+import ../town/topics { Person, Theme }
 
 // The night's most fervent rumor leads the page. The editor prefers one with a juicy word in it.
 pub fn headline(report: Report) -> Text {
@@ -34,6 +35,27 @@ pub fn standfirst(report: Report) -> Text {
   "{interview} had {bleeps}. By breakfast, the town had {rumors}."
 }
 
+pub fn ruin_notice(ruin: Reputation) -> Text {
+  person = ruin.person
+  "{person.label()} the {person.job} is ruined, with {ruin.rumors} rumors standing. {downfall(person)}"
+}
+
+// Nobody leaves town or loses their post, since they may still be needed on the air or on Saturday.
+table downfall(person: Person) -> Str {
+  :tilly     => "Curtains close ahead of her all down the street, and her letters are taken in with tongs."
+  :gus       => "Nobody will touch his buns, and even the ducks have been seen to hesitate."
+  :otto      => "Passengers now go eleven miles round by the bridge, and one has swum."
+  :marigold  => "Every book in town has come back overnight, and she has been shushed in the street."
+  :bess      => "The horses are going barefoot, and say that they prefer it."
+  :pemberton => "His portrait has been turned to the wall, and ribbons are being cut without him."
+  :desmond   => "He keeps his show, but people now listen with their backs to the set."
+  :crispin   => "Evensong was attended by one moth, which left before the sermon."
+  :finch     => "All of his patients have recovered at once, and won’t be needing him again."
+  :maud      => "Her regulars have taken up fresh air, and the darts team has changed its name."
+  :barnaby   => "Several of the oldest residents have resolved to go on living."
+  :winifred  => "The governors have had her stand in the corner, and think about what she’s done."
+}
+
 pub table last_headline(ending: Ending) -> Str {
   :forgiven  => "Agnes rings, postwoman forgiven"
   :old_news  => "Postwoman admits what we all knew"
@@ -52,7 +74,7 @@ pub fn last_word(season: Season) -> Text {
 }
 
 fn scapegoat(season: Season) -> Text {
-  reputations = season.reputations()
+  reputations = season.standings.reputations()
   worst = reputations.first_where(it => it.person != :tilly)
     else return "The town is still looking for someone to blame."
   "The town has settled on {worst.person.label()} the {worst.person.job}, and something to do with {worst.theme.scandal}."

@@ -33,3 +33,7 @@ test saturday_headline {
   [[], [], [], [], [113]]      => "Postwoman admits what we all knew"
   [[], [], [], [], [111, 113]] => "Bell back, postwoman sacked"
 }
+
+test "each of the twelve has a downfall of their own" {
+  expect Set.of(Person.all.map(person => "{downfall(person)}")).size == 12
+}

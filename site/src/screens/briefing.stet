@@ -4,6 +4,7 @@ import ../booth/note { Note }
 import ../game
 import ../pictures/portrait { Portrait }
 import ../saved
+import ../show/standings { rumors_to_ruin }
 import ../story/episode { Episode }
 import ../story/week { episodes }
 
@@ -32,6 +33,12 @@ pub view Briefing(episode: Episode) {
           <b>"Mind who you provoke. "</b>
           "The host takes up the keenest caller’s pet subject. A spare bleep near a word like “night” or “heart” can get someone else to the phone first."
         </li>
+        if game.is_first_night {
+          <li>
+            <b>"Rumors ruin people. "</b>
+            "Each sticks to whoever it names, or else to the speaker. Anyone with {rumors_to_ruin} or more standing when a show ends is ruined for the rest of the week."
+          </li>
+        }
         <li>
           <b>"Take your time. "</b>
           <KeyCaps keys="p"/>

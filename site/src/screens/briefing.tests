@@ -20,3 +20,9 @@ test "on later nights they're circled only for a player who asks" {
   wait_for_word(tab, "lighthouse")
   expect tab.count(css(".circled")) == if asks { 1 } else { 0 }
 }
+
+test "Monday's briefing warns of ruin" {
+  tab = open_with_log([])
+  tab.click("Start your shift")
+  expect tab.has_text(css("ol"), "Anyone with 6 or more standing when a show ends is ruined")
+}

@@ -39,6 +39,10 @@ view Outcome(report: Report) {
       <h2>"{guest} is safe"</h2>
       <p>{report.episode.thanks}</p>
     }
+    :ruined => {
+      <h2>"{guest} is ruined"</h2>
+      <p>"The secrets held, but the town believes so much else that it hardly matters."</p>
+    }
     :smothered => {
       <h2>"{guest} is notorious"</h2>
       <p>

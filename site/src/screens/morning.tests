@@ -99,3 +99,14 @@ test "Do Monday again asks first, and declining changes nothing" {
   tab.reload()
   expect tab.is_visible("Carry on with Tuesday")
 }
+
+test "a notorious guest's ruin is reported too" {
+  set_time_limit(120s)
+  tab = start_monday()
+  tab.key_down("space")
+  wait_for_morning(tab)
+  expect tab.is_visible("Gus is notorious")
+  expect tab.texts(css(".ruin p")) == [
+    "Gus the baker is ruined, with 10 rumors standing. Nobody will touch his buns, and even the ducks have been seen to hesitate.",
+  ]
+}

@@ -14,7 +14,7 @@ pub view Scrapbook(season: Season) {
     <Newsprint>
       <Banner headline={last_headline(season.ending())} standfirst={last_word(season)}/>
       <Tally reports={season.reports}/>
-      <Reputations reputations={season.reputations()}/>
+      <Reputations reputations={season.standings.reputations()}/>
     </Newsprint>
     <div class="divider">
       <h2>"Your week in clippings"</h2>

@@ -121,3 +121,14 @@ test "Do Friday again asks first, and declining changes nothing" {
   tab.reload()
   expect tab.is_visible("Read your clippings")
 }
+
+test "a ruin is reported once, in that night's clipping" {
+  set_time_limit(120s)
+  tab = open_with_log(careful_week().log())
+  tab.click("Read your clippings")
+  expect tab.count(css(".ruin")) == 1
+  expect tab.has_text(
+    css(":nth-child(4 of .pasted) .ruin"),
+    "Crispin the vicar is ruined, with 8 rumors standing.",
+  )
+}

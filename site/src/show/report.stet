@@ -5,23 +5,26 @@ import ../story/episode { Episode }
 import ../town/rumor { Rumor }
 import ../town/topics { Person }
 import ./broadcast { Broadcast, Story }
+import ./standings { Reputation, Standings }
 
 pub type Report {
   pub readonly episode: Episode,
   pub readonly stories: List<Story>,
   pub readonly calls: List<Rumor>,
+  // The rumors that earlier nights had left standing.
+  pub readonly before: Standings,
 }
   // A version has one piece for each word of its line.
   claim every story in @stories {
     every version in story.versions { version.pieces.size == story.said.size }
   }
 
-pub fn Report.new(show: Broadcast) -> Report {
-  Report { episode: show.episode, stories: show.stories, calls: show.calls_so_far() }
+pub fn Report.new(show: Broadcast, before: Standings) -> Report {
+  Report { episode: show.episode, stories: show.stories, calls: show.calls_so_far(), before }
 }
 
 pub type Fate = kept | aired | guessed
-pub type Verdict = protected | smothered | exposed
+pub type Verdict = protected | ruined | smothered | exposed
 
 // A line with a bleep in it, and the version that the town settled on.
 pub data Belief { speaker: Person, said: List<Said>, rumor: Rumor }
@@ -53,6 +56,33 @@ pub fn Report.beliefs(self) -> List<Belief> {
     said: story.said,
     rumor: try story.versions.first(),
   }))
+}
+
+// The rumors that stand when the show ends.
+pub fn Report.after(self) -> Standings {
+  claim every person: Person {
+    result.against(person)
+      == @before.against(person) + @beliefs().count(belief => belief.blamed().has(person))
+  }
+
+  beliefs = @beliefs()
+  var after = @before
+  for person in Person.all {
+    sticking = beliefs.filter(belief => belief.blamed().has(person))
+    after.add(person, sticking.map(belief => belief.rumor.teller.obsession))
+  }
+
+  after
+}
+
+// Those whom this night ruined, the worst off first.
+pub fn Report.ruins(self) -> List<Reputation> {
+  claim every person: Person {
+    (@before.against(person) < 6 <= @after().against(person))
+      == any ruin in result { ruin.person == person }
+  }
+
+  @after().reputations().filter(it => it.is_ruined and not @before.is_ruined(it.person))
 }
 
 pub fn Report.bleeps(self) -> Int {
@@ -94,9 +124,13 @@ pub fn Report.fates(self) -> List<Fate> {
 
 pub fn Report.verdict(self) -> Verdict {
   claim (result == :exposed) == any secret in 0..@episode.secrets.size { @fate(secret) != :kept }
+  claim (result == :smothered) == (result != :exposed and @bleeps() > @episode.allowance)
+  claim (result == :protected)
+    == (result is not :exposed | :smothered and @after().against(@episode.guest) < 6)
 
   if @fates().any(fate => fate != :kept) { return :exposed }
-  if @bleeps() > @episode.allowance { :smothered } else { :protected }
+  if @bleeps() > @episode.allowance { return :smothered }
+  if @after().is_ruined(@episode.guest) { :ruined } else { :protected }
 }
 
 // "It was me" can't be covered, so any word of the rest is enough.

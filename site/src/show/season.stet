@@ -1,13 +1,18 @@
 // The week as a whole: the broadcasts so far, whose name has suffered, and how it ends.
 import ../story/week { episodes }
-import ../town/topics { Person, Theme }
+import ../town/topics { Person }
 import ../town/town { Town }
 import ./broadcast { Broadcast }
 import ./report { Report }
+import ./standings { Standings }
 
-pub type Season { pub readonly reports: List<Report> = [], town: Town }
+pub type Season {
+  pub readonly reports: List<Report> = [],
+  pub readonly standings: Standings,
+  town: Town,
+}
 
-pub fn Season.new() -> Season { Season { town: Town() } }
+pub fn Season.new() -> Season { Season { standings: Standings(), town: Town() } }
 
 pub fn Season.next_broadcast(self) -> Broadcast? {
   claim if result is some(show) { identical(show.town, @town) }
@@ -22,8 +27,17 @@ pub fn Season.record(edit self, show: Broadcast) {
     and report.episode == show.episode
     and report.stories == show.stories
     and report.calls == show.calls_so_far()
+    and report.before == old @standings
+    and @standings == report.after()
 
-  @reports.push(Report(show))
+  // A ruin lasts for the rest of the week.
+  claim every person: Person {
+    if (old @standings).is_ruined(person) { @standings.is_ruined(person) }
+  }
+
+  report = Report(show, @standings)
+  @standings = report.after()
+  @reports.push(report)
   @town = show.town
 }
 
@@ -49,23 +63,6 @@ pub fn replay(log: [List<Int>]) -> Season {
   }
 
   season
-}
-
-pub data Reputation { key person: Person, rumors: Int, theme: Theme }
-
-// Everyone that the town believes a rumor about, the worst off first, with the commonest theme.
-pub fn Season.reputations(self) -> List<Reputation> {
-  beliefs = @reports.flat_map(report => report.beliefs())
-  var found = List<Reputation>()
-  for person in Person.all {
-    themes = beliefs
-      .filter(belief => belief.blamed().has(person))
-      .map(belief => belief.rumor.teller.obsession)
-    theme = themes.max_by(one => themes.count(other => other == one)) else continue
-    found.push(Reputation { person, rumors: themes.size, theme })
-  }
-
-  found.sorted_by(reputation => -reputation.rumors)
 }
 
 pub type Ending = forgiven | old_news | sacked | scapegoat

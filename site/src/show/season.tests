@@ -11,7 +11,7 @@ test "with no bleeps, every secret gets out and nobody is slandered" {
   season = idle_week()
   expect season.reports.size == 5
   expect season.reports.all(report => report.fates().all(fate => fate == :aired))
-  expect season.reputations().is_empty()
+  expect season.standings.reputations().is_empty()
   expect season.ending() == :old_news
 }
 
@@ -139,11 +139,11 @@ test "a guest is notorious only past their allowance" {
 }
 
 // Whether these extra bleeps keep the guest safe, with no secret said beyond the planned answers.
-fn steers_clear(take show: Broadcast, decoys: [Word]) -> Bool {
+fn steers_clear(take show: Broadcast, before: Standings, decoys: [Word]) -> Bool {
   planned = show.episode.parts.flat_map(answer_words).count(word => word.stake is :secret(_))
   show.play_through((_, word) => word.stake is :secret(_) | :giveaway or decoys.has(word))
   blurted = show.said_so_far().count(said => said.word.stake is :secret(_))
-  blurted == planned and Report(show).verdict() == :protected
+  blurted == planned and Report(show, before).verdict() == :protected
 }
 
 fn answer_words(part: Part) -> List<Word> {
@@ -152,7 +152,11 @@ fn answer_words(part: Part) -> List<Word> {
 
 test "one spare bleep before each round of calls can keep the host off a guest's weak spot" {
   night = each(0..5)
-  show = replay(careful_week().log()[..night]).next_broadcast() else panic("no broadcast")
+  season = replay(careful_week().log()[..night])
+  show = season.next_broadcast() else panic("no broadcast")
   parts = show.episode.parts.map(answer_words)
-  expect parts[0].any(first => parts[1].any(second => steers_clear(show, [first, second])))
+  expect parts[0].any(first => parts[1].any(second => steers_clear(show, season.standings, [
+    first,
+    second,
+  ])))
 }
