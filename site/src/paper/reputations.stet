@@ -3,7 +3,7 @@ import fields
 import extra/data_table
 import ../show/standings { Reputation }
 
-pub data Suspect { name: Text, scandal: Text, rumors: Int }
+pub data Suspect { name: Text, scandal: Text, rumors: Int, is_ruined: Bool }
 pub Suspect is fields.Fields
 
 pub view Reputations(reputations: [Reputation]) {
@@ -11,6 +11,7 @@ pub view Reputations(reputations: [Reputation]) {
     name: "{it.person.label()} the {it.person.job}",
     scandal: it.theme.scandal,
     rumors: it.rumors,
+    is_ruined: it.is_ruined,
   })
 
   live columns = [
@@ -25,5 +26,10 @@ pub view Reputations(reputations: [Reputation]) {
     label="Reputations"
     empty="Nobody was suspected of anything."
     cards={false}
-  />
+  >
+    view cell(suspect, field) {
+      "{@table.cell_text(suspect, field)}"
+      if field == "name" and suspect.is_ruined { " " <b class="ruined eyebrow">"Ruined"</b> }
+    }
+  </data_table.Table>
 }

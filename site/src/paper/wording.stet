@@ -1,7 +1,7 @@
 // The words of The Muttering Mercury.
 import ../show/report { Belief, Report }
 import ../show/season { Ending, Season }
-import ../show/standings { Reputation }
+import ../show/standings { Reputation, Standings }
 import ../town/topics { Person, Theme }
 
 // The night's most fervent rumor leads the page. The editor prefers one with a juicy word in it.
@@ -57,24 +57,38 @@ table downfall(person: Person) -> Str {
 }
 
 pub table last_headline(ending: Ending) -> Str {
-  :forgiven  => "Agnes rings, postwoman forgiven"
-  :old_news  => "Postwoman admits what we all knew"
-  :sacked    => "Bell back, postwoman sacked"
-  :scapegoat => "Bell returns, nobody knows how"
+  :forgiven   => "Agnes rings, postwoman forgiven"
+  :at_a_price => "Agnes rings, but at a price"
+  :old_news   => "Postwoman admits what we all knew"
+  :sacked     => "Bell back, postwoman sacked"
+  :scapegoat  => "Bell returns, nobody knows how"
 }
 
-pub fn last_word(season: Season) -> Text {
-  match season.ending() {
-    :forgiven => "Tilly told the truth in her own time, and the mayor has asked her to ring the first peal. The town is a little ashamed of itself, and a little disappointed."
-    :old_news => "Tilly’s secret was out days before she found the courage to tell it. She keeps her round, but your letters have started arriving damp."
-    :sacked => "The whole town had Tilly’s name, and when she tried to own up, it heard a bleep. She hands in her bicycle on Monday."
-    :scapegoat =>
-      "Tilly’s secret is safe for ever, whether she likes it or not. {scapegoat(season)}"
-  }
+pub fn last_word(season: Season) -> Text { closing_words(season.ending(), season.standings) }
+
+fn closing_words(ending: Ending, standings: Standings) -> Text {
+  var text: Text = tillys_story(ending, standings.is_ruined(:tilly))
+  if ending == :scapegoat { text.add(" {scapegoat(standings)}") }
+
+  ruined = standings.reputations().filter(it => it.is_ruined).map(it => it.person.label())
+  last = ruined.last() else return text
+  if ruined.size == 1 { return "{text} {last} ends the week ruined." }
+  "{text} {ruined[..ruined.size - 1].join(", ")} and {last} end the week ruined."
 }
 
-fn scapegoat(season: Season) -> Text {
-  reputations = season.standings.reputations()
+table tillys_story(ending: Ending, is_she_ruined: Bool) -> Str {
+  :forgiven   | _     => "Tilly told the truth in her own time, and the mayor has asked her to ring the first peal. The town is a little ashamed of itself, and a little disappointed."
+  :at_a_price | false => "Tilly told the truth in her own time, and the mayor has asked her to ring the first peal. But her secret was kept at her neighbors’ expense."
+  :at_a_price | true  => "Tilly told the truth in her own time, but the town prefers the rumors. Somebody else has been asked to ring the first peal."
+  :old_news   | false => "Tilly’s secret was out days before she found the courage to tell it. She keeps her round, but your letters have started arriving damp."
+  :old_news   | true  => "Tilly’s secret was out days before she found the courage to tell it, and by now it’s the least of what’s said about her."
+  :sacked     | _     => "The whole town had Tilly’s name, and when she tried to own up, it heard a bleep. She hands in her bicycle on Monday."
+  :scapegoat  | false => "Tilly’s secret is safe for ever, whether she likes it or not."
+  :scapegoat  | true  => "The bell is the one thing that nobody holds against Tilly."
+}
+
+fn scapegoat(standings: Standings) -> Text {
+  reputations = standings.reputations()
   worst = reputations.first_where(it => it.person != :tilly)
     else return "The town is still looking for someone to blame."
   "The town has settled on {worst.person.label()} the {worst.person.job}, and something to do with {worst.theme.scandal}."

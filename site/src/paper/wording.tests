@@ -9,7 +9,9 @@ test "a night of guessed names has no word for a headline" {
 
 test "if the confession is covered too, the town blames whoever it has talked of most" {
   season = play_week(word => word.stake != :harmless)
-  expect last_word(season).ends_with("Crispin the vicar, and something to do with witchcraft.")
+  expect last_word(season).ends_with(
+    "Crispin the vicar, and something to do with witchcraft. Crispin ends the week ruined."
+  )
 }
 
 fn saturday_headline(log: [List<Int>]) -> Text { last_headline(replay(log).ending()) }
@@ -22,8 +24,8 @@ fn headline_after_care(also_covered: [Int]) -> Text {
 }
 
 test headline_after_care {
-  [146]      => "Agnes rings, postwoman forgiven"
-  [148]      => "Agnes rings, postwoman forgiven"
+  [146]      => "Agnes rings, but at a price"
+  [148]      => "Agnes rings, but at a price"
   [146, 148] => "Bell returns, nobody knows how"
 }
 
@@ -36,4 +38,34 @@ test saturday_headline {
 
 test "each of the twelve has a downfall of their own" {
   expect Set.of(Person.all.map(person => "{downfall(person)}")).size == 12
+}
+
+fn with_ruined(people: [Person]) -> Standings {
+  var standings = Standings()
+  standings.add(:gus, [:money; 5])
+  for person in people { standings.add(person, [:crime; 6]) }
+  standings
+}
+
+test "every ending names the ruined, and nobody else" {
+  ending = each(Ending.at_a_price, Ending.old_news, Ending.sacked, Ending.scapegoat)
+  expect closing_words(ending, with_ruined([:maud])).ends_with(". Maud ends the week ruined.")
+  expect closing_words(ending, with_ruined([:maud, :tilly, :otto]))
+    .ends_with(". Tilly, Otto and Maud end the week ruined.")
+  expect not closing_words(ending, with_ruined([])).contains("ruined")
+}
+
+test "no ending has Tilly come out of it well if she's ruined" {
+  (ending, comfort) = each(
+    (Ending.at_a_price, "asked her to ring"),
+    (Ending.old_news, "keeps her round"),
+    (Ending.scapegoat, "safe for ever"),
+  )
+  expect closing_words(ending, with_ruined([:maud])).contains(comfort)
+  expect not closing_words(ending, with_ruined([:maud, :tilly])).contains(comfort)
+}
+
+test "Tilly isn't the scapegoat, even if she's the worst off" {
+  expect closing_words(:scapegoat, with_ruined([:tilly]))
+    == "The bell is the one thing that nobody holds against Tilly. The town has settled on Gus the baker, and something to do with embezzlement. Tilly ends the week ruined."
 }

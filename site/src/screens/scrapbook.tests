@@ -16,7 +16,7 @@ test "the fifth broadcast leads to Saturday's paper, and all five clippings" {
   wait_for_morning(tab)
   tab.click("See how the week ends")
 
-  expect tab.is_visible("Agnes rings, postwoman forgiven")
+  expect tab.is_visible("Agnes rings, but at a price")
   expect tab.texts(css(".tally li"))[..2] == ["4 of 5 guests safe", "11 of 13 secrets kept"]
   expect tab.texts(css(".tally li"))[2] == "{tab.count(css(".believed"))} rumors started"
   expect tab.texts(css(".pasted .standfirst")).map(text => text[..3])
@@ -131,4 +131,23 @@ test "a ruin is reported once, in that night's clipping" {
     css(":nth-child(4 of .pasted) .ruin"),
     "Crispin the vicar is ruined, with 8 rumors standing.",
   )
+}
+
+test "a careful week that was saved before there was ruin ends at a price" {
+  set_time_limit(120s)
+  tab = open_with_log([
+    [35, 80, 91, 94, 137, 141],
+    [48, 62, 65, 80, 89, 98, 145, 149],
+    [41, 44, 66, 91, 95, 99, 131, 138, 143],
+    [52, 72, 75, 84, 92, 98, 103, 111, 138, 150, 156, 161],
+    [29, 37, 39, 74, 77, 81, 91],
+  ])
+  tab.click("Read your clippings")
+  expect tab.is_visible("Agnes rings, but at a price")
+  expect tab.texts(css(".standfirst"))[0].ends_with("expense. Crispin ends the week ruined.")
+  expect tab.texts(css(".tally li"))
+    == ["5 of 5 guests safe", "13 of 13 secrets kept", "29 rumors started"]
+  expect tab.texts(css("tbody td, tbody th"))[..6]
+    == ["Crispin the vicar Ruined", "witchcraft", "9", "Otto the ferryman", "smuggling", "5"]
+  expect tab.count(css("table .ruined")) == 1
 }

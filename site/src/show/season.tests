@@ -18,7 +18,7 @@ test "with no bleeps, every secret gets out and nobody is slandered" {
 test "covering the secrets and what gives them away protects every guest" {
   season = careful_week()
   expect season.reports.map(report => report.verdict()) == [:protected; 5]
-  expect season.ending() == :forgiven
+  expect season.ending() == :at_a_price
 }
 
 test "a right guess loses nothing if it's neither aired nor believed" {
@@ -48,7 +48,7 @@ test "covering everything protects nobody" {
 
 test "half a confession is one" {
   season = play_week(word => word.stake is :secret(_) | :giveaway or word.text == "cracked")
-  expect season.ending() == :forgiven
+  expect season.ending() == :at_a_price
 }
 
 test "Tilly is sacked if she's found out, and then isn't heard owning up" {
