@@ -1,7 +1,7 @@
 // How one listener fills one gap.
 import ../rules/heard { Gap }
 import ./listeners { Listener, first_suspicion }
-import ./topics { Topic }
+import ./topics { Person, Topic }
 import ./vocabulary { Term }
 
 // Other people's talk can raise a suspicion this far, which is short of a listener's own pet ideas.
@@ -16,7 +16,7 @@ const echo_penalty = 12
 
 pub data Mind {
   listener: Listener,
-  raised_suspicions: Map<Topic, u8> = Map(),
+  changed_suspicions: Map<Topic, u8> = Map(),
   recent_guesses: List<Text> = [],
 }
 
@@ -25,9 +25,9 @@ pub data Mind {
 pub data Context { sentence: List<Text> = [], gossip: List<Text> = [] }
 
 pub fn Mind.suspicion(self, topic: Topic) -> u8 {
-  claim if @raised_suspicions.is_empty() { result == first_suspicion(@listener, topic) }
+  claim if @changed_suspicions.is_empty() { result == first_suspicion(@listener, topic) }
 
-  @raised_suspicions.get(topic) else first_suspicion(@listener, topic)
+  @changed_suspicions.get(topic) else first_suspicion(@listener, topic)
 }
 
 // Of the terms that fit the gap, picks the one that this listener most wants to have heard.
@@ -110,12 +110,22 @@ pub fn Mind.remember(edit self, guess: Term) {
 
 pub fn Mind.hear_talk_of(edit self, topic: Topic) {
   spec before = (old self).suspicion(topic)
-  claim identical(self, Mind { ..old self, raised_suspicions: @raised_suspicions })
+  claim identical(self, Mind { ..old self, changed_suspicions: @changed_suspicions })
   claim @suspicion(topic) == max(before, min(before + 1, 4))
   claim every other: Topic {
     other == topic or @suspicion(other) == (old self).suspicion(other)
   }
 
   suspicion = @suspicion(topic)
-  if suspicion < most_from_hearsay { @raised_suspicions[topic] = suspicion + 1 }
+  if suspicion < most_from_hearsay { @changed_suspicions[topic] = suspicion + 1 }
+}
+
+// Even a pet suspicion falls to where Tilly's begins.
+pub fn Mind.hear_apology(edit self, person: Person) {
+  claim identical(self, Mind { ..old self, changed_suspicions: @changed_suspicions })
+  claim every topic: Topic {
+    @suspicion(topic) == if topic == :person(person) { 1 } else { (old self).suspicion(topic) }
+  }
+
+  @changed_suspicions[:person(person)] = first_suspicion(@listener, :person(:tilly))
 }

@@ -1,9 +1,9 @@
 // The listeners together: what they make of each line, who rings in, and how their gossip spreads.
-import ../rules/heard { Heard }
+import ../rules/heard { Gap, Heard }
 import ./listeners { Listener, first_suspicion }
-import ./mind { Mind }
+import ./mind { Context, Mind }
 import ./rumor { Rumor, is_chosen_by, is_retelling, retell }
-import ./topics { Topic }
+import ./topics { Person, Topic }
 import ./vocabulary { vocabulary }
 
 const phone_lines = 2
@@ -15,6 +15,8 @@ pub type Town {
   pub readonly calls: List<Rumor> = [],
   // What listeners have imagined since the phones were last answered.
   untold: List<Rumor> = [],
+  // The names that have had an apology since a call last guessed them.
+  cleared: Set<Text> = Set(),
 }
   // Each listener has one mind, which stays theirs.
   claim @minds.size == Listener.all.size
@@ -53,7 +55,33 @@ pub spec fn Town.is_tellers_choice(self, rumor: Rumor, line: [Heard]) -> Bool {
 // The words that the latest callers put in everyone's head.
 pub fn Town.gossip(self) -> List<Text> {
   latest = @calls[max(0, @calls.size - calls_in_gossip)..]
-  latest.flat_map(call => call.guesses()).map(term => term.text)
+  words = latest.flat_map(call => call.guesses()).map(term => term.text)
+  words.filter(word => not @cleared.has(word))
+}
+
+// The name that a listener would put in a gap, if nothing else in the line pointed to anyone.
+pub fn Town.forecast(self, listener: Listener, syllables: Int) -> Text {
+  gap = Gap { grammar: :name, syllables }
+  guess = @minds[Int(listener)].guess(gap, Context { gossip: @gossip() }, vocabulary)
+  guess?.text else panic("no name fits the gap")
+}
+
+pub fn Town.hear_apology(edit self, person: Person) {
+  // Nothing changes about anyone else, or about any theme.
+  claim @calls == old @calls and @untold == old @untold
+  claim every i, mind in @minds {
+    mind.recent_guesses == (old @minds)[i].recent_guesses and every topic: Topic {
+      mind.suspicion(topic)
+        == if topic == :person(person) { 1 } else { (old @minds)[i].suspicion(topic) }
+    }
+  }
+
+  claim every word: Text {
+    @gossip().has(word) == ((old self).gossip().has(word) and word != person.label())
+  }
+
+  for edit mind in @minds { mind.hear_apology(person) }
+  _ = @cleared.add(person.label())
 }
 
 // Takes in a whole line, and returns everyone's version. The first is the one that the town comes
@@ -66,7 +94,7 @@ pub fn Town.hear(edit self, line: [Heard]) -> List<Rumor> {
 
   // A guess doesn't feed the suspicion that chose it.
   claim every i, mind in @minds {
-    identical(mind.raised_suspicions, (old @minds)[i].raised_suspicions)
+    identical(mind.changed_suspicions, (old @minds)[i].changed_suspicions)
   }
 
   versions = @imagine(line)
@@ -130,5 +158,6 @@ fn Town.spread(edit self, call: Rumor) {
     for person in call.people() { mind.hear_talk_of(:person(person)) }
   }
 
+  for guess in call.guesses() { _ = @cleared.swap_remove(guess.text) }
   @calls.push(call)
 }

@@ -94,3 +94,52 @@ test "the word that a rumor is known by is its most scandalous guess" {
   expect rumor.guesses().map(term => term.text) == ["Crispin", "kissed", "Finch"]
   expect rumor.worst_guess().text == "kissed"
 }
+
+// A town in which Sgt Hobb has rung about Otto, and Mr Farthing about Desmond.
+fn talking_of_otto() -> Town {
+  var town = Town()
+  _ = town.hear(bleeped("I paid name:Til-ly in the dark."))
+  _ = town.take_calls()
+  town
+}
+
+fn suspicions_of(town: Town, person: Person) -> List<u8> {
+  town.minds.map(mind => mind.suspicion(:person(person)))
+}
+
+test "an apology lowers even a pet suspicion, and takes just that name out of the gossip" {
+  var town = talking_of_otto()
+  expect suspicions_of(town, :otto) == [3, 5, 3, 3] and town.gossip() == ["Otto", "Desmond"]
+  town.hear_apology(:otto)
+  expect suspicions_of(town, :otto) == [1, 1, 1, 1] and town.gossip() == ["Desmond"]
+  expect suspicions_of(town, :desmond) == [3, 3, 5, 3]
+}
+
+test "calls raise a suspicion again after an apology, but only as far as any other" {
+  var town = talking_of_otto()
+  town.hear_apology(:otto)
+  for expected in [3, 4, 4] {
+    _ = town.hear(bleeped("Otto paid for the noun:bell in the dark."))
+    _ = town.take_calls()
+    expect suspicions_of(town, :otto).all(suspicion => suspicion == expected)
+  }
+}
+
+test "a cleared name is gossip again once a call guesses it, and not if one just repeats it" {
+  var town = talking_of_otto()
+  town.hear_apology(:otto)
+  (line, is_gossip) =
+    each(("Otto has the noun:bell.", false), ("It’s name:Til-ly, by ferry.", true))
+  _ = town.hear(bleeped(line))
+  expect not town.gossip().has("Otto")
+  expect town.take_calls().all(call => call.people() == [:otto])
+  expect town.gossip().has("Otto") == is_gossip
+}
+
+test "the forecast follows the gossip and an apology" {
+  var town = talking_of_otto()
+  expect [1, 2, 3].map(syllables => town.forecast(:hobb, syllables)) == ["Maud", "Otto", "Barnaby"]
+  town.hear_apology(:otto)
+  expect Listener.all.map(listener => town.forecast(listener, 2))
+    == ["Crispin", "Desmond", "Desmond", "Crispin"]
+}
