@@ -3,7 +3,7 @@ import ../rules/censor { Said, air }
 import ../rules/heard { transcript }
 import ../show/report { Belief, Report }
 import ./retelling { Retelling }
-import ./wording { headline, ruin_notice, standfirst }
+import ./wording { apology_notice, headline, ruin_notice, standfirst }
 
 pub view Newsprint(children: view()) {
   <div class="shadow">
@@ -26,6 +26,12 @@ pub view Clipping(report: Report) {
 
   <Newsprint>
     <Banner headline={headline(report)} standfirst={standfirst(report)}/>
+    if apology_notice(report) is some(notice) {
+      <section class="notice apology">
+        <h3 class="eyebrow">"An apology"</h3>
+        <p>{notice}</p>
+      </section>
+    }
     for ruin in report.ruins() {
       <section class="notice ruin">
         <h3 class="eyebrow">"A reputation in ruins"</h3>

@@ -35,6 +35,12 @@ pub fn standfirst(report: Report) -> Text {
   "{interview} had {bleeps}. By breakfast, the town had {rumors}."
 }
 
+pub fn apology_notice(report: Report) -> Text? {
+  person = try report.apology
+  rumors = report.before.against(person).with_noun("rumor", "rumors")
+  "Radio Muttering has apologized to {person.label()} the {person.job}, and withdrawn {rumors}."
+}
+
 pub fn ruin_notice(ruin: Reputation) -> Text {
   person = ruin.person
   "{person.label()} the {person.job} is ruined, with {ruin.rumors} rumors standing. {downfall(person)}"

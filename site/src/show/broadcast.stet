@@ -10,7 +10,7 @@ import ../town/rumor { Rumor, is_retelling }
 import ../town/topics { Person }
 import ../town/town { Town }
 import ./calls { Call, schedule }
-import ./interview { Line, lines_for, recap }
+import ./interview { Line, apology_to, lines_for, recap }
 
 part secrecy
 
@@ -27,6 +27,8 @@ pub type Output = speech(Voice, Heard) | ring | music
 
 pub type Broadcast {
   pub readonly episode: Episode,
+  // Whom the show opened by apologizing to.
+  pub readonly apology: Person?,
   pub readonly town: Town,
   pub readonly part: Int = 0,
   // The calls that came just before this part, and tonight's before those.
@@ -53,12 +55,30 @@ pub type Broadcast {
     every version in story.versions { is_retelling(version, air(story.said)) }
   }
 
-pub fn Broadcast.new(episode: Episode, town: Town) -> Broadcast {
-  claim identical(result.town, town) and result.reel.covered.is_empty()
+pub fn Broadcast.new(episode: Episode, town: Town, apology: Person? = none) -> Broadcast {
+  claim result.apology == apology and result.reel.covered.is_empty()
+  claim identical(
+    some(result.town),
+    if apology is some(person) { after_apology(town, person) } else { some(town) },
+  )
 
   var lines = lines_for(episode, 0, none)
   if town.calls.last() is some(call) { lines.insert(0, recap(call)) }
-  Broadcast { episode, town, reel: Reel(lines.map(line => line.words), 0), lines }
+
+  // Nothing can be bleeped before the apology is over, so the town may as well have it at once.
+  var audience = town
+  if apology is some(person) {
+    lines.insert(0, apology_to(person))
+    audience.hear_apology(person)
+  }
+
+  Broadcast {
+    episode,
+    apology,
+    town: audience,
+    reel: Reel(lines.map(line => line.words), 0),
+    lines,
+  }
 }
 
 pub fn Broadcast.is_over(self) -> Bool {

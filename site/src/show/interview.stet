@@ -21,6 +21,11 @@ pub fn lines_for(episode: Episode, part_number: Int, lead: Rumor?) -> List<Line>
   [line(host, question), line(episode.guest, detour.retort)] + answer
 }
 
+// It has no boxed words, so it always goes out whole.
+pub fn apology_to(person: Person) -> Line {
+  line(host, "Radio Muttering apologizes to {person.label()}, who has done nothing at all.")
+}
+
 // How the host opens a show, if the town is still talking about an earlier one.
 pub fn recap(call: Rumor) -> Line {
   line(host, "All day the town has talked of one word, {quote(call)}.")

@@ -1,6 +1,7 @@
 // Some ways to play the whole week, for other tests to share.
 import random { Rng }
 import ../rules/words { Word }
+import ../town/topics { Person }
 import ./broadcast { Broadcast, Output }
 import ./season { Season }
 
@@ -17,6 +18,18 @@ pub fn idle_week() -> Season { play_week(_ => false) }
 pub fn frantic_week() -> Season { play_week(_ => true) }
 pub fn literal_week() -> Season { play_week(word => word.stake is :secret(_)) }
 pub fn careful_week() -> Season { play_week(word => word.stake is :secret(_) | :giveaway) }
+
+// A careful night for each of these apologies.
+pub fn careful_nights(apologies: [Person?]) -> Season {
+  var season = Season()
+  for apology in apologies {
+    var show = season.next_broadcast(apology: apology) else panic("the week is too short")
+    show.play_through((_, word) => word.stake is :secret(_) | :giveaway)
+    season.record(show)
+  }
+
+  season
+}
 
 pub type Move = wait(Size) | hold(Size) | tap | click(Int)
 

@@ -13,6 +13,7 @@ pub type Report {
   pub readonly calls: List<Rumor>,
   // The rumors that earlier nights had left standing.
   pub readonly before: Standings,
+  pub readonly apology: Person?,
 }
   // A version has one piece for each word of its line.
   claim every story in @stories {
@@ -20,7 +21,7 @@ pub type Report {
   }
 
 pub fn Report.new(show: Broadcast, before: Standings) -> Report {
-  Report { episode: show.episode, stories: show.stories, calls: show.calls_so_far(), before }
+  Report { episode: show.episode, stories: show.stories, calls: show.calls_so_far(), before, apology: show.apology }
 }
 
 pub type Fate = kept | aired | guessed
@@ -62,11 +63,12 @@ pub fn Report.beliefs(self) -> List<Belief> {
 pub fn Report.after(self) -> Standings {
   claim every person: Person {
     result.against(person)
-      == @before.against(person) + @beliefs().count(belief => belief.blamed().has(person))
+      == (if @apology == person { 0 } else { @before.against(person) }) + @beliefs().count(belief => belief.blamed().has(person))
   }
 
   beliefs = @beliefs()
   var after = @before
+  if @apology is some(person) { after.withdraw(person) }
   for person in Person.all {
     sticking = beliefs.filter(belief => belief.blamed().has(person))
     after.add(person, sticking.map(belief => belief.rumor.teller.obsession))

@@ -2,7 +2,8 @@
 import ../story/week { episodes }
 import ../town/topics { Person }
 import ../town/town { Town }
-import ./broadcast { Broadcast }
+import ./broadcast { Broadcast, after_apology }
+import ./interview { apology_to }
 import ./report { Report }
 import ./standings { Standings }
 
@@ -14,10 +15,22 @@ pub type Season {
 
 pub fn Season.new() -> Season { Season { standings: Standings(), town: Town() } }
 
-pub fn Season.next_broadcast(self) -> Broadcast? {
-  claim if result is some(show) { identical(show.town, @town) }
+// An apology that isn't allowed counts as none.
+pub fn Season.next_broadcast(self, apology: Person? = none) -> Broadcast? {
+  claim if result is some(show) {
+    if apology is some(person) and 1 <= @standings.against(person) <= 5 {
+      show.apology == person and identical(some(show.town), after_apology(@town, person))
+    } else {
+      show.apology is none and identical(show.town, @town)
+    }
+  }
 
-  Broadcast(try episodes.get(@reports.size), @town)
+  is_allowed = apology is some(person) and @standings.can_apologize_to(person)
+  Broadcast(
+    try episodes.get(@reports.size),
+    @town,
+    apology: if is_allowed { apology } else { none },
+  )
 }
 
 pub fn Season.record(edit self, show: Broadcast) {
@@ -27,6 +40,7 @@ pub fn Season.record(edit self, show: Broadcast) {
     and report.episode == show.episode
     and report.stories == show.stories
     and report.calls == show.calls_so_far()
+    and report.apology == show.apology
     and report.before == old @standings
     and @standings == report.after()
 
@@ -42,23 +56,29 @@ pub fn Season.record(edit self, show: Broadcast) {
 }
 
 // The positions of the words that were covered on each night. Nothing in the game is random, so
-// this is all that has to be saved.
+// these and the apologies are all that has to be saved.
 pub fn Season.log(self) -> List<List<Int>> { @reports.map(covered_positions) }
+
+pub fn Season.apologies(self) -> List<Person?> { @reports.map(report => report.apology) }
+
+// A log's positions start after any apology, so that they don't shift if it has to be ignored.
+fn unlogged_words(apology: Person?) -> Int { apology_to(apology else return 0).words.size }
 
 fn covered_positions(report: Report) -> List<Int> {
   var positions = List<Int>()
   for position, said in report.stories.flat_map(story => story.said) {
-    if said.is_covered { positions.push(position) }
+    if said.is_covered { positions.push(position - unlogged_words(report.apology)) }
   }
 
   positions
 }
 
-pub fn replay(log: [List<Int>]) -> Season {
+pub fn replay(log: [List<Int>], apologies: [Person?] = []) -> Season {
   var season = Season()
-  for covered in log {
-    var show = season.next_broadcast() else break
-    show.play_through((position, _) => covered.has(position))
+  for night, covered in log {
+    var show = season.next_broadcast(apology: apologies.get(night) else none) else break
+    unlogged = unlogged_words(show.apology)
+    show.play_through((position, _) => covered.has(position - unlogged))
     season.record(show)
   }
 

@@ -103,6 +103,11 @@ fn after_hearing(take town: Town, line: [Heard]) -> (Town, List<Rumor>)? {
   (town, versions)
 }
 
+pub fn after_apology(take town: Town, person: Person) -> Town? {
+  town.hear_apology(person)
+  town
+}
+
 fn after_calls(take town: Town) -> Town? {
   _ = town.take_calls()
   town

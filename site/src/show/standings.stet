@@ -30,6 +30,21 @@ pub fn Standings.add(edit self, person: Person, themes: [Theme]) {
   @themes.get_or_insert(person, []).extend(themes)
 }
 
+pub fn Standings.can_apologize_to(self, person: Person) -> Bool {
+  claim result == (1 <= @against(person) <= 5)
+
+  @against(person) > 0 and not @is_ruined(person)
+}
+
+pub fn Standings.withdraw(edit self, person: Person) {
+  require @can_apologize_to(person)
+  claim every other: Person {
+    @against(other) == if other == person { 0 } else { (old self).against(other) }
+  }
+
+  _ = @themes.swap_remove(person)
+}
+
 pub data Reputation { key person: Person, rumors: Int, theme: Theme, is_ruined: Bool }
 
 // Everyone with a rumor standing, the worst off first, with the commonest theme.
