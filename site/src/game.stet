@@ -17,7 +17,7 @@ pub type Screen = title | briefing | on_air(Broadcast) | morning(Report) | scrap
 // Something that's holding the bleep button down. The mouse and each finger have their own id.
 pub type Holder = space | pointer(Int)
 
-pub var season = replay(saved.log)
+pub var season = saved_season()
 pub var screen = Screen.title
 var holders = Set<Holder>()
 pub var is_paused = false
@@ -32,6 +32,8 @@ pub live is_first_night = @season.reports.is_empty()
 
 // The producer marks the dangerous words on the first night, and after that only if she's asked to.
 pub live has_pencil = @is_first_night or saved.wants_pencil
+
+fn saved_season() -> Season { replay(saved.log.nights, apologies: saved.log.apologies) }
 
 pub fn carry_on() {
   @was_overtaken = false
@@ -67,12 +69,14 @@ action ask_to_go_back(nights_kept: Int, question: Text, detail: Text, accept: Te
     return
   }
 
-  if change_season(replay(@season.log()[..nights_kept])) { carry_on() }
+  shorter = replay(@season.log()[..nights_kept], apologies: @season.apologies())
+  if change_season(shorter) { carry_on() }
 }
 
 // Returns false if another tab got there first, and then this one follows it.
 fn change_season(take changed: Season) -> Bool {
-  if not saved.save_log(changed.log()) { return false }
+  log = saved.Log { nights: changed.log(), apologies: changed.apologies() }
+  if not saved.save_log(log) { return false }
   @season = changed
   true
 }
@@ -83,7 +87,7 @@ task follow_other_tabs {
   // A question that's still open was about the old week.
   ask_to_go_back.stop()
   saved.load_log()
-  @season = replay(saved.log)
+  @season = saved_season()
   @screen = :title
   @was_overtaken = true
 }

@@ -1,6 +1,7 @@
 // Steps that the page tests share.
 import json
 import test_tabs { BrowserTab, becomes_true, css, open_tab, wait }
+import ./show/season { Season }
 import ./sound/notes { Note }
 import ./sound/speaker { Speaker }
 
@@ -48,10 +49,22 @@ pub fn wait_for_morning(tab: BrowserTab) {
 }
 
 // Opens the page in a browser that has this week saved.
-pub fn open_with_log(nights: [List<Int>]) -> BrowserTab {
+pub fn open_with_save(text: Str) -> BrowserTab {
   tab = open_tab("/")
-  tab.store(:local, "week", "\{\"nights\":{json.encode(copy nights)}}")
+  tab.store(:local, "week", text)
   tab.reload()
   tab.set_frame_rate(5)
   tab
 }
+
+// This is how a week was saved before there were apologies.
+pub fn open_with_log(nights: [List<Int>]) -> BrowserTab {
+  open_with_save("\{\"nights\":{json.encode(copy nights)}}")
+}
+
+pub fn save_of(season: Season) -> Text {
+  names = season.apologies().map(apology => apology.map(person => "{person.name}"))
+  json.fill(`{"nights":?,"apologies":?}`, season.log(), names)
+}
+
+pub fn open_with_week(season: Season) -> BrowserTab { open_with_save(save_of(season)) }

@@ -1,8 +1,10 @@
 import random
 import test_tabs { BrowserTab, css, open_tab, wait }
 import ./playing {
-  SilentSpeaker, cover, open_with_log, start_monday, wait_for_morning, wait_to_hear,
+  SilentSpeaker, cover, open_with_log, open_with_save, open_with_week, save_of, start_monday,
+  wait_for_morning, wait_to_hear,
 }
+import ./show/players { careful_nights }
 import ./sound/speaker { Speaker }
 import ./story/week { episodes }
 
@@ -225,4 +227,43 @@ test "the sound stays off after a reload" {
   tab.click("Mute")
   tab.reload()
   expect tab.is_visible("Unmute")
+}
+
+test "doing a night again takes back its apology, and keeps the earlier ones" {
+  set_time_limit(120s)
+  tab = open_with_week(careful_nights([none, none, :otto, :crispin, :desmond]))
+  tab.click("Read your clippings")
+  expect tab.count(css(".apology")) == 3
+  tab.click("Do Friday again")
+  tab.click("Start Friday over")
+  expect tab.stored(:local, "week") == save_of(careful_nights([none, none, :otto, :crispin]))
+}
+
+test "a week that differs only in an apology is another week, whether or not this tab hears" {
+  set_time_limit(120s)
+  theirs = `{"nights":[[35],[]],"apologies":[null,"otto"]}`
+  tab = open_with_log([[35], []])
+  tab.click("Start a new week")
+  tab.store(:local, "week", theirs, is_heard: each(true, false))
+  if tab.is_visible("Start over") { tab.click("Start over") }
+  expect tab.is_visible("Your week has changed in another tab.")
+  expect tab.stored(:local, "week") == theirs
+}
+
+test "a saved apology that isn't allowed counts as none, and costs no night" {
+  set_time_limit(120s)
+
+  // Monday's one rumor is about Otto.
+  (apologies, count) = each(
+    (`[null,"otto"]`, 1),
+    (`["otto","maud"]`, 0),
+    (`[null,"Old Agnes"]`, 0),
+    (`[null,null,null,null,null,"otto"]`, 0),
+  )
+  tab = open_with_save("\{\"nights\":[[35],[],[],[],[]],\"apologies\":{apologies}}")
+  tab.click("Read your clippings")
+  expect tab.count(css(".pasted")) == 5 and tab.count(css(".apology")) == count
+  tab.click("Do Friday again")
+  tab.click("Start Friday over")
+  expect tab.is_visible("Friday · Broadcast 5 of 5")
 }

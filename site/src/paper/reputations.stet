@@ -6,7 +6,7 @@ import ../show/standings { Reputation }
 pub data Suspect { name: Text, scandal: Text, rumors: Int, is_ruined: Bool }
 pub Suspect is fields.Fields
 
-pub view Reputations(reputations: [Reputation]) {
+pub view Reputations(reputations: [Reputation], were_any_withdrawn: Bool) {
   live suspects = reputations.map(it => Suspect {
     name: "{it.person.label()} the {it.person.job}",
     scandal: it.theme.scandal,
@@ -24,7 +24,7 @@ pub view Reputations(reputations: [Reputation]) {
   <data_table.Table
     table={@table}
     label="Reputations"
-    empty="Nobody was suspected of anything."
+    empty={if were_any_withdrawn { "Every rumor has been withdrawn." } else { "Nobody was suspected of anything." }}
     cards={false}
   >
     view cell(suspect, field) {

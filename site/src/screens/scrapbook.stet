@@ -14,7 +14,10 @@ pub view Scrapbook(season: Season) {
     <Newsprint>
       <Banner headline={last_headline(season.ending())} standfirst={last_word(season)}/>
       <Tally reports={season.reports}/>
-      <Reputations reputations={season.standings.reputations()}/>
+      <Reputations
+        reputations={season.standings.reputations()}
+        were_any_withdrawn={season.apologies().any(it => it is not none)}
+      />
     </Newsprint>
     <div class="divider">
       <h2>"Your week in clippings"</h2>

@@ -1,9 +1,9 @@
 import random
 import test_tabs { css }
-import ../playing { SilentSpeaker, open_with_log, wait_for_morning }
+import ../playing { SilentSpeaker, open_with_log, open_with_week, wait_for_morning }
 import ../rules/heard { Heard, transcript }
-import ../show/players { careful_week, frantic_week, play_live, play_week }
-import ../show/season { Season }
+import ../show/players { careful_nights, careful_week, frantic_week, play_live, play_week }
+import ../show/season { Season, replay }
 import ../sound/speaker { Speaker }
 
 with test_tabs, Speaker = SilentSpeaker {}
@@ -150,4 +150,39 @@ test "a careful week that was saved before there was ruin ends at a price" {
   expect tab.texts(css("tbody td, tbody th"))[..6]
     == ["Crispin the vicar Ruined", "witchcraft", "9", "Otto the ferryman", "smuggling", "5"]
   expect tab.count(css("table .ruined")) == 1
+}
+
+test "two apologies in time bring the happiest ending, and a reload changes none of it" {
+  set_time_limit(120s)
+  tab = open_with_week(careful_nights([none, none, :otto, :crispin, none]))
+  tab.click("Read your clippings")
+  expect tab.is_visible("Agnes rings, postwoman forgiven")
+  expect tab.texts(css(".tally li"))
+    == ["5 of 5 guests safe", "13 of 13 secrets kept", "29 rumors started"]
+  cells = tab.texts(css("tbody td, tbody th"))
+  expect cells[0] == "Desmond the radio host" and cells[2] == "5"
+  expect not cells.any(cell => cell.contains("Otto") or cell.contains("Crispin"))
+  expect tab.count(css(".ruin, .ruined")) == 0 and tab.count(css(".apology")) == 2
+  expect tab.texts(css(":nth-child(3 of .pasted) .apology p, :nth-child(4 of .pasted) .apology p"))
+    == [
+      "Radio Muttering has apologized to Otto the ferryman, and withdrawn 5 rumors.",
+      "Radio Muttering has apologized to Crispin the vicar, and withdrawn 5 rumors.",
+    ]
+
+  saturday = tab.screen()
+  tab.reload()
+  tab.click("Read your clippings")
+  expect tab.screen() == saturday
+
+  tab.click(css(":nth-child(3 of .pasted) summary"))
+  expect tab.texts(css(".as-aired"))[0]
+    == "Desmond: Radio Muttering apologizes to Otto, who has done nothing at all."
+}
+
+test "if every rumor was withdrawn, the table doesn't say that there were none" {
+  set_time_limit(120s)
+  tab = open_with_week(replay([[35], [], [], [], []], apologies: [none, :otto]))
+  tab.click("Read your clippings")
+  expect tab.texts(css(".tally li"))[2] == "1 rumor started"
+  expect tab.is_visible("Every rumor has been withdrawn.")
 }
