@@ -1,4 +1,4 @@
-import test_tabs { becomes_true, css, open_tab, wait }
+import test_tabs { becomes_true, css, open_tab, role, wait }
 import ./playing { open_with_log, start_monday, wait_for_word }
 import ./show/players { frantic_week }
 
@@ -14,6 +14,21 @@ test "P pauses and M mutes, once however long they're held" {
   expect tab.is_visible("Paused") and tab.is_visible("Unmute")
   tab.press("p")
   expect tab.is_visible("On air")
+}
+
+test "a reload during a show takes its apology back" {
+  set_time_limit(120s)
+
+  // Monday's one rumor is about Otto.
+  tab = open_with_log([[35]])
+  tab.click("Carry on with Tuesday")
+  board = tab.screen()
+  tab.click(role(:radio, "Otto"))
+  tab.click("Go on air")
+  wait(15s)
+  tab.reload()
+  tab.click("Carry on with Tuesday")
+  expect tab.screen() == board and tab.is_checked(role(:radio, "Nobody"))
 }
 
 test "the screens fit a phone" {

@@ -8,6 +8,7 @@ import ./sound/notes { Note }
 import ./sound/score { notes_for, old_agnes }
 import ./sound/speaker { Speaker }
 import ./story/week { episodes }
+import ./town/topics { Person }
 
 // If the browser stalls, the show waits, so that no word slips out unseen.
 const longest_frame = 250
@@ -92,8 +93,8 @@ task follow_other_tabs {
   @was_overtaken = true
 }
 
-pub fn go_on_air() {
-  @screen = :on_air(@season.next_broadcast() else return)
+pub fn go_on_air(apology: Person?) {
+  @screen = :on_air(@season.next_broadcast(apology: apology) else return)
   @is_paused = false
   @holders.clear()
   play(notes_for(:music))

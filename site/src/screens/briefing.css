@@ -18,7 +18,8 @@ h1 { font-size: clamp(2.2rem, 6vw, 3.6rem); line-height: 1 }
 .cameo { width: clamp(7rem, 20vw, 12rem); margin: auto }
 ol { display: grid; gap: 0.4rem; padding: 1rem 1.2rem 1rem 2.4rem; border-radius: 0.8rem; background: var(--panel); color: var(--dim) }
 b { color: var(--cream) }
-.start { display: flex; flex-wrap: wrap; align-items: center; gap: 1rem 1.5rem; margin-top: 0.7rem }
+.start { display: flex; flex-wrap: wrap; align-items: center; gap: 1rem 1.5rem }
+.board { grid-column: 1 / -1 }
 
 @media (max-width: 52rem) {
   .briefing { grid-template-columns: minmax(0, 1fr) }

@@ -7,8 +7,12 @@ import ../saved
 import ../show/standings { rumors_to_ruin }
 import ../story/episode { Episode }
 import ../story/week { episodes }
+import ../town/topics { Person }
+import ./noticeboard { Noticeboard }
 
 pub view Briefing(episode: Episode) {
+  var apology: Person? = none
+
   <div class="briefing">
     <div class="story">
       <p class="eyebrow">
@@ -47,22 +51,25 @@ pub view Briefing(episode: Episode) {
           " mutes."
         </li>
       </ol>
-      <div class="start">
-        <button class="primary" on.click={game.go_on_air()}>"Go on air"</button>
-        if game.is_first_night {
-          <p>"It’s your first night, so the dangerous words are circled."</p>
-        } else {
-          <label>
-            <input
-              type="checkbox"
-              role="switch"
-              checked={saved.wants_pencil}
-              on.change={saved.set_pencil(checked)}
-            />
-            "Circle the dangerous words for me"
-          </label>
-        }
-      </div>
+    </div>
+    if not game.is_first_night {
+      <div class="board"><Noticeboard season={game.season} apology={edit @apology}/></div>
+    }
+    <div class="start">
+      <button class="primary" on.click={game.go_on_air(@apology)}>"Go on air"</button>
+      if game.is_first_night {
+        <p>"It’s your first night, so the dangerous words are circled."</p>
+      } else {
+        <label>
+          <input
+            type="checkbox"
+            role="switch"
+            checked={saved.wants_pencil}
+            on.change={saved.set_pencil(checked)}
+          />
+          "Circle the dangerous words for me"
+        </label>
+      }
     </div>
   </div>
 }

@@ -1,0 +1,123 @@
+import test_tabs { BrowserTab, css, role, wait }
+import ../playing {
+  SilentSpeaker, cover, open_with_log, open_with_week, save_of, wait_for_morning, wait_to_hear,
+}
+import ../show/players { careful_nights, careful_week, frantic_week }
+import ../show/season { replay }
+import ../sound/speaker { Speaker }
+
+with test_tabs, Speaker = SilentSpeaker {}
+
+fn open_board(nights: [List<Int>]) -> BrowserTab {
+  tab = open_with_log(nights)
+  tab.click(css(".primary"))
+  tab
+}
+
+fn suspects(tab: BrowserTab) -> List<Text> {
+  standings = tab.texts(css(".suspect .standing"))
+  names = tab.texts(css(".suspect b"))
+  List.filled_by(names.size, i => "{names[i]}: {standings[i]}")
+}
+
+fn expect_board_after_careful_monday(tab: BrowserTab) {
+  expect suspects(tab)
+    == ["Gus", "Otto", "Desmond", "Crispin"].map(name => "{name}: 1 rumor, 5 from ruin")
+  expect tab.count(css(".suspect input:enabled")) == 4 and tab.is_checked(role(:radio, "Nobody"))
+}
+
+test "there's no board on Monday" {
+  tab = open_board([])
+  expect tab.is_visible("Go on air") and tab.count(css(".noticeboard")) == 0
+}
+
+test "with no rumors standing, the board says so and offers nobody" {
+  set_time_limit(120s)
+  tab = open_board([[]])
+  expect tab.has_text(css(".noticeboard"), "No rumors are standing")
+  expect tab.count(role(:radio)) == 0
+}
+
+test "the board has the worst off first, and doesn't offer the ruined" {
+  set_time_limit(120s)
+  tab = open_board(frantic_week().log()[..1])
+  expect suspects(tab) == [
+    "Gus: 10 rumors, ruined",
+    "Otto: 2 rumors, 4 from ruin",
+    "Crispin: 2 rumors, 4 from ruin",
+    "Finch: 1 rumor, 5 from ruin",
+  ]
+  expect tab.count(css(".made")) == 6 + 2 + 2 + 1
+  expect tab.is_disabled(role(:radio, "Gus")) and tab.count(css(".suspect input:enabled")) == 3
+}
+
+test "Crispin can't be chosen on a careful Friday" {
+  set_time_limit(120s)
+  tab = open_board(careful_week().log()[..4])
+  expect suspects(tab)[0] == "Crispin: 8 rumors, ruined"
+  expect tab.is_disabled(role(:radio, "Crispin"))
+}
+
+test "the last choice goes on air and is saved, and doing the night again takes it back" {
+  set_time_limit(120s)
+  tab = open_board(careful_week().log()[..1])
+  expect_board_after_careful_monday(tab)
+  tab.click(role(:radio, "Otto"))
+  tab.click(role(:radio, "Crispin"))
+  tab.click("Go on air")
+  wait(2s)
+  expect tab.texts(css(".delayed"))[..2] == ["Radio", "Muttering"]
+    and tab.count(css(".monitor p", showing: "Radio")) == 0
+  wait_to_hear(tab, "Radio Muttering apologizes to Crispin, who has done nothing at all.")
+  tuesday = careful_nights([none, :crispin])
+  cover(
+    tab,
+    tuesday.reports[1].stories
+      .flat_map(story => story.said)
+      .filter(said => said.is_covered)
+      .map(said => said.word.text),
+  )
+  wait_for_morning(tab)
+
+  expect tab.stored(:local, "week") == save_of(tuesday)
+  expect tab.is_visible("Otto is ruined") and not tab.screen().contains("left you a kipper")
+  expect tab.count(css(".fates .kept")) == 3
+  expect tab.has_text(css(".apology"), "Crispin the vicar, and withdrawn 1 rumor.")
+  expect tab.has_text(css(".ruin"), "Otto the ferryman is ruined, with 6 rumors standing.")
+
+  tab.click("Do Tuesday again")
+  tab.click("Start Tuesday over")
+  expect_board_after_careful_monday(tab)
+}
+
+test "another tab's change takes the choice back" {
+  set_time_limit(120s)
+  tab = open_board(careful_week().log()[..1])
+  tab.click(role(:radio, "Crispin"))
+  tab.store(:local, "week", save_of(careful_nights([none, none])))
+  tab.store(:local, "week", save_of(careful_nights([none])))
+  tab.click("Carry on with Tuesday")
+  expect_board_after_careful_monday(tab)
+}
+
+test "a ruined guest doesn't count as safe" {
+  set_time_limit(120s)
+  log = careful_nights([none, :crispin]).log() + [[], [], []]
+  tab = open_with_week(replay(log, apologies: [none, :crispin]))
+  tab.click("Read your clippings")
+  expect tab.texts(css(".tally li"))[..2] == ["1 of 5 guests safe", "5 of 13 secrets kept"]
+}
+
+test "the board works by keyboard, and the arrows skip the ruined" {
+  set_time_limit(120s)
+  tab = open_board(frantic_week().log()[..1])
+  tab.press("tab")
+  expect tab.is_focused(role(:radio, "Nobody"))
+  tab.press("down")
+  tab.press("down")
+  expect tab.is_checked(role(:radio, "Crispin"))
+  tab.press("tab")
+  expect tab.is_focused("Go on air")
+  tab.press("enter")
+  wait_to_hear(tab, "Radio Muttering apologizes to Crispin, who has done nothing at all.")
+}
