@@ -59,15 +59,25 @@ button.primary {
 
 button.primary:hover { background: #ffcb69 }
 
-/* The newspaper's table is printed straight on the paper. */
-.clipping :is(div:has(table), table, thead, tr, th, td) { background: none }
-.clipping tr { --row-background: transparent }
-.clipping :is(th, td) { height: auto; padding-block: 0.35rem; border-color: #241d1630 }
-.clipping thead th { color: var(--ink); font-weight: 700 }
+/* The newspaper's table and the noticeboard's are printed straight on the paper. */
+:is(.clipping, .forecast) :is(div:has(table), table, thead, tr, th, td) { background: none }
+:is(.clipping, .forecast) tr { --row-background: transparent }
+:is(.clipping, .forecast) :is(th, td) { height: auto; padding-block: 0.35rem; border-color: #241d1630 }
+:is(.clipping, .forecast) thead th { color: var(--ink); font-weight: 700 }
 
-/* Its columns go by their words, so that a name wraps before anything is cut off. */
-.clipping table { width: 100%; min-width: 0; table-layout: auto }
-.clipping :is(th, td) { width: auto; min-width: 0; overflow-wrap: normal }
+/* Their columns go by their words, so that a name wraps before anything is cut off. */
+:is(.clipping, .forecast) table { width: 100%; min-width: 0; table-layout: auto }
+:is(.clipping, .forecast) :is(th, td) { width: auto; min-width: 0; overflow-wrap: normal }
+
+/* The forecast's cells keep their size, so that nothing moves when a name changes. */
+.forecast table { table-layout: fixed; font: clamp(0.8rem, 3.8vw, 1rem) var(--serif) }
+.forecast :is(th, td) { padding: 0.2rem }
+.forecast tbody :is(th, td) { height: 2.8rem }
+.forecast .data-table { margin-inline: 0; padding-inline: 0 }
+
+@media (width > 30rem) {
+  .forecast thead th:first-child { width: 33% }
+}
 
 @media (prefers-reduced-motion: reduce) {
   *, ::before, ::after { animation: none !important; transition: none !important }

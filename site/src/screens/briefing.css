@@ -25,3 +25,7 @@ b { color: var(--cream) }
   .briefing { grid-template-columns: minmax(0, 1fr) }
   .guest { grid-row: auto; font-size: 1.05rem }
 }
+
+@media (max-width: 30rem) {
+  .board { margin-inline: -0.9rem }
+}

@@ -61,3 +61,11 @@ i { flex: 1; height: 0.55rem; border: 1px solid #241d1670 }
 .fallen { background: #ddd2b9; cursor: not-allowed; opacity: 1 }
 .fallen .made { border-color: var(--ink); background: var(--ink) }
 strong { display: inline-block; padding: 0 0.25em; border: 2px solid; color: var(--red-ink); font-size: 0.58rem; rotate: -5deg }
+
+@media (width > 60rem) {
+  .baize { grid-template-columns: minmax(0, 1fr) 29rem }
+}
+
+@media (max-width: 30rem) {
+  .sheet { padding-inline: 0.5rem }
+}

@@ -2,6 +2,7 @@
 import ../show/season { Season }
 import ../show/standings { Reputation, rumors_to_ruin }
 import ../town/topics { Person }
+import ./forecast { Forecast }
 
 pub view Noticeboard(season: Season, edit apology: Person?) {
   live reputations = season.standings.reputations()
@@ -47,6 +48,7 @@ pub view Noticeboard(season: Season, edit apology: Person?) {
           </div>
         </fieldset>
       }
+      <div class="sheet"><Forecast season={season} apology={@apology}/></div>
     </div>
   </section>
 }

@@ -20,10 +20,22 @@ fn suspects(tab: BrowserTab) -> List<Text> {
   List.filled_by(names.size, i => "{names[i]}: {standings[i]}")
 }
 
+// Each listener's row, from Mrs Pym's to Nan Crake's.
+fn forecast(tab: BrowserTab) -> List<Text> {
+  tab.texts(css(".forecast .name")).chunks(3).map(names => names.join(", "))
+}
+
 fn expect_board_after_careful_monday(tab: BrowserTab) {
   expect suspects(tab)
     == ["Gus", "Otto", "Desmond", "Crispin"].map(name => "{name}: 1 rumor, 5 from ruin")
   expect tab.count(css(".suspect input:enabled")) == 4 and tab.is_checked(role(:radio, "Nobody"))
+  expect forecast(tab) == [
+    "Finch, Crispin, Marigold",
+    "Maud, Crispin, Barnaby",
+    "Finch, Desmond, Winifred",
+    "Maud, Crispin, Barnaby",
+  ]
+  expect tab.count(css("mark")) == 0
 }
 
 test "there's no board on Monday" {
@@ -36,6 +48,12 @@ test "with no rumors standing, the board says so and offers nobody" {
   tab = open_board([[]])
   expect tab.has_text(css(".noticeboard"), "No rumors are standing")
   expect tab.count(role(:radio)) == 0
+  expect forecast(tab) == [
+    "Finch, Crispin, Marigold",
+    "Maud, Otto, Barnaby",
+    "Finch, Desmond, Winifred",
+    "Maud, Crispin, Barnaby",
+  ]
 }
 
 test "the board has the worst off first, and doesn't offer the ruined" {
@@ -117,7 +135,55 @@ test "the board works by keyboard, and the arrows skip the ruined" {
   tab.press("down")
   expect tab.is_checked(role(:radio, "Crispin"))
   tab.press("tab")
+  expect tab.is_focused(role(:region, "Forecast"))
+  tab.press("tab")
   expect tab.is_focused("Go on air")
   tab.press("enter")
   wait_to_hear(tab, "Radio Muttering apologizes to Crispin, who has done nothing at all.")
+}
+
+test "the forecast follows the choice at once, and marks the names that it changes" {
+  set_time_limit(120s)
+  tab = open_board(careful_week().log()[..1])
+  expect tab.texts(css(".who")) == ["Mrs Pym", "Sgt Hobb", "Mr Farthing", "Nan Crake"]
+  tab.click(role(:radio, "Crispin"))
+  expect forecast(tab) == [
+    "Finch, Desmond, Marigold",
+    "Maud, Otto, Barnaby",
+    "Finch, Desmond, Winifred",
+    "Maud, Desmond, Barnaby",
+  ]
+  expect tab.texts(css("td:has(mark)"))
+    == ["Desmond was Crispin", "Otto was Crispin", "Desmond was Crispin"]
+  expect tab.is_visible("An apology to Crispin changes 3 names.")
+  tab.click(role(:radio, "Nobody"))
+  expect_board_after_careful_monday(tab)
+}
+
+test "the board fits a phone, with no word cut off, and a choice moves nothing" {
+  set_time_limit(120s)
+  tab = open_board(each(careful_week(), frantic_week()).log()[..4])
+  for width in [360, 600, 970, 1280] {
+    tab.resize(width, 700)
+    height = tab.bounding_box(css(".noticeboard")).height
+    for name in tab.texts(css(".choice:not(.fallen) b")) {
+      tab.click(role(:radio, name))
+      expect not tab.overflows_horizontally(css("html, .sheet, .choice b, .data-table, th, td"))
+      expect tab.bounding_box(css(".noticeboard")).height == height
+    }
+  }
+}
+
+test "the longest name fits the forecast on a phone, even when it's marked" {
+  set_time_limit(120s)
+  tab = open_board([
+    [17, 61, 88, 96, 100, 126],
+    [12, 55, 65, 69, 82],
+    [15, 25, 48, 63, 84, 112, 137, 142],
+    [69, 79, 137],
+  ])
+  tab.resize(360, 700)
+  tab.click(role(:radio, "Marigold"))
+  expect tab.texts(css("mark")).has("Pemberton")
+  expect not tab.overflows_horizontally(css("html, .sheet, .data-table, th, td, td *"))
 }
