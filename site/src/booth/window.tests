@@ -1,6 +1,6 @@
 // Measures the booth in a laptop's window.
 import random
-import test_tabs { BrowserTab, becomes_true, css, wait }
+import test_tabs { BrowserTab, becomes_true, css, role, wait }
 import ../playing { SilentSpeaker, open_with_log }
 import ../show/players { frantic_week }
 import ../sound/speaker { Speaker }
@@ -65,5 +65,26 @@ test "any window from 1024 by 540 shows all that the player needs, all through e
     }
 
     wait(3s)
+  }
+}
+
+test "an apology's extra line leaves all that the player needs in sight" {
+  set_time_limit(240s)
+  tab = open_with_log(frantic_week().log()[..each(1..5)])
+  tab.resize(1024, 540)
+  tab.click(css(".primary"))
+  tab.click(role(:radio, tab.texts(css(".suspect:not(.fallen) b"))[0]))
+  tab.click("Go on air")
+  expect tab.bounding_box(css(".booth")).y == 0.0
+
+  // The paper is at its fullest when the first part's last word has been printed.
+  expect becomes_true(
+    60s,
+    () => tab.count(css(".delayed")) > 0
+      and tab.attribute(css(".line:last-child .word:last-child"), "class") == "word delayed",
+  )
+  expect tab.texts(css(".line"))[0].contains("apologizes")
+  for (width, height) in tightest_windows {
+    expect (width, height, out_of_sight(tab, width, height)) == (width, height, 0)
   }
 }
