@@ -24,7 +24,13 @@ pub view Reputations(reputations: [Reputation], were_any_withdrawn: Bool) {
   <data_table.Table
     table={@table}
     label="Reputations"
-    empty={if were_any_withdrawn { "Every rumor has been withdrawn." } else { "Nobody was suspected of anything." }}
+    empty={
+      if were_any_withdrawn {
+        "Every rumor has been withdrawn."
+      } else {
+        "Nobody was suspected of anything."
+      }
+    }
     cards={false}
   >
     view cell(suspect, field) {

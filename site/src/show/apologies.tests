@@ -1,11 +1,13 @@
+import random
 import ../paper/wording { apology_notice }
 import ../rules/censor { air }
 import ../rules/heard { transcript }
 import ../town/listeners { Listener }
-import ../town/topics { Person }
+import ../town/rumor { Rumor }
+import ../town/topics { Person, Topic }
 import ./broadcast { Broadcast }
 import ./interview { apology_to }
-import ./players { careful_nights, careful_week }
+import ./players { careful_nights, careful_week, draw_apology }
 import ./report { Report }
 import ./season { Season, replay }
 
@@ -87,4 +89,72 @@ test "a night's bleeps don't shift if its apology is ignored" {
   log = careful_nights([none, :gus]).log()
   expect replay(log).reports[1].stories.flat_map(story => story.said)[log[1][0]].word.text
     == "lighthouse"
+}
+
+// Each name that a listener guessed, with its length, unless another word of their version names or
+// suggests someone.
+fn unprompted_names(version: Rumor) -> List<(Int, Text)> {
+  var names = List<(Int, Text)>()
+  for i, piece in version.pieces {
+    :guessed(term) = piece.source else continue
+    others = (version.pieces[..i] + version.pieces[i + 1..]).map(other => other.text())
+    is_prompted = Person.all.any(
+      person => others.any(
+        word => word == person.label() or Topic.person(person).is_suggested_by(word)
+      )
+    )
+    if term.grammar == :name and not is_prompted { names.push((term.syllables, term.text)) }
+  }
+
+  names
+}
+
+test "until the first calls, every unprompted name is as forecast, in mid-line too" {
+  set_time_limit(120s)
+  var rng = random.new(1), lengths = Set<Int>(), checked = 0
+  for _ in 0..60 {
+    var season = Season()
+    for _ in 0..5 {
+      var show = show_after(season, draw_apology(season, edit rng))
+      board = copy show.town
+      while not show.is_over() {
+        is_before_calls = show.part == 0
+        _ = show.advance(if is_before_calls { 400 } else { 1500 }, rng.below(3) > 0)
+        if not is_before_calls { continue }
+        for version in show.thoughts() + show.stories.flat_map(story => story.versions) {
+          for (syllables, name) in unprompted_names(version) {
+            expect name == board.forecast(version.teller, syllables)
+            _ = lengths.add(syllables)
+            checked += 1
+          }
+        }
+      }
+
+      season.record(show)
+    }
+  }
+
+  expect lengths == Set.of([1, 2, 3]) and checked > 1000
+}
+
+test "an apology changes no earlier clipping, and no forecast but of its own name" (seed: u32) {
+  set_time_limit(120s)
+  var rng = random.new(seed), season = Season()
+  for _ in 0..5 {
+    apology = draw_apology(season, edit rng)
+    usual = show_after(season, none)
+    var show = show_after(season, apology)
+    for listener in Listener.all {
+      for syllables in 1..=3 {
+        name = usual.town.forecast(listener, syllables)
+        expect show.town.forecast(listener, syllables) == name or apology?.label() == name
+      }
+    }
+
+    expect show.lines[if apology is none { 0 } else { 1 }..] == usual.lines
+    earlier = copy season.reports
+    show.play_through((_, _) => rng.below(3) == 0)
+    season.record(show)
+    expect season.reports[..earlier.size] == earlier
+  }
 }

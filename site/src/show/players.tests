@@ -31,6 +31,12 @@ pub fn careful_nights(apologies: [Person?]) -> Season {
   season
 }
 
+// Anyone who may have an apology tonight, or sometimes nobody.
+pub fn draw_apology(season: Season, edit rng: Rng) -> Person? {
+  offered = Person.all.filter(person => season.standings.can_apologize_to(person))
+  copy offered.get(rng.below(offered.size + 1))
+}
+
 pub type Move = wait(Size) | hold(Size) | tap | click(Int)
 
 pub fn make_move(edit show: Broadcast, move: Move) -> List<Output> {

@@ -21,7 +21,13 @@ pub type Report {
   }
 
 pub fn Report.new(show: Broadcast, before: Standings) -> Report {
-  Report { episode: show.episode, stories: show.stories, calls: show.calls_so_far(), before, apology: show.apology }
+  Report {
+    episode: show.episode,
+    stories: show.stories,
+    calls: show.calls_so_far(),
+    before,
+    apology: show.apology,
+  }
 }
 
 pub type Fate = kept | aired | guessed
@@ -63,7 +69,8 @@ pub fn Report.beliefs(self) -> List<Belief> {
 pub fn Report.after(self) -> Standings {
   claim every person: Person {
     result.against(person)
-      == (if @apology == person { 0 } else { @before.against(person) }) + @beliefs().count(belief => belief.blamed().has(person))
+      == (if @apology == person { 0 } else { @before.against(person) })
+        + @beliefs().count(belief => belief.blamed().has(person))
   }
 
   beliefs = @beliefs()

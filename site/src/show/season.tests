@@ -4,7 +4,8 @@ import ../story/episode { Part }
 import ./broadcast { Output }
 import ./report { Verdict }
 import ./players {
-  careful_week, frantic_week, idle_week, literal_week, make_move, play_live, play_week,
+  careful_week, draw_apology, frantic_week, idle_week, literal_week, make_move, play_live,
+  play_week,
 }
 
 test "with no bleeps, every secret gets out and nobody is slandered" {
@@ -94,14 +95,20 @@ fn bleeps_heard(outputs: [Output]) -> List<Int> {
 test "a week that was played live is rebuilt exactly from its log, up to any night" (seed: u32) {
   set_time_limit(120s)
   var rng = random.new(seed), season = Season(), heard = List<List<Int>>()
+  var apologies = List<Person?>()
   for _ in 0..5 {
-    var show = season.next_broadcast() else panic("the week is too short")
+    apology = draw_apology(season, edit rng)
+    var show = season.next_broadcast(apology: apology) else panic("the week is too short")
     history = play_live(edit show, edit rng)
     season.record(show)
-    heard.push(bleeps_heard(history.flat_map(((_, outputs)) => outputs)))
 
-    expect season.log() == heard
-    expect replay(heard) == season
+    // An apology is eleven words long, and the log doesn't count them.
+    bleeps = bleeps_heard(history.flat_map(((_, outputs)) => outputs))
+    heard.push(bleeps.map(position => if apology is none { position } else { position - 11 }))
+    apologies.push(apology)
+
+    expect season.log() == heard and season.apologies() == apologies
+    expect replay(heard, apologies: apologies) == season
   }
 }
 

@@ -5,6 +5,7 @@ import ../rules/censor { Said }
 import ../rules/words { Word, parse_line }
 import ../story/episode { Detour, Episode }
 import ../story/week { episodes }
+import ../town/topics { Person }
 import ../town/town { Town }
 import ../town/vocabulary { vocabulary }
 import ./broadcast { Broadcast, Story }
@@ -14,11 +15,12 @@ test "at no moment of a week can the town or the radio tell which words were cov
   set_time_limit(120s)
   var rng = random.new(seed), town = Town()
   for episode in episodes {
-    var played = Broadcast(episode, town)
+    apology: Person? = if rng.below(2) == 0 { none } else { Person.all[rng.below(Person.all.size)] }
+    var played = Broadcast(episode, town, apology: apology)
     history = play_live(edit played, edit rng)
 
-    var show = Broadcast(episode, town)
-    var twin = Broadcast(reword(episode, played.stories, edit rng), town)
+    var show = Broadcast(episode, town, apology: apology)
+    var twin = Broadcast(reword(episode, played.stories, edit rng), town, apology: apology)
     for (move, _) in history {
       expect make_move(edit twin, move) == make_move(edit show, move)
       expect twin.thoughts() == show.thoughts()
