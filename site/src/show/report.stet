@@ -3,7 +3,7 @@ import ../rules/censor { Said }
 import ../rules/words { Stake }
 import ../story/episode { Episode }
 import ../town/rumor { Rumor }
-import ../town/topics { Person }
+import ../town/topics { Person, Theme }
 import ./broadcast { Broadcast, Story }
 import ./standings { Reputation, Standings }
 
@@ -65,20 +65,37 @@ pub fn Report.beliefs(self) -> List<Belief> {
   }))
 }
 
+spec fn rumors_about(person: Person, beliefs: [Belief]) -> Int {
+  beliefs.count(belief => belief.blamed().has(person))
+}
+
+fn themes_about(person: Person, beliefs: [Belief]) -> List<Theme> {
+  claim result.size == rumors_about(person, beliefs)
+
+  beliefs.filter(belief => belief.blamed().has(person)).map(belief => belief.rumor.teller.obsession)
+}
+
 // The rumors that stand when the show ends.
 pub fn Report.after(self) -> Standings {
   claim every person: Person {
     result.against(person)
       == (if @apology == person { 0 } else { @before.against(person) })
-        + @beliefs().count(belief => belief.blamed().has(person))
+        + rumors_about(person, @beliefs())
   }
 
   beliefs = @beliefs()
   var after = @before
   if @apology is some(person) { after.withdraw(person) }
-  for person in Person.all {
-    sticking = beliefs.filter(belief => belief.blamed().has(person))
-    after.add(person, sticking.map(belief => belief.rumor.teller.obsession))
+  spec withdrawn = after
+  for done, person in Person.all {
+    invariant every other: Person {
+      after.against(other)
+        == withdrawn.against(other)
+          + if Int(other) < done { rumors_about(other, beliefs) } else { 0 }
+    }
+
+    prove Int(person) == done
+    after.add(person, themes_about(person, beliefs))
   }
 
   after

@@ -80,6 +80,29 @@ pub spec fn Mind.likes_best(self, guess: Term, context: Context, terms: [Term]) 
   }
 }
 
+// This is why a name can be forecast. Neither the guesses that a listener has made since, nor a
+// sentence that points to nobody, has any bearing on it.
+pub fn names_are_foreseeable(
+  mind: Mind,
+  later: Mind,
+  gap: Gap,
+  context: Context,
+  terms: [Term],
+) -> Bool {
+  proved require identical(later, Mind { ..mind, recent_guesses: later.recent_guesses })
+  proved require every term in terms {
+    if term.fits(gap) {
+      term.topic is :person(_)
+        and not context.sentence.has(term.text)
+        and every word in context.sentence { not term.topic.is_suggested_by(word) }
+    }
+  }
+
+  claim result
+
+  later.guess(gap, context, terms) == mind.guess(gap, Context { gossip: context.gossip }, terms)
+}
+
 fn Mind.appeal(self, term: Term, context: Context) -> Int {
   Int(@suspicion(term.topic)) * term.scandal + @nudge(term, context)
 }

@@ -54,6 +54,8 @@ pub spec fn Town.is_tellers_choice(self, rumor: Rumor, line: [Heard]) -> Bool {
 
 // The words that the latest callers put in everyone's head.
 pub fn Town.gossip(self) -> List<Text> {
+  claim every name in @cleared { not result.has(name) }
+
   latest = @calls[max(0, @calls.size - calls_in_gossip)..]
   words = latest.flat_map(call => call.guesses()).map(term => term.text)
   words.filter(word => not @cleared.has(word))
@@ -92,7 +94,8 @@ pub fn Town.hear(edit self, line: [Heard]) -> List<Rumor> {
   claim every rumor in result { (old self).is_tellers_choice(rumor, line) }
   claim @untold == old @untold + (old self).imagine(line)
 
-  // A guess doesn't feed the suspicion that chose it.
+  // A guess doesn't feed the gossip or the suspicion that chose it.
+  claim @calls == old @calls and identical(@cleared, old @cleared)
   claim every i, mind in @minds {
     identical(mind.changed_suspicions, (old @minds)[i].changed_suspicions)
   }
@@ -123,6 +126,14 @@ pub fn Town.take_calls(edit self) -> List<Rumor> {
 
   // No suspicion ever falls, and one rises only if a caller brought it up.
   claim is_swayed_only_by(old @minds, @minds, result)
+
+  // A name stays out of the gossip until a call has it as a guess.
+  claim every name: Text {
+    @cleared.has(name)
+      == ((old @cleared).has(name) and every call in result {
+        every guess in call.guesses() { guess.text != name }
+      })
+  }
 
   queue = Listener.all.sorted_by(listener => (-@urge_to_call(listener), @calls_from(listener)))
   calls = queue[..phone_lines].filter_map(caller => @best_story(caller))
