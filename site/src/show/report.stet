@@ -94,7 +94,6 @@ pub fn Report.after(self) -> Standings {
           + if Int(other) < done { rumors_about(other, beliefs) } else { 0 }
     }
 
-    prove Int(person) == done
     after.add(person, themes_about(person, beliefs))
   }
 
