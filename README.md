@@ -137,7 +137,8 @@ A word's appeal is suspicion times scandal, plus a nudge from the sentence, rece
   sentence or that they guessed lately (`town/mind.stet`). Each of the four has one version of a bleeped
   line, and their own mind, as it was before that line, chooses every guess in it (`town/rumor.stet`,
   `town/town.stet`). Guessing changes no suspicion. A round of calls lowers none, and raises only those
-  that a caller brought up. Each night starts with the town that the last one left (`show/season.stet`).
+  that a caller brought up. Each night starts with the town that the last one left, changed only by that
+  night's apology (`show/season.stet`).
 - **Only tested.** The size of each nudge, which words suggest a topic, which guesses count as recent and
   which calls as gossip, whom a call names, and that a call does raise suspicion.
 
@@ -165,6 +166,40 @@ A word's appeal is suspicion times scandal, plus a nudge from the sentence, rece
   the tally, and whether the ending has Tilly found out. `show/report.tests` judges 300 drawn weeks from
   the scripts and the callers' words as they were played. Which words are secrets is marked by hand.
 
+### Six standing rumors ruin a person, for the rest of the week
+
+- **Proved.** A night adds one rumor to a person for each belief that sticks to them, after taking away those
+  of whoever had its apology. A report's ruins are just those who had fewer than six before it, and have six
+  or more after. A guest is safe just if they're neither exposed, over the allowance nor ruined when their
+  show ends (`show/report.stet`). Recording a night changes no earlier report, and ends no ruin. The ending
+  is never "forgiven" with anyone ruined, or "at a price" without (`show/season.stet`). The list for the board
+  and the table has just those with rumors standing, with their counts, worst off first
+  (`show/standings.stet`).
+- **Only tested.** Whom a belief sticks to, each person's commonest theme, the scapegoat, and the endings'
+  words. `show/standings.tests` compares 150 drawn weeks with a plain ledger.
+
+### An apology changes nothing about anyone else
+
+- **Proved.** A show has the apology that was asked for just if that person has from one to five rumors
+  standing. Otherwise it has none, and starts with the town unchanged (`show/season.stet`). An apology sets
+  each listener's suspicion of that person to 1, and takes that name out of the gossip. It changes no other
+  suspicion, gossip, call or recent guess (`town/town.stet`), and nobody else's count of rumors. The name
+  stays out of the gossip until a call has it as a guess.
+- **Checked on every withdrawal.** If its person is ruined or has no rumors, the page panics.
+- **Only tested.** Desmond's line, that the rest of the opening is as it would have been, and saving.
+- **Measured by hand.** With no apologies, 300 drawn weeks that were played live gave the same words, bleeps,
+  guesses and logs as the version before there were any.
+- **Limit.** A tab that's still running that version drops the apologies if it saves.
+
+### The forecast is never wrong
+
+- **Proved.** A listener's guess at a name is the same in any sentence that names and suggests nobody as in
+  no sentence at all, whatever they've guessed lately (`town/mind.stet`). Hearing a line changes neither
+  suspicions nor gossip (`town/town.stet`).
+- **Only tested.** That those add up to what the board shows. `show/apologies.tests` compares the forecast
+  with every such guess before the first calls of 300 drawn nights, in mid-line too, and page tests read the
+  board back.
+
 ### No saved night is thrown away unless the player agreed to lose that very night
 
 - **Proved.** The page saves a week only after a yes, or when it has more nights than this tab had
@@ -177,7 +212,7 @@ A word's appeal is suspicion times scandal, plus a nudge from the sentence, rece
 
 ### A saved week covers the words that the player covered
 
-- **Only tested.** `show/outline.txt` has every line that can air, with its number of words, its boxed
+- **Only tested.** `show/outline.txt` has every line that can air but the apology, with its number of words, its boxed
   words, and the words that the town reacts to, since they decide who rings in. An edit that changes any
   of those fails a test. Saves that are written out in `show/saves.tests` have a bleep in each of the
   twenty detours.
@@ -195,13 +230,15 @@ A word's appeal is suspicion times scandal, plus a nudge from the sentence, rece
 That's who rings in, the host's questions, the allowance, the papers' wording, and all that the page shows
 and plays.
 
-- Drawn weeks are played live, with taps, holds, clicks and changes of mind. After each night, the log
-  has to list just the bleeps that the radio played, and rebuild the week exactly.
+- Drawn weeks are played live, with apologies, taps, holds, clicks and changes of mind. After each night, the
+  log has to list just the bleeps that the radio played, and rebuild the week exactly.
 - Other weeks check that careful play from Monday on protects every guest, and that each ending can be
   reached.
 - The bleep button has to be down just while Space, the mouse or a finger holds it, in drawn orders.
 - The booth is measured every three seconds of all five nights, at 1024 by 540 and in other tight and drawn
   windows. That doesn't take every detour, and uses only the fonts that the test's machine has.
+- With an apology, the booth is measured on each of the four nights, as the first part's last word is printed.
+- The noticeboard is measured at four widths from 360 to 1280 pixels, with each person chosen in turn.
 - Saturday's table is measured at four widths from 320 to 1280 pixels, and no word may be cut off.
 - No test says how the voices sound, or sees a color, such as that of the row under the pointer.
 
@@ -212,12 +249,13 @@ and plays.
 | `rules/` | Words, the delay machine and the censor |
 | `town/` | The listeners, their vocabulary and their gossip. Of `rules/` it imports only `heard.stet` |
 | `story/` | The five scripts. A save holds positions of words, so a change to a script, or to who rings in, changes saved weeks |
-| `show/` | A broadcast, its report and the week. None of these four folders has a var or a view |
+| `show/` | A broadcast, its report, the standing rumors and the week. None of these four folders has a var or a view |
 | `game.stet`, `saved.stet`, `keys.stet` | The page's state |
 | `booth/`, `paper/`, `screens/`, `pictures/` | The views |
 | `sound/` | Notes as plain data, and the Web Audio that plays them |
 
 Of Stet's parts it uses the look, icons, dialog, shortcuts and data_table. The clippings' pairs of
-quotations aren't a data table, since they're prose with nothing to sort. Space has its own handler,
+quotations aren't a data table, since they're prose with nothing to sort. The noticeboard's cards are the
+browser's own radio buttons, which come with their keys. Space has its own handler,
 since shortcuts doesn't report a key's release. Tabs would hide four of the five clippings, and
 tooltips or toasts would cover words that the player has seconds to read.

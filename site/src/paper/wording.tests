@@ -1,4 +1,4 @@
-import ../show/players { careful_week, play_week }
+import ../show/players { careful_nights, careful_week, play_week }
 import ../show/season { replay }
 
 test "a night of guessed names has no word for a headline" {
@@ -12,6 +12,14 @@ test "if the confession is covered too, the town blames whoever it has talked of
   expect last_word(season).ends_with(
     "Crispin the vicar, and something to do with witchcraft. Crispin ends the week ruined."
   )
+}
+
+test "the scapegoat goes by the rumors that still stand" {
+  var season = careful_nights([none, none, :otto, :crispin])
+  var friday = season.next_broadcast() else panic("the week is too short")
+  friday.play_through((_, word) => word.stake != :harmless)
+  season.record(friday)
+  expect last_word(season).contains("The town has settled on Desmond the radio host")
 }
 
 fn saturday_headline(log: [List<Int>]) -> Text { last_headline(replay(log).ending()) }

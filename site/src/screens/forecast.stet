@@ -61,7 +61,7 @@ pub view Forecast(season: Season, apology: Person?) {
       if apology is some(person) {
         "An apology to {person.label()} changes {@changes.with_noun("name", "names")}."
       } else {
-        "This is with no apology."
+        "No apology is chosen."
       }
     </p>
   </div>
