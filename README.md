@@ -12,6 +12,12 @@ It's written in Stet, whose web pages are experimental. It has been tried only i
     stet test           # some of the tests need Chromium
     stet prove
 
+## An open question
+
+Should an apology whose name is bleeped still sway the listeners? The ticket that boxed the name keeps all three
+things that an apology does. But listeners who stopped suspecting just that person would be acting on a bleeped
+word, which SPEC.md rules out. So for now such an apology only withdraws the rumors.
+
 ## How to play
 
 - Read the guest's note, which says what mustn't go out.
@@ -53,8 +59,8 @@ marks the ruined, and every ending names them. If Tilly would be forgiven but an
 
 From Tuesday on, the briefing has a parish noticeboard. It shows everyone with rumors standing, worst off
 first, and you may choose one who isn't ruined, even if they've been chosen on an earlier night. Nobody is
-chosen at first. Desmond opens the show with the apology, which has no boxed words, and the clipping records
-it. It neither loses nor restores a secret, and does three things:
+chosen at first. Desmond opens the show with "Radio Muttering apologizes to Crispin, who is perfectly
+blameless", and the clipping records it. It neither loses nor restores a secret, and does three things:
 
 - The rumors standing against that person are withdrawn. One that names someone else too still stands
   against them.
@@ -63,21 +69,31 @@ it. It neither loses nor restores a secret, and does three things:
 - The name stops being gossip until a later call has it as a guess. Desmond's recap still quotes the last
   call, even if its word is that name.
 
+The name and "blameless" are boxed words like any others, and count against the allowance if they're covered.
+Neither is a secret or a giveaway. Listeners guess at the gaps, and may ring in about them. The believed version
+is a new rumor, which that night's apology doesn't withdraw.
+
+If the name is bleeped, the rumors are still withdrawn, and the clipping still says whose. But listeners can't
+tell who was meant, so their suspicions and gossip stay as they were, even if they guess right. Bleeping only
+"blameless" stops none of the three.
+
 The board forecasts the name that each listener would put in a gap of one, two and three syllables, and marks
 those that your choice changes. That holds until the night's first calls, unless another word in the
-listener's version of the line names or suggests someone.
+listener's version of the line names or suggests someone. The board warns that if you bleep the apology's name,
+they guess as if you'd chosen nobody.
 
 ### Saving
 
-The week is saved in the browser after each night, with that night's apology. A reload in the middle of a
-show starts that night again, with nobody chosen. Doing the latest night again, or starting a new week, first
-asks whether to throw those nights away, and their apologies and ruins go with them. If another tab changes
-the week, even by just an apology, this one drops any show or question that's under way, and goes back to the
-title to offer the saved week.
+The week is saved in the browser after each night, with that night's apology and any bleeps in it. A reload in the
+middle of a show starts that night again, with nobody chosen. Doing the latest night again, or starting a new
+week, first asks whether to throw those nights away, and their apologies and ruins go with them. If another tab
+changes the week, even by just an apology, this one drops any show or question that's under way, and goes back
+to the title to offer the saved week.
 
 A week that was saved before there were apologies has none, and is judged by today's rules. A saved apology
-that isn't allowed, or is to nobody in the town, counts as none. The saved positions of the bleeps don't count
-an apology's words, so ignoring one doesn't shift them, though it may change who rings in.
+that isn't allowed, or is to nobody in the town, counts as none, and any bleeps in it count for nothing. The
+saved positions of the bleeps count from the end of the apology, and those within it are negative. So neither its
+new wording nor ignoring it shifts the night's other bleeps, though ignoring it may change who rings in.
 
 ### The window
 
