@@ -59,7 +59,8 @@ pub view Forecast(season: Season, apology: Person?) {
     </data_table.Table>
     <p class="effect" role="status">
       if apology is some(person) {
-        "An apology to {person.label()} changes {@changes.with_noun("name", "names")}."
+        names = if @changes == 0 { "no names" } else { @changes.with_noun("name", "names") }
+        "An apology to {person.label()} changes {names}."
       } else {
         "No apology is chosen."
       }

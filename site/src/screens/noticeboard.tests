@@ -160,6 +160,13 @@ test "the forecast follows the choice at once, and marks the names that it chang
   expect_board_after_careful_monday(tab)
 }
 
+test "an apology that changes nothing in the forecast is said to change no names" {
+  set_time_limit(120s)
+  tab = open_board(careful_week().log()[..4])
+  tab.click(role(:radio, "Otto"))
+  expect tab.is_visible("An apology to Otto changes no names.") and tab.count(css("mark")) == 0
+}
+
 test "the board fits a phone, with no word cut off, and a choice moves nothing" {
   set_time_limit(120s)
   tab = open_board(each(careful_week(), frantic_week()).log()[..4])
