@@ -12,12 +12,12 @@ pub Names is fields.Fields
 const gaps = ["one", "two", "three"]
 
 fn rows(season: Season, apology: Person?) -> List<Names> {
-  show = season.next_broadcast(apology: apology) else return []
+  town = season.town_after(apology)
   Listener.all.map(listener => Names {
     listener,
-    one: show.town.forecast(listener, 1),
-    two: show.town.forecast(listener, 2),
-    three: show.town.forecast(listener, 3),
+    one: town.forecast(listener, 1),
+    two: town.forecast(listener, 2),
+    three: town.forecast(listener, 3),
   })
 }
 

@@ -2,6 +2,7 @@ import random
 import ../paper/wording { apology_notice }
 import ../rules/censor { air }
 import ../rules/heard { transcript }
+import ../story/week { episodes }
 import ../town/listeners { Listener }
 import ../town/rumor { Rumor }
 import ../town/topics { Person, Topic }
@@ -28,6 +29,21 @@ test "Desmond opens with the apology, ahead of his recap" {
   ]
 }
 
+test "the town takes in an apology to anyone as its line ends, and no sooner" {
+  set_time_limit(120s)
+  season = careful_nights([none])
+  before = season.town_after(none)
+  for person in Person.all {
+    var show = Broadcast(episodes[1], before, apology: person)
+    last = show.reel.cues.last_where(cue => cue.line == 0) else panic("the line is empty")
+    time = last.airs_at()
+    _ = show.advance(time - 1, false)
+    expect show.town == before
+    _ = show.advance(1, false)
+    expect show.town == season.town_after(person) and show.town != before
+  }
+}
+
 test "no apology has a boxed word" {
   expect Person.all.all(person => apology_to(person).words.all(word => not word.can_be_bleeped()))
 }
@@ -43,10 +59,11 @@ test "an apology to Crispin on Tuesday ruins Otto" {
 }
 
 test "after an apology to Crispin on Wednesday, his own gap is filled as forecast" {
-  var show = show_after(careful_nights([none, none]), :crispin)
-  expect Listener.all.map(listener => show.town.forecast(listener, 2))
+  season = careful_nights([none, none])
+  expect Listener.all.map(listener => season.town_after(:crispin).forecast(listener, 2))
     == ["Otto", "Otto", "Desmond", "Otto"]
 
+  var show = show_after(season, :crispin)
   show.play_through((_, word) => word.text == "Crispin")
   story = show.stories[3]
   expect transcript(air(story.said)).starts_with("I never discuss what ██ does")
@@ -116,7 +133,7 @@ test "until the first calls, every unprompted name is as forecast, in mid-line t
     var season = Season()
     for _ in 0..5 {
       var show = show_after(season, draw_apology(season, edit rng))
-      board = copy show.town
+      board = season.town_after(show.apology)
       while not show.is_over() {
         is_before_calls = show.part == 0
         _ = show.advance(if is_before_calls { 400 } else { 1500 }, rng.below(3) > 0)
@@ -147,7 +164,8 @@ test "an apology changes no earlier clipping, and no forecast but of its own nam
     for listener in Listener.all {
       for syllables in 1..=3 {
         name = usual.town.forecast(listener, syllables)
-        expect show.town.forecast(listener, syllables) == name or apology?.label() == name
+        expect season.town_after(apology).forecast(listener, syllables) == name
+          or apology?.label() == name
       }
     }
 

@@ -8,7 +8,7 @@ import ../story/episode { Episode }
 import ../town/listeners { Listener }
 import ../town/rumor { Rumor, is_retelling }
 import ../town/topics { Person }
-import ../town/town { Town }
+import ../town/town { Town, apology_in }
 import ./calls { Call, schedule }
 import ./interview { Line, apology_to, lines_for, recap }
 
@@ -57,28 +57,14 @@ pub type Broadcast {
 
 pub fn Broadcast.new(episode: Episode, town: Town, apology: Person? = none) -> Broadcast {
   claim result.apology == apology and result.reel.covered.is_empty()
-  claim identical(
-    some(result.town),
-    if apology is some(person) { after_apology(town, person) } else { some(town) },
-  )
+
+  // The town learns of an apology only as it airs.
+  claim identical(result.town, town)
 
   var lines = lines_for(episode, 0, none)
   if town.calls.last() is some(call) { lines.insert(0, recap(call)) }
-
-  // Nothing can be bleeped before the apology is over, so the town may as well have it at once.
-  var audience = town
-  if apology is some(person) {
-    lines.insert(0, apology_to(person))
-    audience.hear_apology(person)
-  }
-
-  Broadcast {
-    episode,
-    apology,
-    town: audience,
-    reel: Reel(lines.map(line => line.words), 0),
-    lines,
-  }
+  if apology is some(person) { lines.insert(0, apology_to(person)) }
+  Broadcast { episode, apology, town, reel: Reel(lines.map(line => line.words), 0), lines }
 }
 
 pub fn Broadcast.is_over(self) -> Bool {
@@ -231,7 +217,9 @@ fn Broadcast.finish_line(edit self) {
   claim @lines_aired == old @lines_aired + 1
 
   said = @reel.aired_part(@lines_aired)
-  versions = @town.hear(air(said))
+  line = air(said)
+  versions = @town.hear(line)
+  if apology_in(line) is some(person) { @town.hear_apology(person) }
   @stories.push(Story { speaker: @lines[@lines_aired].speaker, said, versions })
   @lines_aired += 1
 }

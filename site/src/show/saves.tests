@@ -33,6 +33,7 @@ fn outline(word: Word) -> Text {
   topics = Theme.all.map(it => Topic.theme(it)) + Person.all.map(it => Topic.person(it))
   is_noticed = topics.any(topic => topic.is_suggested_by(word.text))
     or vocabulary.any(term => term.text == word.text)
+    or word.text == "apologizes"
   if is_noticed { word.text } else { "_" }
 }
 

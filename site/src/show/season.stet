@@ -2,7 +2,7 @@
 import ../story/week { episodes }
 import ../town/topics { Person }
 import ../town/town { Town }
-import ./broadcast { Broadcast, after_apology }
+import ./broadcast { Broadcast }
 import ./interview { apology_to }
 import ./report { Report }
 import ./standings { Standings }
@@ -18,11 +18,12 @@ pub fn Season.new() -> Season { Season { standings: Standings(), town: Town() } 
 // An apology that isn't allowed counts as none.
 pub fn Season.next_broadcast(self, apology: Person? = none) -> Broadcast? {
   claim if result is some(show) {
-    if apology is some(person) and 1 <= @standings.against(person) <= 5 {
-      show.apology == person and identical(some(show.town), after_apology(@town, person))
-    } else {
-      show.apology is none and identical(show.town, @town)
-    }
+    identical(show.town, @town)
+      and if apology is some(person) and 1 <= @standings.against(person) <= 5 {
+        show.apology == person
+      } else {
+        show.apology is none
+      }
   }
 
   is_allowed = apology is some(person) and @standings.can_apologize_to(person)
@@ -31,6 +32,13 @@ pub fn Season.next_broadcast(self, apology: Person? = none) -> Broadcast? {
     @town,
     apology: if is_allowed { apology } else { none },
   )
+}
+
+// The town as it will be once it has heard tonight's apology, name and all.
+pub fn Season.town_after(self, apology: Person?) -> Town {
+  var town = @town
+  if apology is some(person) { town.hear_apology(person) }
+  town
 }
 
 pub fn Season.record(edit self, show: Broadcast) {

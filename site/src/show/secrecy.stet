@@ -100,12 +100,8 @@ pub fn twins_ring_alike(edit one: Broadcast, edit other: Broadcast) {
 // result is none if the call doesn't return.
 fn after_hearing(take town: Town, line: [Heard]) -> (Town, List<Rumor>)? {
   versions = town.hear(line)
+  if apology_in(line) is some(person) { town.hear_apology(person) }
   (town, versions)
-}
-
-pub fn after_apology(take town: Town, person: Person) -> Town? {
-  town.hear_apology(person)
-  town
 }
 
 fn after_calls(take town: Town) -> Town? {

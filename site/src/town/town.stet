@@ -68,6 +68,21 @@ pub fn Town.forecast(self, listener: Listener, syllables: Int) -> Text {
   guess?.text else panic("no name fits the gap")
 }
 
+// Listeners know an apology only by what they hear of it, so with its name bleeped it's to nobody.
+pub fn apology_in(line: [Heard]) -> Person? {
+  claim if result is some(person) {
+    any heard in line { heard.signal == :clear(person.label()) }
+  }
+
+  claim (result is not none)
+    == ((any heard in line { heard.signal == :clear("apologizes") }) and any person: Person {
+      any heard in line { heard.signal == :clear(person.label()) }
+    })
+
+  if not line.any(heard => heard.signal == :clear("apologizes")) { return none }
+  Person.all.first_where(person => line.any(heard => heard.signal == :clear(person.label())))
+}
+
 pub fn Town.hear_apology(edit self, person: Person) {
   // Nothing changes about anyone else, or about any theme.
   claim @calls == old @calls and @untold == old @untold

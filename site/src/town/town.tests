@@ -143,3 +143,9 @@ test "the forecast follows the gossip and an apology" {
   expect Listener.all.map(listener => town.forecast(listener, 2))
     == ["Crispin", "Desmond", "Desmond", "Crispin"]
 }
+
+test "an apology is to the name that's heard in it, and a name alone is no apology" {
+  expect apology_in(bleeped("Radio Muttering apologizes to Otto, who is adj:blame-less.")) == :otto
+  expect apology_in(bleeped("Radio Muttering apologizes to name:Ot-to, who is blameless.")) is none
+  expect apology_in(bleeped("Otto is blameless.")) is none
+}
