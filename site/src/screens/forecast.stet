@@ -43,6 +43,7 @@ pub view Forecast(season: Season, apology: Person?) {
     <h3>"If you bleep a name tonight"</h3>
     <p class="small-print">
       "Each listener will guess this, until the first calls, unless another word in the line names or suggests someone."
+      " Bleep the name in the apology, and they’ll guess as if you’d chosen nobody."
     </p>
     <data_table.Table table={@table} label="Forecast" cards={false}>
       view cell(row, field) {

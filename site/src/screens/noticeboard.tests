@@ -86,7 +86,7 @@ test "the last choice goes on air and is saved, and doing the night again takes 
   wait(2s)
   expect tab.texts(css(".delayed"))[..2] == ["Radio", "Muttering"]
     and tab.count(css(".monitor p", showing: "Radio")) == 0
-  wait_to_hear(tab, "Radio Muttering apologizes to Crispin, who has done nothing at all.")
+  wait_to_hear(tab, "Radio Muttering apologizes to Crispin, who is perfectly blameless.")
   tuesday = careful_nights([none, :crispin])
   cover(
     tab,
@@ -139,7 +139,7 @@ test "the board works by keyboard, and the arrows skip the ruined" {
   tab.press("tab")
   expect tab.is_focused("Go on air")
   tab.press("enter")
-  wait_to_hear(tab, "Radio Muttering apologizes to Crispin, who has done nothing at all.")
+  wait_to_hear(tab, "Radio Muttering apologizes to Crispin, who is perfectly blameless.")
 }
 
 test "the forecast follows the choice at once, and marks the names that it changes" {
@@ -156,6 +156,10 @@ test "the forecast follows the choice at once, and marks the names that it chang
   expect tab.texts(css("td:has(mark)"))
     == ["Desmond was Crispin", "Otto was Crispin", "Desmond was Crispin"]
   expect tab.is_visible("An apology to Crispin changes 3 names.")
+  expect tab.has_text(
+    css(".forecast"),
+    "Bleep the name in the apology, and they’ll guess as if you’d chosen nobody.",
+  )
   tab.click(role(:radio, "Nobody"))
   expect_board_after_careful_monday(tab)
 }

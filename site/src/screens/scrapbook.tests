@@ -176,7 +176,7 @@ test "two apologies in time bring the happiest ending, and a reload changes none
 
   tab.click(css(":nth-child(3 of .pasted) summary"))
   expect tab.texts(css(".as-aired"))[0]
-    == "Desmond: Radio Muttering apologizes to Otto, who has done nothing at all."
+    == "Desmond: Radio Muttering apologizes to Otto, who is perfectly blameless."
 }
 
 test "if every rumor was withdrawn, the table doesn't say that there were none" {

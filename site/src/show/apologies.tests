@@ -6,9 +6,10 @@ import ../story/week { episodes }
 import ../town/listeners { Listener }
 import ../town/rumor { Rumor }
 import ../town/topics { Person, Topic }
-import ./broadcast { Broadcast }
+import ../town/vocabulary { vocabulary }
+import ./broadcast { Broadcast, Story }
 import ./interview { apology_to }
-import ./players { careful_nights, careful_week, draw_apology }
+import ./players { careful_nights, careful_week, draw_apology, spoil_apology }
 import ./report { Report }
 import ./season { Season, replay }
 
@@ -24,28 +25,97 @@ test "Desmond opens with the apology, ahead of his recap" {
   opening = careful_nights([none, :crispin]).reports[1].stories[..2]
   expect opening.all(story => story.speaker == :desmond)
   expect opening.map(story => transcript(air(story.said))) == [
-    "Radio Muttering apologizes to Crispin, who has done nothing at all.",
+    "Radio Muttering apologizes to Crispin, who is perfectly blameless.",
     "All day the town has talked of one word, “negligee”.",
   ]
 }
 
-test "the town takes in an apology to anyone as its line ends, and no sooner" {
+test "the town takes in an apology to anyone as its line ends, unless the name is bleeped" {
   set_time_limit(120s)
+  (hides_name, hides_adjective) = (each(false, true), each(false, true))
   season = careful_nights([none])
   before = season.town_after(none)
   for person in Person.all {
     var show = Broadcast(episodes[1], before, apology: person)
     last = show.reel.cues.last_where(cue => cue.line == 0) else panic("the line is empty")
     time = last.airs_at()
-    _ = show.advance(time - 1, false)
+    _ = show.advance(6000, false)
+    if hides_name { show.toggle(4) }
+    if hides_adjective { show.toggle(8) }
+    _ = show.advance(time - 6001, false)
     expect show.town == before
+      and show.bleeps_used() == [hides_name, hides_adjective].count(it => it)
     _ = show.advance(1, false)
-    expect show.town == season.town_after(person) and show.town != before
+
+    var expected = season.town_after(if hides_name { none } else { person })
+    _ = expected.hear(air(show.stories[0].said))
+    expect show.town == expected and season.town_after(person) != before
   }
 }
 
-test "no apology has a boxed word" {
-  expect Person.all.all(person => apology_to(person).words.all(word => not word.can_be_bleeped()))
+test "an apology has its name and one adjective boxed, and neither is a secret or a giveaway" {
+  person = each(Person.all)
+  words = apology_to(person).words
+  name = vocabulary.first_where(term => term.topic == :person(person)) else panic("no such name")
+  expect words
+      .filter(word => word.can_be_bleeped())
+      .map(word => (word.text, word.grammar, Int(word.syllables)))
+    == [(person.label(), :name, name.syllables), ("blameless", :adj, 2)]
+  expect words.all(word => word.stake == :harmless)
+}
+
+test "an apology to Gus that's left alone clears him, and costs no bleep" {
+  season = careful_nights([none, :gus])
+  expect transcript(air(season.reports[1].stories[0].said))
+    == "Radio Muttering apologizes to Gus, who is perfectly blameless."
+  expect season.reports[1].bleeps() == 8 and season.standings.against(:gus) == 0
+}
+
+// Each listener's guesses, from Mrs Pym's to Nan Crake's.
+fn guesses_at(story: Story) -> List<Text> {
+  story.versions
+    .sorted_by(it => Int(it.teller))
+    .map(it => it.guesses().map(term => term.text).join(" "))
+}
+
+test "with “blameless” covered, the apology starts a rumor that it doesn't withdraw" {
+  season = spoil_apology(careful_nights([none]), :gus, ["blameless"])
+  tuesday = season.reports[1]
+  expect guesses_at(tuesday.stories[0]) == ["naked", "deadly", "bankrupt", "undead"]
+  expect believes(tuesday, "Radio Muttering apologizes to Gus, who is perfectly deadly.")
+  expect (tuesday.calls[1].teller, tuesday.calls[1].text())
+    == (:farthing, "Radio Muttering apologizes to Gus, who is perfectly bankrupt.")
+  expect tuesday.verdict() == :protected and tuesday.bleeps() == 9
+  expect apology_notice(tuesday)
+    == "Radio Muttering has apologized to Gus the baker, and withdrawn 1 rumor."
+  expect season.standings.reputations().map(it => (it.person, it.rumors))
+    == [(:otto, 5), (:crispin, 2), (:gus, 1), (:desmond, 1)]
+}
+
+test "with the name covered, the rumors are withdrawn, but listeners guess as if nobody was chosen" {
+  monday = careful_nights([none])
+  season = spoil_apology(monday, :crispin, ["Crispin"])
+  tuesday = season.reports[1]
+  expect transcript(air(tuesday.stories[0].said))
+    == "Radio Muttering apologizes to ██, who is perfectly blameless."
+  expect guesses_at(tuesday.stories[0]) == ["Crispin", "Crispin", "Desmond", "Crispin"]
+  expect apology_notice(tuesday)
+    == "Radio Muttering has apologized to Crispin the vicar, and withdrawn 1 rumor."
+  expect monday.standings.against(:crispin) == 1
+  expect season.standings.against(:crispin)
+    == tuesday.beliefs().count(belief => belief.blamed().has(:crispin))
+
+  // Not even a right guess clears him.
+  expect season.town_after(none).forecast(:pym, 2) == "Crispin"
+}
+
+test "bleeps in the apology count against the allowance" {
+  var show = show_after(careful_nights([none]), :gus)
+  _ = show.advance(6000, false)
+  show.toggle(4)
+  show.toggle(8)
+  expect show.bleeps_used() == 2
+  expect spoil_apology(careful_nights([none]), :gus, ["Gus", "blameless"]).reports[1].bleeps() == 10
 }
 
 test "an apology to Crispin on Tuesday ruins Otto" {
@@ -64,7 +134,9 @@ test "after an apology to Crispin on Wednesday, his own gap is filled as forecas
     == ["Otto", "Otto", "Desmond", "Otto"]
 
   var show = show_after(season, :crispin)
-  show.play_through((_, word) => word.text == "Crispin")
+  show.play_through(
+    (position, word) => position >= apology_to(:crispin).words.size and word.text == "Crispin"
+  )
   story = show.stories[3]
   expect transcript(air(story.said)).starts_with("I never discuss what ██ does")
   expect story.versions.sorted_by(it => Int(it.teller)).map(it => it.worst_guess().text)
@@ -133,11 +205,14 @@ test "until the first calls, every unprompted name is as forecast, in mid-line t
     var season = Season()
     for _ in 0..5 {
       var show = show_after(season, draw_apology(season, edit rng))
-      board = season.town_after(show.apology)
+      (chosen, usual) = (season.town_after(show.apology), season.town_after(none))
       while not show.is_over() {
         is_before_calls = show.part == 0
         _ = show.advance(if is_before_calls { 400 } else { 1500 }, rng.below(3) > 0)
         if not is_before_calls { continue }
+
+        // An apology's fifth word is its name.
+        board = if show.said_so_far().get(4)?.is_covered == true { usual } else { chosen }
         for version in show.thoughts() + show.stories.flat_map(story => story.versions) {
           for (syllables, name) in unprompted_names(version) {
             expect name == board.forecast(version.teller, syllables)

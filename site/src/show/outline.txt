@@ -106,3 +106,4 @@ _ _ _ name:Tilly:2 _ _ money _ _ _ Tilly
 _ plural:coupons:2 _ _ name:Desmond:2 _ noun:toupee:2 _ _
 _ _ _ name:Tilly:2 _ _ _ howl _ _ Tilly
 _ _ _ _ plural:sausages:3 _ _ _ _ _ noun:hat:1
+_ _ apologizes _ name:Crispin:2 _ _ _ adj:blameless:2

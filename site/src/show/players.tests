@@ -31,6 +31,17 @@ pub fn careful_nights(apologies: [Person?]) -> Season {
   season
 }
 
+// The season after one more careful night, with these words of its apology covered too.
+pub fn spoil_apology(take season: Season, person: Person, words: [Str]) -> Season {
+  var show = season.next_broadcast(apology: person) else panic("the week is too short")
+  length = show.lines[0].words.size
+  show.play_through(
+    (position, word) => word.stake is :secret(_) | :giveaway or (position < length and words.has(word.text))
+  )
+  season.record(show)
+  season
+}
+
 // Anyone who may have an apology tonight, or sometimes nobody.
 pub fn draw_apology(season: Season, edit rng: Rng) -> Person? {
   offered = Person.all.filter(person => season.standings.can_apologize_to(person))

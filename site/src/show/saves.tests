@@ -7,7 +7,7 @@ import ../town/rumor { Piece, Rumor }
 import ../town/topics { Person, Theme, Topic }
 import ../town/vocabulary { vocabulary }
 import ../rules/heard { Marks }
-import ./interview { Line, lines_for, recap }
+import ./interview { Line, apology_to, lines_for, recap }
 import ./report { Report }
 import ./season { replay }
 
@@ -15,7 +15,8 @@ fn call_from(teller: Listener) -> Rumor {
   Rumor { teller, pieces: [Piece { source: :guessed(vocabulary[0]), marks: Marks {} }] }
 }
 
-// The recap, and then each night's planned parts, its sign-off and its four detours.
+// The recap, and then each night's planned parts, its sign-off and its four detours. The apology
+// is last.
 fn every_line_that_can_air() -> List<Line> {
   var lines: List<Line> = [recap(call_from(:pym))]
   for episode in episodes {
@@ -23,7 +24,7 @@ fn every_line_that_can_air() -> List<Line> {
     for caller in Listener.all { lines.extend(lines_for(episode, 1, call_from(caller))[..2]) }
   }
 
-  lines
+  lines + [apology_to(:crispin)]
 }
 
 // A word with no box still counts if the town reacts to it, since that can change who rings in, and

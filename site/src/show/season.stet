@@ -69,13 +69,14 @@ pub fn Season.log(self) -> List<List<Int>> { @reports.map(covered_positions) }
 
 pub fn Season.apologies(self) -> List<Person?> { @reports.map(report => report.apology) }
 
-// A log's positions start after any apology, so that they don't shift if it has to be ignored.
-fn unlogged_words(apology: Person?) -> Int { apology_to(apology else return 0).words.size }
+// A log's positions count from the end of any apology, so those within it are negative. If it has
+// to be ignored, they match no word, and the others don't shift.
+fn apology_length(apology: Person?) -> Int { apology_to(apology else return 0).words.size }
 
 fn covered_positions(report: Report) -> List<Int> {
   var positions = List<Int>()
   for position, said in report.stories.flat_map(story => story.said) {
-    if said.is_covered { positions.push(position - unlogged_words(report.apology)) }
+    if said.is_covered { positions.push(position - apology_length(report.apology)) }
   }
 
   positions
@@ -85,8 +86,8 @@ pub fn replay(log: [List<Int>], apologies: [Person?] = []) -> Season {
   var season = Season()
   for night, covered in log {
     var show = season.next_broadcast(apology: apologies.get(night) else none) else break
-    unlogged = unlogged_words(show.apology)
-    show.play_through((position, _) => covered.has(position - unlogged))
+    start = apology_length(show.apology)
+    show.play_through((position, _) => covered.has(position - start))
     season.record(show)
   }
 

@@ -102,9 +102,9 @@ test "a week that was played live is rebuilt exactly from its log, up to any nig
     history = play_live(edit show, edit rng)
     season.record(show)
 
-    // An apology is eleven words long, and the log doesn't count them.
+    // An apology is nine words long, and the log counts from its end.
     bleeps = bleeps_heard(history.flat_map(((_, outputs)) => outputs))
-    heard.push(bleeps.map(position => if apology is none { position } else { position - 11 }))
+    heard.push(bleeps.map(position => if apology is none { position } else { position - 9 }))
     apologies.push(apology)
 
     expect season.log() == heard and season.apologies() == apologies

@@ -20,7 +20,11 @@ test "at no moment of a week can the town or the radio tell which words were cov
     history = play_live(edit played, edit rng)
 
     var show = Broadcast(episode, town, apology: apology)
-    var twin = Broadcast(reword(episode, played.stories, edit rng), town, apology: apology)
+    var twin = Broadcast(
+      reword(episode, played.stories, edit rng),
+      town,
+      apology: apology.map(person => rename(person, played.stories[0], edit rng)),
+    )
     for (move, _) in history {
       expect make_move(edit twin, move) == make_move(edit show, move)
       expect twin.thoughts() == show.thoughts()
@@ -31,13 +35,15 @@ test "at no moment of a week can the town or the radio tell which words were cov
       expect timetable(twin) == timetable(show)
     }
 
-    // Every covered word was swapped, but for a caller's guess that the host was quoting.
+    // Every covered word was swapped, but for a caller's guess that the host was quoting, and the
+    // adjective that every apology has.
     for line, story in show.stories {
       expect twin.stories[line].versions == story.versions
       for i, said in story.said {
         is_swapped = twin.stories[line].said[i].word.text != said.word.text
         is_quoted = story.speaker == :desmond and said.word.marks.before == "“"
-        expect is_swapped == (said.is_covered and not is_quoted)
+        is_fixed = line == 0 and said.word.text == "blameless"
+        expect is_swapped == (said.is_covered and not is_quoted and not is_fixed)
       }
     }
 
@@ -47,6 +53,16 @@ test "at no moment of a week can the town or the radio tell which words were cov
 
 fn timetable(show: Broadcast) -> (List<Int>, Int) {
   (show.reel.cues.map(cue => cue.airs_at()), show.reel.ends_at)
+}
+
+// If the apology's name was covered, someone else whose name is as long.
+fn rename(person: Person, apology: Story, edit rng: Rng) -> Person {
+  name = apology.said.first_where(said => said.is_covered and said.word.grammar == :name)
+    else return person
+  others = Person.all.filter(
+    other => other != person and other.spelling.split('-').list().size == name.word.syllables
+  )
+  others[rng.below(others.size)]
 }
 
 // The same episode, with a different word wherever these stories have a covered one.

@@ -28,10 +28,10 @@ const verbs = """
 
 // “They look so …”
 const adjectives = """
-  amorous anxious armed bankrupt bloodstained broke clean corrupt damned dead deadly demonic
-  doomed flushed fragrant fraudulent frisky guilty haunted hot illegal immortal kind loud lovesick
-  low loyal murderous naked nude overdrawn peaceful possessed rare rich scorched secret shadowy
-  undead unfaithful untaxed warm wobbly worried
+  amorous anxious armed bankrupt blameless bloodstained broke clean corrupt damned dead deadly
+  demonic doomed flushed fragrant fraudulent frisky guilty haunted hot illegal immortal kind loud
+  lovesick low loyal murderous naked nude overdrawn peaceful possessed rare rich scorched secret
+  shadowy undead unfaithful untaxed warm wobbly worried
   """
 
 table listed_as(grammar: Grammar) -> Str {

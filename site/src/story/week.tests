@@ -1,6 +1,7 @@
 import ../rules/censor { Said, air }
 import ../rules/heard { Grammar, transcript }
 import ../rules/words { Word, estimate_syllables, parse_line }
+import ../show/interview { apology_to }
 import ../town/topics { Person, Theme, Topic }
 import ../town/vocabulary { vocabulary }
 import ./dictionary { look_up }
@@ -21,7 +22,9 @@ fn every_script_line() -> List<Text> {
   lines
 }
 
-fn every_line() -> List<List<Word>> { every_script_line().map(line => parse_line(line)) }
+fn every_line() -> List<List<Word>> {
+  every_script_line().map(line => parse_line(line)) + [apology_to(:crispin).words]
+}
 
 fn tagged_words() -> List<Word> {
   every_line().flat_map(line => line.filter(word => word.can_be_bleeped()))
@@ -60,8 +63,10 @@ test "no guess could need a different article, or a capital to start a sentence"
 
 test "the hyphens agree with a count of the vowels, but for the words that fool it" {
   odd = tagged_words().filter(word => word.syllables != estimate_syllables(word.text))
-  expect odd.map(word => "{word.text} {word.syllables}")
-    == ["poems 2", "basement 2", "stables 2", "wrestled 2", "Winifred 3", "loyal 2", "peaceful 2"]
+  expect odd.map(word => "{word.text} {word.syllables}") == [
+    "poems 2", "basement 2", "stables 2", "wrestled 2", "Winifred 3", "loyal 2", "peaceful 2",
+    "blameless 2",
+  ]
 }
 
 test "each secret on a note is said in that night's interview, and no other is" {
