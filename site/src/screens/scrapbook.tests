@@ -1,8 +1,12 @@
 import random
 import test_tabs { css }
-import ../playing { SilentSpeaker, open_with_log, open_with_week, wait_for_morning }
+import ../playing {
+  SilentSpeaker, open_with_log, open_with_save, open_with_week, save_of, wait_for_morning,
+}
 import ../rules/heard { Heard, transcript }
-import ../show/players { careful_nights, careful_week, frantic_week, play_live, play_week }
+import ../show/players {
+  careful_nights, careful_week, frantic_week, play_live, play_week, spoil_apology,
+}
 import ../show/season { Season, replay }
 import ../sound/speaker { Speaker }
 
@@ -154,7 +158,12 @@ test "a careful week that was saved before there was ruin ends at a price" {
 
 test "two apologies in time bring the happiest ending, and a reload changes none of it" {
   set_time_limit(120s)
-  tab = open_with_week(careful_nights([none, none, :otto, :crispin, none]))
+
+  // This was saved before an apology could be bleeped.
+  tab = open_with_save(
+    `{"nights":[[35,80,91,94,137,141],[48,62,65,80,89,98,145,149],[41,44,66,91,95,99,131,138,143],[52,72,75,84,92,98,103,111,138,150,156,161],[29,37,39,74,77,81,91]],"apologies":[null,null,"otto","crispin",null]}`
+  )
+  expect tab.stored(:local, "week") == save_of(careful_nights([none, none, :otto, :crispin, none]))
   tab.click("Read your clippings")
   expect tab.is_visible("Agnes rings, postwoman forgiven")
   expect tab.texts(css(".tally li"))
@@ -177,6 +186,25 @@ test "two apologies in time bring the happiest ending, and a reload changes none
   tab.click(css(":nth-child(3 of .pasted) summary"))
   expect tab.texts(css(".as-aired"))[0]
     == "Desmond: Radio Muttering apologizes to Otto, who is perfectly blameless."
+}
+
+test "a rumor from Thursday's apology still stands on Saturday" {
+  set_time_limit(120s)
+  var season = spoil_apology(careful_nights([none, none, :otto]), :crispin, ["blameless"])
+  thursday = copy season.reports[3]
+  expect thursday.verdict() == :protected and thursday.bleeps() == 13
+  var friday = season.next_broadcast() else panic("the week is too short")
+  friday.play_through((_, word) => word.stake is :secret(_) | :giveaway)
+  season.record(friday)
+
+  tab = open_with_week(season)
+  tab.click("Read your clippings")
+  expect tab.is_visible("Agnes rings, postwoman forgiven")
+  expect tab.texts(css(".tally li"))[2] == "30 rumors started"
+  expect tab.texts(css(":nth-child(4 of .pasted) .believed"))[0]
+    .starts_with("Radio Muttering apologizes to Crispin, who is perfectly undead.")
+  rows = tab.texts(css("tbody td, tbody th")).chunks(3).map(row => "{row[0]}: {row[2]}")
+  expect rows.has("Crispin the vicar: 1")
 }
 
 test "if every rumor was withdrawn, the table doesn't say that there were none" {

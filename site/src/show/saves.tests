@@ -8,6 +8,7 @@ import ../town/topics { Person, Theme, Topic }
 import ../town/vocabulary { vocabulary }
 import ../rules/heard { Marks }
 import ./interview { Line, apology_to, lines_for, recap }
+import ./players { careful_nights, spoil_apology }
 import ./report { Report }
 import ./season { replay }
 
@@ -114,4 +115,30 @@ test "those weeks have a bleep in each of the twenty detours" {
   retorts = episodes.flat_map(episode => Theme.all.map(theme => episode.detour(theme).retort))
   expect retorts.size == 20
   expect retorts.filter(retort => not bleeped_lines.has(parse_line(retort))) == []
+}
+
+// A careful Monday, and a careful Tuesday with these bleeps in its apology.
+fn log_with(apology_bleeps: [Int]) -> List<List<Int>> {
+  [[35, 80, 91, 94, 137, 141], apology_bleeps + [48, 62, 65, 80, 89, 98, 145, 149]]
+}
+
+test "bleeps in an apology are saved below zero, and cover the same words when they're opened" {
+  (positions, words): (List<Int>, List<Str>) =
+    each(([], []), ([-5], ["Gus"]), ([-1], ["blameless"]), ([-5, -1], ["Gus", "blameless"]))
+  played = spoil_apology(careful_nights([none]), :gus, words)
+  expect played.log() == log_with(positions)
+
+  opened = replay(log_with(positions), apologies: [none, :gus])
+  expect opened == played
+  expect opened.reports[1].stories[0].said
+      .filter(it => it.is_covered)
+      .map(it => it.word.text)
+      .join(" ")
+    == words.join(" ")
+}
+
+test "the bleeps in an apology that isn't allowed count for nothing, and the others stay put" {
+  apology: Person? = each(none, some(Person.maud))
+  opened = replay(log_with([-5, -1]), apologies: [none, apology])
+  expect opened == careful_nights([none, none]) and opened.log() == log_with([])
 }
