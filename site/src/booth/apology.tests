@@ -1,0 +1,93 @@
+// Plays Tuesday's apology to Gus on the page, after a careful Monday.
+import test_tabs { BrowserTab, becomes_true, css, role, wait }
+import ../playing {
+  SilentSpeaker, cover, open_with_week, save_of, wait_for_morning, wait_for_word, wait_to_hear,
+}
+import ../show/players { careful_nights, spoil_apology }
+import ../sound/speaker { Speaker }
+
+with test_tabs, Speaker = SilentSpeaker {}
+
+fn open_board() -> BrowserTab {
+  tab = open_with_week(careful_nights([none]))
+  tab.click("Carry on with Tuesday")
+  tab
+}
+
+fn apologize(tab: BrowserTab) {
+  tab.click(role(:radio, "Gus"))
+  tab.click("Go on air")
+}
+
+fn finish_carefully(tab: BrowserTab) {
+  said = careful_nights([none, :gus]).reports[1].stories.flat_map(story => story.said)
+  cover(tab, said.filter(it => it.is_covered).map(it => it.word.text))
+  wait_for_morning(tab)
+}
+
+test "the apology has two boxed words, and the pencil circles neither" {
+  set_time_limit(120s)
+  tab = open_board()
+  tab.click("Circle the dangerous words for me")
+  apologize(tab)
+  wait_for_word(tab, "blameless")
+  expect tab.texts(css(".line:first-child button")) == ["Gus", "blameless"]
+  expect tab.count(css(".line:first-child .circled")) == 0
+  expect becomes_true(60s, () => tab.count(css(".circled")) > 0)
+}
+
+test "a tap of the button covers the apology's name, and holding it covers both words" {
+  set_time_limit(120s)
+  is_held = each(false, true)
+  tab = open_board()
+  apologize(tab)
+  expect becomes_true(60s, () => tab.texts(css(".target")) == ["Gus"])
+  if is_held { tab.key_down("space") } else { tab.click("Bleep") }
+  adjective = if is_held { "██" } else { "blameless" }
+  wait_to_hear(tab, "Radio Muttering apologizes to █, who is perfectly {adjective}.")
+}
+
+test "a change of mind about “blameless” leaves the night as if it had been left alone" {
+  set_time_limit(240s)
+  tab = open_board()
+  apologize(tab)
+  cover(tab, ["blameless"])
+  wait(2s)
+  tab.click("blameless")
+  wait_to_hear(tab, "Radio Muttering apologizes to Gus, who is perfectly blameless.")
+  finish_carefully(tab)
+  expect tab.stored(:local, "week") == save_of(careful_nights([none, :gus]))
+  expect tab.has_text(css(".standfirst"), "had 8 bleeps")
+}
+
+test "a spoiled apology is guessed at, printed and saved, and goes when the night is done again" {
+  set_time_limit(240s)
+  tab = open_board()
+  apologize(tab)
+  cover(tab, ["blameless"])
+  wait_to_hear(tab, "Radio Muttering apologizes to Gus, who is perfectly ██.")
+  expect tab.texts(css(".thought")) == ["naked?!", "deadly?!", "bankrupt?!", "undead?!"]
+  finish_carefully(tab)
+
+  expect tab.is_visible("Otto is safe") and tab.has_text(css(".standfirst"), "had 9 bleeps")
+  expect tab.has_text(css(".apology"), "Gus the baker, and withdrawn 1 rumor.")
+  expect tab.texts(css(".believed"))[0]
+    .starts_with("Radio Muttering apologizes to Gus, who is perfectly deadly.")
+  expect tab.stored(:local, "week")
+    == save_of(spoil_apology(careful_nights([none]), :gus, ["blameless"]))
+
+  tab.click("Do Tuesday again")
+  tab.click("Start Tuesday over")
+  expect tab.stored(:local, "week") == save_of(careful_nights([none]))
+  apologize(tab)
+  wait_to_hear(tab, "Radio Muttering apologizes to Gus, who is perfectly blameless.")
+  expect tab.count(css(".line button[aria-pressed=true]")) == 0
+}
+
+test "a spoiled apology's rumor is on Wednesday's board after a reload" {
+  set_time_limit(120s)
+  tab = open_with_week(spoil_apology(careful_nights([none]), :gus, ["blameless"]))
+  tab.click("Carry on with Wednesday")
+  expect tab.texts(css(".suspect b")) == ["Otto", "Crispin", "Gus", "Desmond"]
+  expect tab.texts(css(".suspect .standing")).map(text => text.cut(' ').0) == ["5", "2", "1", "1"]
+}
