@@ -88,7 +88,8 @@ The week is saved in the browser after each night, with that night's apology and
 middle of a show starts that night again, with nobody chosen. Doing the latest night again, or starting a new
 week, first asks whether to throw those nights away, and their apologies and ruins go with them. If another tab
 changes the week, even by just an apology, this one drops any show or question that's under way, and goes back
-to the title to offer the saved week.
+to the title to offer the saved week. In mid-week the title also leads back to the latest clipping, from which that
+night can be done again.
 
 A week that was saved before there were apologies has none, and is judged by today's rules. A saved apology
 that isn't allowed, or is to nobody in the town, counts as none, and any bleeps in it count for nothing. The

@@ -46,6 +46,8 @@ pub fn carry_on() {
   }
 }
 
+pub fn reread_clipping() { @screen = :morning(@season.reports.last() else return) }
+
 // Forgets the latest broadcast, and all the gossip that came of it.
 pub fn retake() {
   day = (@season.reports.last() else return).episode.day

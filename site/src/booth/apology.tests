@@ -76,18 +76,24 @@ test "a spoiled apology is guessed at, printed and saved, and goes when the nigh
   expect tab.stored(:local, "week")
     == save_of(spoil_apology(careful_nights([none]), :gus, ["blameless"]))
 
+  morning = tab.screen()
+  tab.click("On to Wednesday")
+  expect tab.texts(css(".suspect b")) == ["Otto", "Crispin", "Gus", "Desmond"]
+  expect tab.texts(css(".suspect .standing")).map(text => text.cut(' ').0) == ["5", "2", "1", "1"]
+  board = tab.screen()
+
+  tab.reload()
+  tab.click("Carry on with Wednesday")
+  expect tab.screen() == board
+  tab.reload()
+  tab.set_frame_rate(5)
+  tab.click("Read Tuesday’s clipping")
+  expect tab.screen() == morning
+
   tab.click("Do Tuesday again")
   tab.click("Start Tuesday over")
   expect tab.stored(:local, "week") == save_of(careful_nights([none]))
   apologize(tab)
   wait_to_hear(tab, "Radio Muttering apologizes to Gus, who is perfectly blameless.")
   expect tab.count(css(".line button[aria-pressed=true]")) == 0
-}
-
-test "a spoiled apology's rumor is on Wednesday's board after a reload" {
-  set_time_limit(120s)
-  tab = open_with_week(spoil_apology(careful_nights([none]), :gus, ["blameless"]))
-  tab.click("Carry on with Wednesday")
-  expect tab.texts(css(".suspect b")) == ["Otto", "Crispin", "Gus", "Desmond"]
-  expect tab.texts(css(".suspect .standing")).map(text => text.cut(' ').0) == ["5", "2", "1", "1"]
 }

@@ -21,6 +21,11 @@ pub view Title() {
       }
       <div class="choices">
         <button class="primary" on.click={game.carry_on()}>{way_in()}</button>
+        if game.next_episode is not none and game.season.reports.last() is some(report) {
+          <button class="ghost" on.click={game.reread_clipping()}>
+            "Read {report.episode.day}’s clipping"
+          </button>
+        }
         if not game.is_first_night {
           <button class="ghost" on.click={game.start_new_week()}>"Start a new week"</button>
         }

@@ -1,5 +1,5 @@
 import test_tabs { css, open_tab, wait }
-import ../playing { SilentSpeaker }
+import ../playing { SilentSpeaker, open_with_log }
 import ../sound/speaker { Speaker }
 
 with test_tabs, Speaker = SilentSpeaker {}
@@ -22,4 +22,14 @@ test "the page is silent until a click, and the sound check stops when it's left
   tab.click("Start your shift")
   wait(5s)
   expect Speaker.play.calls.size == 1
+}
+
+test "the latest clipping is offered only in mid-week" {
+  (nights, offers): (Int, List<Text>) = each(
+    (0, ["Start your shift"]),
+    (1, ["Carry on with Tuesday", "Read Monday’s clipping", "Start a new week"]),
+    (5, ["Read your clippings", "Start a new week"]),
+  )
+  tab = open_with_log(List.filled(nights, List<Int>()))
+  expect tab.texts(css(".choices button")) == offers
 }
