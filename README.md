@@ -115,14 +115,16 @@ A listener can still guess right.
 - **Proved.** Swapping the covered words for others of the same grammar and length leaves the aired
   line exactly the same (`rules/censor.stet`). The tape's pace goes only by syllables and punctuation
   (`rules/reel.stet`). As a show runs, all that happens to the town is that it hears finished lines as
-  they aired, and rings in (`show/broadcast.stet`). If two shows differ only in words that haven't been
-  heard, the listeners have the same thoughts in mid-line, each stretch of tape plays the same words and
-  bleeps, and finishing a line leaves the same town. After a part, the same calls go out at the same
-  times, and the host follows the same caller (`show/secrecy.stet`).
+  they aired, and rings in (`show/broadcast.stet`). That goes for an apology too: a show starts with the
+  town untouched, and a line is taken as an apology only to someone whose name is heard in it
+  (`town/town.stet`). If two shows differ only in words that haven't been heard, the listeners have the
+  same thoughts in mid-line, each stretch of tape plays the same words and bleeps, and finishing a line
+  leaves the same town. After a part, the same calls go out at the same times, and the host follows the
+  same caller (`show/secrecy.stet`).
 - **Only tested.** Those proofs leave out the wording of the host's next question, when its tape starts,
   and the ring or tune between parts. `show/twins.tests` plays drawn weeks live, and makes the same moves
-  on scripts with other words under the bleeps. After every move it compares the town, its thoughts, the
-  calls, what the radio plays and when.
+  on scripts with other words under the bleeps, and with an apology to someone else if its name was
+  bleeped. After every move it compares the town, its thoughts, the calls, what the radio plays and when.
 
 ### Each guess fits the gap's grammar and syllable count
 
@@ -154,8 +156,8 @@ A word's appeal is suspicion times scandal, plus a nudge from the sentence, rece
   sentence or that they guessed lately (`town/mind.stet`). Each of the four has one version of a bleeped
   line, and their own mind, as it was before that line, chooses every guess in it (`town/rumor.stet`,
   `town/town.stet`). Guessing changes no suspicion. A round of calls lowers none, and raises only those
-  that a caller brought up. Each night starts with the town that the last one left, changed only by that
-  night's apology (`show/season.stet`).
+  that a caller brought up. Each night starts with the town that the last one left
+  (`show/season.stet`).
 - **Only tested.** The size of each nudge, which words suggest a topic, which guesses count as recent and
   which calls as gossip, whom a call names, and that a call does raise suspicion.
 
@@ -198,24 +200,29 @@ A word's appeal is suspicion times scandal, plus a nudge from the sentence, rece
 ### An apology changes nothing about anyone else
 
 - **Proved.** A show has the apology that was asked for just if that person has from one to five rumors
-  standing. Otherwise it has none, and starts with the town unchanged (`show/season.stet`). An apology sets
-  each listener's suspicion of that person to 1, and takes that name out of the gossip. It changes no other
-  suspicion, gossip, call or recent guess (`town/town.stet`), and nobody else's count of rumors. The name
-  stays out of the gossip until a call has it as a guess.
+  standing. Otherwise it has none (`show/season.stet`). The town takes a line as an apology just if it hears
+  "apologizes" and a name in it. That sets each listener's suspicion of that person to 1, and takes that name
+  out of the gossip. It changes no other suspicion, gossip, call or recent guess (`town/town.stet`), and the
+  withdrawal changes nobody else's count of rumors. The name stays out of the gossip until a call has it as a
+  guess. A bleep in the line starts a rumor like any other, which may be about someone else.
 - **Checked on every withdrawal.** If its person is ruined or has no rumors, the page panics.
-- **Only tested.** Desmond's line, that the rest of the opening is as it would have been, and saving.
+- **Only tested.** Desmond's line, that the rest of the opening is as it would have been, and saving. For all
+  twelve people, with each box covered or not, a test checks that the line is taken as an apology to just
+  that person unless the name is bleeped. Another checks that no other line has "apologizes".
 - **Measured by hand.** With no apologies, 300 drawn weeks that were played live gave the same words, bleeps,
-  guesses and logs as the version before there were any.
-- **Limit.** A tab that's still running that version drops the apologies if it saves.
+  guesses and logs as the version before there were any. With nothing covered in their apologies, 300 drawn
+  weeks gave the same guesses, calls, rumors, endings and logs as the version before those could be bleeped.
+- **Limit.** A tab that's still running one of those versions drops the apologies, or the bleeps in them, if
+  it saves.
 
 ### The forecast is never wrong
 
 - **Proved.** A listener's guess at a name is the same in any sentence that names and suggests nobody as in
   no sentence at all, whatever they've guessed lately (`town/mind.stet`). Hearing a line changes neither
-  suspicions nor gossip (`town/town.stet`).
+  suspicions nor gossip, unless it's taken as an apology (`town/town.stet`, `show/broadcast.stet`).
 - **Only tested.** That those add up to what the board shows. `show/apologies.tests` compares the forecast
-  with every such guess before the first calls of 300 drawn nights, in mid-line too, and page tests read the
-  board back.
+  with every such guess before the first calls of 300 drawn nights, in mid-line too. Where the apology's
+  name was bleeped, it uses the forecast for no apology. Page tests read the board back.
 
 ### No saved night is thrown away unless the player agreed to lose that very night
 
@@ -229,12 +236,14 @@ A word's appeal is suspicion times scandal, plus a nudge from the sentence, rece
 
 ### A saved week covers the words that the player covered
 
-- **Only tested.** `show/outline.txt` has every line that can air but the apology, with its number of words, its boxed
+- **Only tested.** `show/outline.txt` has every line that can air, with its number of words, its boxed
   words, and the words that the town reacts to, since they decide who rings in. An edit that changes any
   of those fails a test. Saves that are written out in `show/saves.tests` have a bleep in each of the
-  twenty detours.
+  twenty detours, and in each of the apology's boxes.
 - **Limit.** A change to the vocabulary or to how listeners think can also change who rings in. That's
-  caught only if it moves the bleeps in a save that's written out in a test.
+  caught only if it moves the bleeps in a save that's written out in a test. And if a damaged save's apology
+  has to be ignored, other callers may bring another detour, so that later positions fall on other words.
+  Measured by hand, that happened on 1 of 344 drawn nights that had a bleep in the apology.
 
 ### Sounds don't pile up while the browser has them suspended
 
