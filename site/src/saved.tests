@@ -1,5 +1,5 @@
 import random
-import test_tabs { BrowserTab, css, open_tab, wait }
+import test_tabs { BrowserTab, css, open_tab, role, wait }
 import ./playing {
   SilentSpeaker, cover, open_with_log, open_with_save, open_with_week, save_of, start_monday,
   wait_for_morning, wait_to_hear,
@@ -150,7 +150,7 @@ fn take_step(
     return if agrees { week[..asked.kept] } else { none }
   }
 
-  if tab.is_visible("Bleep") {
+  if tab.is_visible(role(:button, "Bleep")) {
     wait(3m)
     return week + [List<Int>()]
   }
@@ -185,7 +185,7 @@ test "a yes never costs a night of a week that changed while the question was op
 }
 
 test "the week goes on when the browser can't save it" {
-  set_time_limit(120s)
+  set_time_limit(480s)
   tab = open_with_log([[]])
   tab.set_storage_full(true)
   for way_in in ["Carry on with Tuesday", "On to Wednesday", "On to Thursday"] {

@@ -23,7 +23,10 @@ pub fn lines_for(episode: Episode, part_number: Int, lead: Rumor?) -> List<Line>
 
 // The word "apologizes" is how the town knows this line for an apology.
 pub fn apology_to(person: Person) -> Line {
-  line(host, "Radio Muttering apologizes to name:{person.spelling}, who is perfectly adj:blame-less.")
+  line(
+    host,
+    "Radio Muttering apologizes to name:{person.spelling}, who is perfectly adj:blame-less.",
+  )
 }
 
 // How the host opens a show, if the town is still talking about an earlier one.

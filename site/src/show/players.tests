@@ -36,7 +36,8 @@ pub fn spoil_apology(take season: Season, person: Person, words: [Str]) -> Seaso
   var show = season.next_broadcast(apology: person) else panic("the week is too short")
   length = show.lines[0].words.size
   show.play_through(
-    (position, word) => word.stake is :secret(_) | :giveaway or (position < length and words.has(word.text))
+    (position, word) => word.stake is :secret(_) | :giveaway
+      or (position < length and words.has(word.text))
   )
   season.record(show)
   season
