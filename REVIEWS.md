@@ -1,0 +1,58 @@
+# Reviews
+
+## 2027-01-08, at 1477aba
+
+Two bugs, both seen on the built page in Chromium. Neither breaks one of SPEC.md's three rules.
+
+### Bugs
+
+1. **During a pause, Space doesn't bleep the yellow word, and uncovers the word that was last clicked.**
+   - Input: on Monday, click the first "Tilly" as it's printed. When "buns" turns yellow, press P, then Space,
+     then P again.
+   - Right answer: "buns" and "Tilly" are both covered. README.md and the briefing say that Space, like the red
+     button, covers the yellow word, and that words can be covered during a pause. The red button does work then,
+     and is still labeled "Space" when no word is yellow.
+   - What it did: "buns" stayed bare and "Tilly" was uncovered, so her name went out. If no word has been clicked,
+     Space covers nothing.
+
+2. **Ignoring a saved apology can lose the night's other bleeps.** This takes a damaged save.
+   - Input: after a careful Monday, apologize to Gus. Cover "blameless", let the first "lighthouse" through, and
+     cover the next "bell", "Tilly", "parcels" and the last line's "bell" and "lighthouse". Then change "gus" to
+     "maud" in the save, and read Tuesday's clipping:
+     `{"nights":[[35,80,91,94,137,141],[-1,62,89,98,145,149]],"apologies":[null,"maud"]}`.
+   - Right answer: those five words are still covered, and Tilly is "Kept secret". The ticket says that if a saved
+     apology isn't allowed, "the night's others stay where they were".
+   - What it did: Tuesday has no bleeps and "left nothing to the imagination", and Tilly "Went out". README.md gave
+     this as a limit on 1 night in 344. With "blameless" and a random sixth of the boxes covered, other words were
+     lost or covered on 101 of 338 nights. It never happened with careful play.
+
+### For the owner to decide
+
+- **Should a tab that's still running the previous version be able to save?** README.md said that it drops an
+  apology's bleeps, but it can drop more. With the week from bug 2 saved as played ("gus"), a tab built from 33f66ae
+  played Wednesday and saved Tuesday as `[]`. All six of that night's bleeps were gone for good, with no warning.
+- **Should an apology with its name bleeped still sway the listeners?** This is README.md's open question. After a
+  careful Monday, apologize to Crispin and cover just his name. The town believes "Radio Muttering apologizes to
+  Crispin", yet Mrs Pym and Nan Crake go on guessing him. That departs from the ticket, in order to keep SPEC.md's rule.
+- **Is Friday's "Anyone who helped me" lost if one helper is guessed in another's gap?** With the save below, the town
+  believes "But Bess has been so loyal" where Tilly said "Gus". The morning says "Gus, Otto and Bess: Kept secret"
+  and "Tilly is safe". It happened in 3 of 300 random weeks with every secret covered.
+  `{"nights":[[35,80,91,94,128,137,141],[-5,48,55,62,65,80,89,98,145,149],[41,44,66,83,91,95,99,118,131,138,143],[26,52,88,96,102,107,115,142,154,160,165],[-5,29,37,39,74,77,81,91]],"apologies":[null,"desmond","gus","finch","marigold"]}`
+- **Should the player be told of a save that can't be read?** With one that's cut short, or with
+  `{"nights":[[35],[48]],"apologies":[null,7]}`, the title just offers "Start your shift". Finishing Monday replaces
+  it without asking. The browser keeps a copy under "week.unread", which the page never offers.
+
+### Tried, with nothing wrong
+
+- 255 nights of random clicks and apologies, in windows from 1024 by 540 to 1920 by 1080. Everything stayed in sight,
+  the clippings marked just the clicked words, and a reload gave the same morning. In seven smaller windows, down to a
+  phone on its side, every box could be clicked for at least three seconds.
+- 150 random saved weeks, read back from Saturday's page. In 5,465 bleeped lines, only covered words differed and every
+  guess had the right labels. Ruins, withdrawals and the table agreed with a separate count.
+- A build with other words under a careful week's bleeps gave the same beliefs.
+- The ticket's cases 5 and 7, the endings' words with and without Tilly ruined, and the number of bleeps that sound.
+- Two tabs with a question open, full storage, saves with odd positions or seven nights, double clicks on the buttons
+  that throw nights away, and keys after the focused word has gone.
+- Friday in real time with Space held, after four nights with everything covered, ran at 60 frames a second.
+
+I didn't listen to the sound, or try another browser.
