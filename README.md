@@ -105,26 +105,24 @@ and at 360 pixels wide without scrolling sideways.
 
 ## The rules that it keeps
 
-The proofs are about calls that return, and don't rule out a panic. None says what a view draws, or
-that the page hands the player's clicks to the show. Page tests check those.
+Each rule below says which part of it is proved, and which is only tested. No proof rules out a panic, or
+says what the page draws or that the player's clicks and keys reach the show. Page tests check those.
+A "drawn" week or night is one that a test plays at random. REVIEWS.md has the known bugs.
 
 ### Listeners never have access to a bleeped word
 
 A listener can still guess right.
 
-- **Proved.** Swapping the covered words for others of the same grammar and length leaves the aired
-  line exactly the same (`rules/censor.stet`). The tape's pace goes only by syllables and punctuation
-  (`rules/reel.stet`). As a show runs, all that happens to the town is that it hears finished lines as
-  they aired, and rings in (`show/broadcast.stet`). That goes for an apology too: a show starts with the
-  town untouched, and a line is taken as an apology only to someone whose name is heard in it
-  (`town/town.stet`). If two shows differ only in words that haven't been heard, the listeners have the
-  same thoughts in mid-line, each stretch of tape plays the same words and bleeps, and finishing a line
-  leaves the same town. After a part, the same calls go out at the same times, and the host follows the
-  same caller (`show/secrecy.stet`).
-- **Only tested.** Those proofs leave out the wording of the host's next question, when its tape starts,
-  and the ring or tune between parts. `show/twins.tests` plays drawn weeks live, and makes the same moves
-  on scripts with other words under the bleeps, and with an apology to someone else if its name was
-  bleeped. After every move it compares the town, its thoughts, the calls, what the radio plays and when.
+- **Proved.** Put other words of the same grammar and length under the bleeps, and just the same line goes
+  out (`rules/censor.stet`), at the same pace (`rules/reel.stet`). The listeners have the same thoughts, the
+  same calls go out at the same times, and the host follows the same caller (`show/secrecy.stet`). During a
+  show, the town changes only by hearing lines as they aired, and by ringing in (`show/broadcast.stet`). That
+  goes for an apology too, which listeners take to be for someone only if they hear the name
+  (`town/town.stet`).
+- **Only tested.** The wording of the host's next question, when he starts to ask it, and the ring or tune
+  between parts. `show/twins.tests` makes the same moves in two drawn weeks that differ only under the bleeps,
+  an apology's name included. After every move it compares the town, its thoughts, the calls, what the radio
+  plays and when.
 
 ### Each guess fits the gap's grammar and syllable count
 
@@ -136,8 +134,8 @@ A gap's grammar is the covered word's own label. So in "glazed the █" listener
   paper (`show/broadcast.stet`).
 - **Checked on every guess.** If no word fits a gap, the page panics. A test finds guesses that fit for
   every word in the scripts.
-- **Only tested.** The labels are written by hand. Tests compare the syllables with a count of the
-  vowels and the grammar with the word's ending, and check that no guess could need "an" for "a".
+- **Only tested.** That the labels are right, since they're written by hand. Tests compare the syllables with a
+  count of the vowels and the grammar with the word's ending, and check that no guess could need "an" for "a".
   Every noun, place, plain verb and adjective in the scripts and the vocabulary has to agree with a
   second list, in `story/dictionary.tests`.
 - **Limits.** That list is written by hand too, and no test reads the sentence. So a new word that's
@@ -148,116 +146,124 @@ A gap's grammar is the covered word's own label. So in "glazed the █" listener
 
 ### Each guess is chosen by that listener's existing suspicions
 
-A word's appeal is suspicion times scandal, plus a nudge from the sentence, recent gossip and boredom.
+A word's appeal is how much the listener suspects its subject, times how scandalous it is. The sentence and
+recent gossip nudge that up, and it's nudged down if the word is already in the line or they're bored of it.
 
-- **Proved.** No fitting word has more appeal for a listener than their guess, and with all else equal
-  they never pass over something that they suspect more. Unless the sentence or the gossip suggests
-  their guess, no fitting word has more suspicion times scandal, apart from those that are in the
-  sentence or that they guessed lately (`town/mind.stet`). Each of the four has one version of a bleeped
-  line, and their own mind, as it was before that line, chooses every guess in it (`town/rumor.stet`,
-  `town/town.stet`). Guessing changes no suspicion. A round of calls lowers none, and raises only those
-  that a caller brought up. Each night starts with the town that the last one left
-  (`show/season.stet`).
+- **Proved.** Each of the four listeners guesses the fitting word that appeals to them most, going by what they
+  suspected before that line (`town/rumor.stet`, `town/town.stet`). With all else equal, that's the one they
+  suspect more. Unless the sentence or the gossip suggests their guess, it has the most suspicion times scandal
+  of any fitting word that isn't in the line and that they haven't guessed lately (`town/mind.stet`).
+  Guessing changes no suspicion. Calls lower none, and raise only those that a caller brought up. Each night
+  starts with the town as the last one left it (`show/season.stet`).
 - **Only tested.** The size of each nudge, which words suggest a topic, which guesses count as recent and
   which calls as gossip, whom a call names, and that a call does raise suspicion.
 
 ### The aired transcript differs from the original only in the words you covered
 
-- **Proved.** A new tape holds the lines that it was given, with nothing covered. A click or a tap
-  changes at most one word, which is boxed and still in the delay, and running the tape covers only what
-  goes out while the button is held. A line comes off the tape with its own words and their own covers
-  (`rules/reel.stet`). Airing it bleeps the covered words and changes nothing else (`rules/censor.stet`).
-  The radio is handed each word once, when its seven seconds are up, as a bleep just if it was covered.
-  The show keeps each finished line as it came off the tape, never changes it afterward, and drops none
-  between parts (`show/broadcast.stet`).
+- **Proved.** Each part of a show starts with nothing covered. A click or a tap changes at most one word, which
+  is boxed and still in the delay. Holding the button covers just the boxed words that go out meanwhile
+  (`rules/reel.stet`). Airing a line bleeps the covered words and changes nothing else (`rules/censor.stet`).
+  Each word is sent to the radio once, when its seven seconds are up. The show keeps every finished line as it
+  went out, and never changes it afterward (`show/broadcast.stet`).
 - **Only tested.** Reading the scripts, choosing a part's lines, printing them, and turning words into
   sound. Tests air every line of every script, check that drawn nights leave out no answer, and compare
   a whole week's clippings with what the radio played.
 
 ### The paper never calls a secret kept if it was said, phoned in or believed in its own place
 
-- **Proved.** Of the lines and calls in a night's report, a secret went out just if one of its words
-  wasn't covered. It's kept just if none went out, and no believed version or call has the right word in
-  one of its gaps. The guest is exposed just if some secret wasn't kept. For each guessed secret, either a
-  believed version has it or a call that's picked for quoting does (`show/report.stet`). The ending has
-  Tilly own up just if a word of her confession went out (`show/season.stet`).
-- **Only tested.** That the report has just the calls that the radio played, that no other call is quoted,
-  the tally, and whether the ending has Tilly found out. `show/report.tests` judges 300 drawn weeks from
-  the scripts and the callers' words as they were played. Which words are secrets is marked by hand.
+- **Proved.** A secret went out if any of its words wasn't covered. Otherwise it's guessed if the town's belief,
+  or a call on the night's record, has the right word in one of its gaps. If not, it's kept. The guest is exposed
+  when some secret wasn't kept, and only then. For each guessed secret, the paper has a belief or a call that
+  shows it (`show/report.stet`). The ending has Tilly own up when a word of her confession went out, and only
+  then (`show/season.stet`).
+- **Only tested.** That the calls on record are the ones that the radio played, that no other call is quoted,
+  Saturday's tally, and whether the ending has Tilly found out. `show/report.tests` judges 300 drawn weeks from
+  the scripts and the callers' words as they were played.
+- **Limits.** Which words are secrets is marked by hand. Friday's three helpers are one secret, but each gap has
+  only one right word. So it's still kept if the town believes "Bess" where Tilly said "Gus".
 
 ### Six standing rumors ruin a person, for the rest of the week
 
-- **Proved.** A night adds one rumor to a person for each belief that sticks to them, after taking away those
-  of whoever had its apology. A report's ruins are just those who had fewer than six before it, and have six
-  or more after. A guest is safe just if they're neither exposed, over the allowance nor ruined when their
-  show ends (`show/report.stet`). Recording a night changes no earlier report, and ends no ruin. The ending
-  is never "forgiven" with anyone ruined, or "at a price" without (`show/season.stet`). The list for the board
-  and the table has just those with rumors standing, with their counts, worst off first
+- **Proved.** A night first withdraws the rumors of whoever had its apology, and then adds one to a person for
+  each belief that sticks to them. It ruins exactly those who had fewer than six before it, and have six or more
+  after. A guest is safe unless they're exposed, over the allowance or ruined when their show ends
+  (`show/report.stet`). A later night changes no earlier night's record, and ends no ruin. The ending is never
+  "forgiven" with anyone ruined, or "at a price" without (`show/season.stet`). The board and Saturday's table
+  are given everyone with rumors standing and nobody else, with their counts, worst off first
   (`show/standings.stet`).
-- **Only tested.** Whom a belief sticks to, each person's commonest theme, the scapegoat, and the endings'
-  words. `show/standings.tests` compares 150 drawn weeks with a plain ledger.
+- **Only tested.** That each bleeped line leaves one belief, whom it sticks to, the count of bleeps, each person's
+  commonest theme, the scapegoat, and the endings' words. `show/standings.tests` compares 150 drawn weeks with a
+  plain ledger.
 
 ### An apology changes nothing about anyone else
 
-- **Proved.** A show has the apology that was asked for just if that person has from one to five rumors
-  standing. Otherwise it has none (`show/season.stet`). The town takes a line as an apology just if it hears
-  "apologizes" and a name in it. That sets each listener's suspicion of that person to 1, and takes that name
-  out of the gossip. It changes no other suspicion, gossip, call or recent guess (`town/town.stet`), and the
-  withdrawal changes nobody else's count of rumors. The name stays out of the gossip until a call has it as a
-  guess. A bleep in the line starts a rumor like any other, which may be about someone else.
+That's the apology itself. Listeners then guess other names, and a bleep in its line starts a rumor like any
+other, so it can still lead to someone else's ruin.
+
+- **Proved.** A show starts with the chosen apology if that person has from one to five rumors standing, and
+  otherwise with none (`show/season.stet`). Withdrawing their rumors changes nobody else's count
+  (`show/standings.stet`). The town takes a line as an apology when it hears both "apologizes" and a name in it,
+  and only then. Each listener's suspicion of that person falls to 1, and the name is out of the gossip until a
+  call has it as a guess. No other suspicion, gossip, call or recent guess changes (`town/town.stet`).
 - **Checked on every withdrawal.** If its person is ruined or has no rumors, the page panics.
-- **Only tested.** Desmond's line, that the rest of the opening is as it would have been, and saving. For all
-  twelve people, with each box covered or not, a test checks that the line is taken as an apology to just
-  that person unless the name is bleeped. Another checks that no other line has "apologizes".
-- **Measured by hand.** With no apologies, 300 drawn weeks that were played live gave the same words, bleeps,
-  guesses and logs as the version before there were any. With nothing covered in their apologies, 300 drawn
-  weeks gave the same guesses, calls, rumors, endings and logs as the version before those could be bleeped.
-- **Limit.** A tab that's still running one of those versions drops the apologies, or the bleeps in them, if
-  it saves.
+- **Only tested.** Desmond's line, that the rest of the opening is as it would have been, and that the same
+  apology reaches the paper and the save. For all twelve people, with each box covered or not, a test checks that
+  the line is taken as an apology to that person alone, unless the name is bleeped. Another checks that no other
+  line has "apologizes".
+- **Measured by hand.** 300 drawn weeks with no apologies played just as they did before the game had any. 300
+  with nothing covered in their apologies had the same guesses, calls, rumors, endings and saved bleeps as before
+  those could be bleeped.
 
 ### The forecast is never wrong
 
-- **Proved.** A listener's guess at a name is the same in any sentence that names and suggests nobody as in
-  no sentence at all, whatever they've guessed lately (`town/mind.stet`). Hearing a line changes neither
-  suspicions nor gossip, unless it's taken as an apology (`town/town.stet`, `show/broadcast.stet`).
-- **Only tested.** That those add up to what the board shows. `show/apologies.tests` compares the forecast
-  with every such guess before the first calls of 300 drawn nights, in mid-line too. Where the apology's
-  name was bleeped, it uses the forecast for no apology. Page tests read the board back.
+- **Proved.** A listener guesses the same name in every sentence that names and suggests nobody, whatever they've
+  guessed lately (`town/mind.stet`). Hearing a line changes neither suspicions nor gossip, unless it's taken as an
+  apology (`town/town.stet`, `show/broadcast.stet`).
+- **Only tested.** That the board shows that name. `show/apologies.tests` compares the forecast with every such
+  guess before the first calls of 300 drawn nights, in mid-line too. Where the apology's name was bleeped, it uses
+  the forecast for no apology. Page tests read the board back.
 
 ### No saved night is thrown away unless the player agreed to lose that very night
 
-- **Proved.** The page saves a week only after a yes, or when it has more nights than this tab had
-  (`app.stet`).
-- **Only tested.** That the question names the right night, that a yes loses no other, and that it loses
-  none if another tab has changed the week. Tests have another tab save drawn weeks, heard or unheard,
-  between any two steps, including a question and its answer.
-- **Limit.** A browser has no lock on its storage, so if two tabs save within a few milliseconds of each
-  other, one save can be lost.
+- **Proved.** The page saves a week only if the player has said yes to a question, or the week has more nights
+  than this tab had (`app.stet`).
+- **Only tested.** That what's written holds the earlier nights, that the question names the right night, that a
+  yes loses no other, and that it loses none if another tab has changed the week. Tests have another tab save
+  drawn weeks between any two steps, even between a question and its answer, and with or without this tab
+  being told.
+- **Limits.** A browser has no lock on its storage, so if two tabs save within a few milliseconds of each
+  other, one save can be lost. A save that can't be read counts as no week, and the next Monday replaces it
+  without asking.
 
 ### A saved week covers the words that the player covered
+
+A save holds the positions of the bleeps. So anything that changes who rings in can bring another question from
+the host, and the later bleeps then fall on other words or are lost.
 
 - **Only tested.** `show/outline.txt` has every line that can air, with its number of words, its boxed
   words, and the words that the town reacts to, since they decide who rings in. An edit that changes any
   of those fails a test. Saves that are written out in `show/saves.tests` have a bleep in each of the
   twenty detours, and in each of the apology's boxes.
-- **Limit.** A change to the vocabulary or to how listeners think can also change who rings in. That's
-  caught only if it moves the bleeps in a save that's written out in a test. And if a damaged save's apology
-  has to be ignored, other callers may bring another detour, so that later positions fall on other words.
-  Measured by hand, that happened on 1 of 344 drawn nights that had a bleep in the apology.
+- **Limits.** Three other things can change who rings in:
+  - A change to the vocabulary or to how listeners think. That's caught only if it moves the bleeps in a save
+    that's written out in a test.
+  - A damaged save whose bleeped apology has to be ignored. Measured by hand, that moved no bleeps in careful
+    play, but did on 101 of 338 nights with "blameless" and a random sixth of the boxes covered.
+  - A tab that's still running an older version. If it saves, it drops the apologies or the bleeps in them, and
+    the rest of that night's bleeps may go too.
 
 ### Sounds don't pile up while the browser has them suspended
 
-- **Proved.** The page hands the speaker a sound only after finding it awake, or hushing it
-  (`game.stet`, `app.stet`).
-- **Measured by hand.** That the real speaker knows when it's suspended, and that a hush silences it.
+- **Proved.** Before each sound, the page either finds that the speaker is awake, or cuts off whatever is waiting
+  to play (`game.stet`, `app.stet`).
+- **Measured by hand.** That the real speaker knows when it's suspended, and that cutting it off silences it.
 
 ### Everything else is only tested
 
-That's who rings in, the host's questions, the allowance, the papers' wording, and all that the page shows
-and plays.
+That's who rings in, the host's questions, the papers' wording, and all that the page shows and plays.
 
 - Drawn weeks are played live, with apologies, taps, holds, clicks and changes of mind. After each night, the
-  log has to list just the bleeps that the radio played, and rebuild the week exactly.
+  save has to list just the bleeps that the radio played, and rebuild the week exactly.
 - Other weeks check that careful play from Monday on protects every guest, and that each ending can be
   reached.
 - The bleep button has to be down just while Space, the mouse or a finger holds it, in drawn orders.
