@@ -56,3 +56,53 @@ Two bugs, both seen on the built page in Chromium. Neither breaks one of SPEC.md
 - Friday in real time with Space held, after four nights with everything covered, ran at 60 frames a second.
 
 I didn't listen to the sound, or try another browser.
+
+## 2027-01-08, a second review, at 5c6f164
+
+Two small bugs, both seen on the built page in Chromium. Neither breaks one of SPEC.md's three rules. The code hasn't
+changed since the review above, so its bugs are still open.
+
+### Bugs
+
+1. **Space that's held down before a pause ends bleeps nothing once the show is running again.** This is close to the
+   first bug above, but here the words are lost after the pause, and none has to be yellow or clicked.
+   - Input: on Monday, press P as the first "Tilly" is printed. Hold Space down, press P again, and keep holding until
+     "tower" has gone out.
+   - Right answer: "glazed", "buns", "Tilly" and "tower" are bleeped. README.md says that either Space or the red button
+     can be held down, and the same steps with the mouse on the red button cover all four.
+   - What it did: the button stayed up, and the town heard "Then I saw Tilly creep out of the tower". Resuming with the
+     mouse covers nothing either. Space that was already down before the pause does go on working.
+
+2. **With a larger font set in the browser, "The town hears" is missing from a laptop's window.**
+   - Input: set Chromium's default font size to 24 ("Very large"), and go on air in a window of 1366 by 650 or 1280 by
+     720. At 20 ("Large"), use 1024 by 540.
+   - Right answer: README.md says that what the town hears is in sight "in any window at least 1024 wide and 540 high".
+   - What it did: that panel was left out for the whole show, so the aired line was never shown, and nor was the
+     warning that calls can't be bleeped. The words and the button still worked.
+
+### For the owner to decide
+
+- **Should the word under the mouse be yellow too?** The briefing says to hit Space as a word "turns yellow". Rest the
+  mouse on Monday's first "Tilly" and it turns a paler yellow, but Space covers "glazed", which is next to go out.
+- **Should the booth work in a high-contrast theme?** With forced colors, no word turns yellow, words that have gone out
+  look like those in the delay, and the listeners' meters are blank. Covered and circled words still show, and the
+  button still names its word.
+
+### Tried, with nothing wrong
+
+- The sound, rendered through Web Audio for one show of each night and measured. All 46 bleeps were a clean tone, on
+  time and as long as their syllables. Every other word of the interviews sounded, and nothing clipped.
+- 81 random weeks played on the page, checking what the booth shows during a show:
+  - 2,136 calls came from the two fullest meters, each with a version that its caller had been shown thinking.
+  - 736 detours followed the right caller, and quoted one of their guesses. Each recap quoted the last call.
+  - 1,108 guessed names matched the board's forecast.
+  - The listeners' thoughts, the note's stamps and the count of bleeps agreed with the morning paper.
+- 200 random saves, with 290 unbleeped apologies, opened here and in a build of 33f66ae. Saturday's page and all five
+  clippings were the same, but for the apology's new wording.
+- Twelve careful weeks with "blameless" covered, whose apology was then damaged. No later night's bleeps moved.
+- Choosing an apology and covering "blameless" by touch, on eight phone and tablet screens, and a long press on the button.
+- Storage blocked by the browser, which the page reports and plays on through. Switching tabs, or leaving and coming
+  Back, in mid-show. Dragging off the held button, holding Enter or Space on "Start a new week", and double clicks on the
+  buttons that lead to a briefing.
+
+I measured the sound but didn't hear it, and tried no other browser or real phone.
