@@ -1,6 +1,8 @@
 import random
 import test_tabs { BrowserTab, becomes_true, css, wait }
-import ../playing { SilentSpeaker, cover, start_monday, wait_for_morning, wait_to_hear }
+import ../playing {
+  SilentSpeaker, cover, start_monday, wait_for_morning, wait_for_word, wait_to_hear,
+}
 import ../sound/speaker { Speaker }
 
 with test_tabs, Speaker = SilentSpeaker {}
@@ -140,4 +142,43 @@ test "leaving the tab pauses the show and lets go of the button" {
   expect tab.is_visible("Paused")
   tab.click("Resume")
   wait_to_hear(tab, "Good evening! Our bell has vanished.")
+}
+
+test "in a pause, Space covers the yellow word and leaves the focused control alone" {
+  tab = start_monday()
+  cover(tab, ["Tilly"])
+  wait_for_target(tab, "buns")
+  if each(true, false) { tab.press("p") } else { tab.click("Pause") }
+  tab.press("space")
+  wait(5s)
+  expect tab.is_visible("Paused")
+  expect tab.texts(css(".word [aria-pressed=true]")) == ["buns", "Tilly"]
+
+  tab.press("p")
+  wait_to_hear(tab, "I had just glazed the █ for the vicar.")
+  wait_to_hear(tab, "Then I saw ██ creep out of the tower in the dark.")
+}
+
+test "Space that's held down in a pause goes on bleeping when the show resumes" {
+  tab = start_monday()
+  wait_for_word(tab, "Tilly")
+  tab.press("p")
+  tab.key_down("space")
+  expect tab.count(css(".held")) == 1
+  tab.press("p")
+  always(
+    () => tab.count(css(".held")) == 1,
+    () => wait_to_hear(tab, "Then I saw ██ creep out of the ██"),
+  )
+  expect tab.texts(css(".word [aria-pressed=true]")) == ["glazed", "buns", "Tilly", "tower"]
+}
+
+test "in a pause, Enter still works the focused control" {
+  tab = start_monday()
+  wait_for_word(tab, "bell")
+  tab.press_in("Pause", "enter")
+  tab.press_in("bell", "enter")
+  expect tab.is_visible("Paused")
+  tab.press_in("Resume", "enter")
+  wait_to_hear(tab, "Good evening! Our █ has vanished.")
 }
