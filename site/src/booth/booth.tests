@@ -182,3 +182,54 @@ test "in a pause, Enter still works the focused control" {
   tab.press_in("Resume", "enter")
   wait_to_hear(tab, "Good evening! Our █ has vanished.")
 }
+
+// Pauses or resumes, changes a word in the delay, moves the focus, or lets time pass.
+fn meddle(tab: BrowserTab, edit rng: random.Rng) {
+  words = tab.texts(css(".delayed button"))
+  word = words.get(rng.below(words.size + 1)).map(text => css(".delayed button", text: text))
+  pause = css("header .ghost:not(.icon)")
+  match rng.below(6) {
+    0 => tab.press("p")
+    1 => tab.press_in(pause, "enter")
+    2 => tab.press_in(word else "Bleep", "enter")
+    3 => tab.focus([pause, css("header .icon"), css(".bleep"), css("h1")][rng.below(4)])
+    else => wait(200ms * rng.below(10))
+  }
+}
+
+// Plays the start of Monday with drawn presses of this grip, and returns what the booth shows
+// after each step.
+fn play_with(grip: Grip, seed: Int) -> List<Text> {
+  var rng = random.new(seed), is_down = false, seen = List<Text>()
+  tab = start_monday()
+  wait(7s)
+  tab.point_at("Bleep", 50, 50)
+  for _ in 0..100 {
+    if rng.below(3) > 0 {
+      meddle(tab, edit rng)
+    } else {
+      if is_down { let_go(tab, grip) } else { take_hold(tab, grip) }
+      is_down = not is_down
+    }
+
+    shown = tab.texts(css(".lamp, .held b, .word [aria-pressed=true], .monitor p"))
+    seen.push("{shown.join(" | ")} | {tab.name_of(css("header .icon"))}")
+  }
+
+  if is_down { let_go(tab, grip) }
+
+  // Closing a running show would hush the speaker, and a page that's unloading can't reach a fake.
+  if tab.is_visible("On air") { tab.press("p") }
+  tab.close()
+  seen
+}
+
+test "Space does just what the red button does, paused or not, whatever has the focus" {
+  set_time_limit(240s)
+  seed = each(0..3)
+  by_button = play_with(:mouse, seed)
+  expect by_button.any(it => it.starts_with("Paused") and it.contains("Bleep"))
+  for step, by_space in play_with(:space, seed) {
+    expect (step, by_space) == (step, by_button[step])
+  }
+}
