@@ -29,6 +29,8 @@ word, which SPEC.md rules out. So for now such an apology only withdraws the rum
   obsession, or the second's if he has already followed the first that night. Each guest has a subject
   that makes them blurt, and a spare bleep in the right sentence gets someone else to the phone.
 - P pauses and M mutes. You can cover words during a pause, so the game needn't be a race.
+- Throughout a show, paused or not, Space does just what the red button does, whichever control has the focus.
+  Enter works the focused control.
 
 The town believes the version of a line whose teller is most excited by it. A secret went out if the
 guest is heard to say it even once. Otherwise it's guessed if that version, or any call that goes out, has
@@ -251,6 +253,11 @@ the host, and the later bleeps then fall on other words or are lost.
     play, but did on 101 of 338 nights with "blameless" and a random sixth of the boxes covered.
   - A tab that's still running an older version. If it saves, it drops the apologies or the bleeps in them, and
     the rest of that night's bleeps may go too.
+
+### During a show, paused or not, Space and the red button cover the same words
+
+- **Only tested.** `booth/booth.tests` plays the same drawn steps once with each, with pauses and moves of the focus,
+  and compares the booth after every step.
 
 ### Sounds don't pile up while the browser has them suspended
 

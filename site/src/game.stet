@@ -27,7 +27,8 @@ pub var is_paused = false
 pub var was_overtaken = false
 
 pub live is_held = not @holders.is_empty()
-pub live is_running = @screen is :on_air(_) and not @is_paused
+pub live is_in_booth = @screen is :on_air(_)
+live is_running = @is_in_booth and not @is_paused
 pub live next_episode = copy episodes.get(@season.reports.size)
 pub live is_first_night = @season.reports.is_empty()
 

@@ -11,10 +11,10 @@ const commands = [
 
 var listener = Listener()
 
-// While the tape runs, Space is the bleep button, whichever control has the focus. It isn't among
-// the commands, since it matters how long it's held.
+// Throughout a show, paused or not, Space is the bleep button, whichever control has the focus. It
+// isn't among the commands, since it matters how long it's held.
 pub fn key_down(event: KeyEvent) {
-  if event.key == " " and game.is_running {
+  if event.key == " " and game.is_in_booth {
     event.prevent_default()
     if not event.repeat { game.hold_button(:space) }
   } else if not event.repeat and @listener.press(event, commands) is some(shortcut) {
