@@ -1,5 +1,7 @@
-import test_tabs { becomes_true, css }
-import ../playing { SilentSpeaker, cover, open_with_log, start_monday, wait_for_morning }
+import test_tabs { becomes_true, css, role }
+import ../playing {
+  SilentSpeaker, cover, open_with_log, open_with_save, start_monday, wait_for_morning,
+}
 import ../show/players { careful_week }
 import ../sound/speaker { Speaker }
 
@@ -109,4 +111,32 @@ test "a notorious guest's ruin is reported too" {
   expect tab.texts(css(".ruin p")) == [
     "Gus the baker is ruined, with 10 rumors standing. Nobody will touch his buns, and even the ducks have been seen to hesitate.",
   ]
+}
+
+test "a helper who's phoned in from another's gap is guessed, before Tilly has named them" {
+  set_time_limit(120s)
+  tab = open_with_save(
+    `{"nights":[[35,80,91,94,124,137,141],[48,62,65,80,89,98,139,145,149],[41,44,66,91,95,99,131,138,143],[26,52,88,96,102,107,115,142,154,160,165]],"apologies":[null,null,"otto","gus"]}`
+  )
+  tab.click("Carry on with Friday")
+  tab.click(role(:radio, "Finch"))
+  tab.click("Go on air")
+  cover(tab, ["Gus", "crumbs", "Otto"])
+  always(
+    () => tab.count(css(".stamp")) == tab.count(css(".caller")),
+    () => {
+      expect becomes_true(30s, () => tab.is_visible("The town hears Mr Farthing"))
+    },
+  )
+  call = "But Bess has been so loyal, under all those bribes."
+  expect tab.texts(css(".quotation")) == [call]
+  expect tab.texts(css(".note li"))
+    == ["Anyone who helped me guessed", "Where we’re meeting tonight"]
+
+  cover(tab, ["jetty", "Bess", "anvil", "jetty"])
+  wait_for_morning(tab)
+  expect tab.has_text(css(".believed"), "But Maud has been so loyal")
+  expect tab.texts(css(".call")) == ["{call} — Mr Farthing"]
+  expect tab.is_visible("Tilly is exposed")
+  expect tab.texts(css(".fates li")) == ["Gus, Otto and Bess Guessed", "jetty Kept secret"]
 }

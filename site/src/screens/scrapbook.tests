@@ -214,3 +214,37 @@ test "if every rumor was withdrawn, the table doesn't say that there were none" 
   expect tab.texts(css(".tally li"))[2] == "1 rumor started"
   expect tab.is_visible("Every rumor has been withdrawn.")
 }
+
+test "a helper who's believed in another's gap is guessed, in a saved week too" {
+  set_time_limit(120s)
+  tab = open_with_save(
+    `{"nights":[[35,80,91,94,137,141],[48,62,65,80,89,98,145,149],[41,44,66,91,95,99,131,138,143],[52,72,75,84,92,98,103,111,138,150,156,161],[-5,-1,29,37,39,64,74,77,81,91]],"apologies":[null,null,null,"finch","otto"]}`
+  )
+  tab.click("Read your clippings")
+  expect tab.has_text(
+    css(":nth-child(5 of .pasted) .believed"),
+    "Gus is bringing the garter and six strong nephews.",
+  )
+  expect tab.texts(css(".tally li"))
+    == ["4 of 5 guests safe", "12 of 13 secrets kept", "31 rumors started"]
+  expect tab.is_visible("Agnes rings, but at a price")
+}
+
+test "a helper who's only thought of in another's gap loses nothing" {
+  set_time_limit(120s)
+  nights: List<List<Int>> = [
+    [35, 80, 91, 94, 137, 141],
+    [48, 62, 65, 80, 89, 98, 145, 149],
+    [41, 44, 66, 91, 95, 99, 131, 138, 143],
+    [26, 52, 88, 96, 102, 107, 115, 142, 154, 160, 165],
+    [29, 37, 39, 74, 77, 81, 91],
+  ]
+  season = replay(nights, apologies: [none, :gus, none, :finch, none])
+  versions = season.reports[4].stories.flat_map(story => story.versions)
+  expect versions.count(version => version.text().starts_with("But Bess has been so loyal")) == 2
+
+  tab = open_with_week(season)
+  tab.click("Read your clippings")
+  expect tab.texts(css(".tally li"))
+    == ["5 of 5 guests safe", "13 of 13 secrets kept", "29 rumors started"]
+}
