@@ -118,14 +118,17 @@ pub fn Report.let_through(self, stake: Stake) -> Bool {
   @stories.any(story => story.said.any(said => said.word.stake == stake and not said.is_covered))
 }
 
-// This version of the story has the secret's word just where the guest said it.
-spec fn has_in_place(version: Rumor, story: Story, secret: Int) -> Bool {
+// This version of the story has one of the secret's words where the guest said one of them.
+spec fn Report.has_in_place(self, version: Rumor, story: Story, secret: Int) -> Bool {
   any i, said in story.said {
-    said.word.stake == :secret(secret) and version.pieces[i].text() == said.word.text
+    word = version.pieces[i].text()
+    said.word.stake == :secret(secret)
+      and (word == said.word.text or @episode.secrets[secret].any_of.has(word))
   }
 }
 
 pub fn Report.fate(self, secret: Int) -> Fate {
+  require 0 <= secret < @episode.secrets.size
   claim (result == :aired) == any story in @stories {
     any said in story.said { said.word.stake == :secret(secret) and not said.is_covered }
   }
@@ -134,7 +137,7 @@ pub fn Report.fate(self, secret: Int) -> Fate {
   claim (result == :kept)
     == (result != :aired and every story in @stories {
       every rank, version in story.versions {
-        if rank == 0 or @calls.has(version) { not has_in_place(version, story, secret) }
+        if rank == 0 or @calls.has(version) { not @has_in_place(version, story, secret) }
       }
     })
 
@@ -175,7 +178,7 @@ pub fn Report.lucky_calls(self) -> List<Rumor> {
     if @fate(secret) == :guessed {
       any story in @stories {
         any rank, version in story.versions {
-          has_in_place(version, story, secret) and (rank == 0 or result.has(version))
+          @has_in_place(version, story, secret) and (rank == 0 or result.has(version))
         }
       }
     }

@@ -2,7 +2,9 @@
 import random { Rng }
 import ../rules/heard { Heard }
 import ../rules/words { Word }
+import ../story/week { marked_words }
 import ./broadcast { Output }
+import ./players { draw_apology }
 import ./season { Ending, Season }
 
 // A night's report, the words of each call as the radio played them, and the week's ending so far.
@@ -20,7 +22,7 @@ fn draw_cover(word: Word, edit rng: Rng) -> Bool {
 fn draw_week(seed: Int) -> List<Night> {
   var rng = random.new(seed), season = Season(), nights = List<Night>()
   loop {
-    var show = season.next_broadcast() else return nights
+    var show = season.next_broadcast(apology: draw_apology(season, edit rng)) else return nights
     var outputs = List<Output>()
     while not show.is_over() {
       for position, cue in copy show.reel.cues {
@@ -52,11 +54,17 @@ fn calls_heard(outputs: [Output]) -> List<List<Text>> {
   calls
 }
 
-// Whether these words end by retelling the line, with the word at this position right.
-fn gets_right(words: [Text], line: [Said], position: Int) -> Bool {
+// Whether these words end by retelling the line, with one of the right words at this position.
+fn gets_right(words: [Text], line: [Said], position: Int, right: Set<Text>) -> Bool {
   if words.size < line.size { return false }
   for i, word in words[words.size - line.size..] {
-    if word != line[i].word.text and (i == position or not line[i].is_covered) { return false }
+    fits = if i == position {
+      right.has(word)
+    } else {
+      line[i].is_covered or word == line[i].word.text
+    }
+
+    if not fits { return false }
   }
 
   true
@@ -66,6 +74,7 @@ fn gets_right(words: [Text], line: [Said], position: Int) -> Bool {
 type Mention = said_aloud | believed | phoned_in | only_thought | missed
 
 fn mentions(night: Night, secret: Int) -> List<Mention> {
+  right = marked_words(night.report.episode, secret)
   var found = List<Mention>()
   for story in night.report.stories {
     versions = story.versions.map(version => version.pieces.map(piece => piece.text()))
@@ -74,11 +83,11 @@ fn mentions(night: Night, secret: Int) -> List<Mention> {
       found.push(
         if not said.is_covered {
           :said_aloud
-        } else if gets_right(versions[0], story.said, i) {
+        } else if gets_right(versions[0], story.said, i, right) {
           :believed
-        } else if night.calls.any(call => gets_right(call, story.said, i)) {
+        } else if night.calls.any(call => gets_right(call, story.said, i, right)) {
           :phoned_in
-        } else if versions.any(version => gets_right(version, story.said, i)) {
+        } else if versions.any(version => gets_right(version, story.said, i, right)) {
           :only_thought
         } else {
           :missed
@@ -103,14 +112,14 @@ fn worst_mentions(night: Night) -> List<Mention> {
   )
 }
 
-// The calls that have the right word in a secret's own gap.
+// The calls that have one of a secret's words in one of its gaps.
 fn right_calls(night: Night) -> List<List<Text>> {
   night.calls.filter(call => night.report.stories.any(story => {
     positions = List.filled_by(story.said.size, i => Int(i))
     positions.any(
-      i => story.said[i].word.stake is :secret(_)
+      i => story.said[i].word.stake is :secret(secret)
         and story.said[i].is_covered
-        and gets_right(call, story.said, i)
+        and gets_right(call, story.said, i, marked_words(night.report.episode, secret))
     )
   }))
 }
@@ -146,7 +155,7 @@ test "the ending has Tilly found out just if her name was lost on some night" (s
   }
 }
 
-test "a secret is kept just if it wasn't said, phoned in or believed in its own place" {
+test "a secret is kept just if it wasn't said, phoned in or believed in any of its places" {
   set_time_limit(120s)
   var seen = Set<Mention>()
   for seed in 0..300 {

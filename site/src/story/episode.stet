@@ -8,8 +8,9 @@ pub data Part { question: Text, answer: List<Text> }
 // What the host asks after a call about one theme, and how the guest fends it off.
 pub data Detour { question: Text, retort: Text }
 
-// A line of the guest's note. `word` is what the newspaper would love to print.
-pub data Secret { hint: Text, word: Text }
+// A line of the guest's note. `word` is what the newspaper would love to print. If the script has
+// several words for the secret, `any_of` lists them, since each gives it away in any of its gaps.
+pub data Secret { hint: Text, word: Text, any_of: List<Text> = [] }
 
 pub data Episode {
   day: Text,

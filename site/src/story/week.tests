@@ -10,16 +10,21 @@ fn planned_lines(episode: Episode) -> List<Text> {
   episode.parts.flat_map(part => [part.question] + part.answer)
 }
 
-fn every_script_line() -> List<Text> {
-  var lines = List<Text>()
-  for episode in episodes {
-    lines.extend(planned_lines(episode))
-    for theme in Theme.all {
-      lines.extend([episode.detour(theme).question, episode.detour(theme).retort])
-    }
+fn script_lines(episode: Episode) -> List<Text> {
+  var lines = planned_lines(episode)
+  for theme in Theme.all {
+    lines.extend([episode.detour(theme).question, episode.detour(theme).retort])
   }
 
   lines
+}
+
+fn every_script_line() -> List<Text> { episodes.flat_map(script_lines) }
+
+// Every word that the script marks as this secret, in a detour too.
+pub fn marked_words(episode: Episode, secret: Int) -> Set<Text> {
+  words = script_lines(episode).flat_map(line => parse_line(line))
+  Set.of(words.filter(word => word.stake == :secret(secret)).map(word => word.text))
 }
 
 fn every_line() -> List<List<Word>> {
@@ -75,6 +80,15 @@ test "each secret on a note is said in that night's interview, and no other is" 
     numbers =
       words.filter_map(word => if word.stake is :secret(number) { some(number) } else { none })
     expect Set.of(numbers) == Set.of(List.filled_by(episode.secrets.size, number => Int(number)))
+  }
+}
+
+test "a secret that has several words in the script lists just those" {
+  for episode in episodes {
+    for number, secret in episode.secrets {
+      listed = if secret.any_of.is_empty() { [secret.word] } else { secret.any_of }
+      expect Set.of(listed) == marked_words(episode, number)
+    }
   }
 }
 
