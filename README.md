@@ -34,9 +34,10 @@ word, which SPEC.md rules out. So for now such an apology only withdraws the rum
 
 The town believes the version of a line whose teller is most excited by it. A secret went out if the
 guest is heard to say it even once. Otherwise it's guessed if that version, or any call that goes out, has
-the right word in that secret's own gap. The note is stamped as such a call begins, and the night's
-clipping quotes it, even if the secret was lost in another way too. A right guess that's neither aired nor
-believed loses nothing, and nor does the right word in another gap.
+any of the secret's words in any of its gaps. So on Friday, "Gus" gives the helpers away where Tilly said "Bess".
+The note is stamped as such a call begins, and the night's clipping quotes it, even if the secret was lost in
+another way too. A right guess that's neither aired nor believed loses nothing, and nor does a secret's word in
+a gap that isn't that secret's.
 
 Not every night need be winnable. Gossip lasts all week, so careless nights may cost the player Friday.
 
@@ -171,18 +172,18 @@ recent gossip nudge that up, and it's nudged down if the word is already in the 
   sound. Tests air every line of every script, check that drawn nights leave out no answer, and compare
   a whole week's clippings with what the radio played.
 
-### The paper never calls a secret kept if it was said, phoned in or believed in its own place
+### The paper never calls a secret kept if any of its words was said, phoned in or believed in any of its places
 
 - **Proved.** A secret went out if any of its words wasn't covered. Otherwise it's guessed if the town's belief,
-  or a call on the night's record, has the right word in one of its gaps. If not, it's kept. The guest is exposed
-  when some secret wasn't kept, and only then. For each guessed secret, the paper has a belief or a call that
-  shows it (`show/report.stet`). The ending has Tilly own up when a word of her confession went out, and only
-  then (`show/season.stet`).
-- **Only tested.** That the calls on record are the ones that the radio played, that no other call is quoted,
-  Saturday's tally, and whether the ending has Tilly found out. `show/report.tests` judges 300 drawn weeks from
-  the scripts and the callers' words as they were played.
-- **Limits.** Which words are secrets is marked by hand. Friday's three helpers are one secret, but each gap has
-  only one right word. So it's still kept if the town believes "Bess" where Tilly said "Gus".
+  or a call on the night's record, fills one of its gaps with the covered word or another that's listed for that
+  secret. If not, it's kept. The guest is exposed when some secret wasn't kept, and only then. For each guessed
+  secret, the paper has a belief or a call that shows it (`show/report.stet`). The ending has Tilly own up when a
+  word of her confession went out, and only then (`show/season.stet`).
+- **Only tested.** That each secret's list has just the words that the script marks for it, that the calls on record
+  are the ones that the radio played, that no other call is quoted, Saturday's tally, and whether the ending has
+  Tilly found out. `show/report.tests` judges 300 drawn weeks from the scripts and the callers' words as they were
+  played.
+- **Limits.** Which words are secrets is marked by hand.
 
 ### Six standing rumors ruin a person, for the rest of the week
 

@@ -42,11 +42,12 @@ pub fn Belief.blamed(self) -> List<Person> {
   if named.is_empty() { [@speaker] } else { named }
 }
 
-// Whether this version of a line has the right word in one of this secret's own gaps.
-fn uncovers(version: Rumor, line: [Said], secret: Int) -> Bool {
+// Whether this version of a line has any of this secret's words in one of its gaps.
+fn Report.uncovers(self, version: Rumor, line: [Said], secret: Int) -> Bool {
   for i, said in line {
-    is_its_gap = said.is_covered and said.word.stake == :secret(secret)
-    if is_its_gap and version.pieces[i].text() == said.word.text { return true }
+    if not said.is_covered or said.word.stake != :secret(secret) { continue }
+    guess = version.pieces[i].text()
+    if guess == said.word.text or @episode.secrets[secret].any_of.has(guess) { return true }
   }
 
   false
@@ -54,7 +55,7 @@ fn uncovers(version: Rumor, line: [Said], secret: Int) -> Bool {
 
 // A call is one listener's version of one of tonight's lines.
 fn Report.call_uncovers(self, call: Rumor, secret: Int) -> Bool {
-  @stories.any(story => story.versions.has(call) and uncovers(call, story.said, secret))
+  @stories.any(story => story.versions.has(call) and @uncovers(call, story.said, secret))
 }
 
 pub fn Report.beliefs(self) -> List<Belief> {
@@ -142,7 +143,7 @@ pub fn Report.fate(self, secret: Int) -> Fate {
     })
 
   if @let_through(:secret(secret)) { return :aired }
-  if @beliefs().any(belief => uncovers(belief.rumor, belief.said, secret)) { return :guessed }
+  if @beliefs().any(belief => @uncovers(belief.rumor, belief.said, secret)) { return :guessed }
   if @calls.any(call => @call_uncovers(call, secret)) { :guessed } else { :kept }
 }
 
