@@ -267,3 +267,35 @@ test "a saved apology that isn't allowed counts as none, and costs no night" {
   tab.click("Start Friday over")
   expect tab.is_visible("Friday · Broadcast 5 of 5")
 }
+
+// Tuesday's "blameless" is covered, but Maud has no rumors to apologize for.
+const damaged_tuesday =
+  `{"nights":[[35,80,91,94,137,141],[-1,62,89,98,145,149]],"apologies":[null,"maud"]}`
+
+test "a save that has lost a bleeped apology says so, until that night is done again" {
+  set_time_limit(120s)
+  tab = open_with_save(damaged_tuesday)
+  for _ in 0..2 {
+    expect tab.texts(role(:alert)) == ["Your saved week is damaged from Tuesday on"]
+    expect tab.texts(css(".choices button"))
+      == ["Carry on with Tuesday", "Read Monday’s clipping", "Start a new week"]
+    expect tab.stored(:local, "week") == damaged_tuesday
+    tab.reload()
+  }
+
+  tab.set_frame_rate(5)
+  tab.click("Carry on with Tuesday")
+  tab.click("Go on air")
+  wait_for_morning(tab)
+  tab.reload()
+  expect tab.count(role(:alert)) == 0 and tab.is_visible("Carry on with Wednesday")
+}
+
+test "a save isn't damaged by an ignored apology that has no bleep in it" {
+  tab = open_with_save(
+    `{"nights":[[35,80,91,94,137,141],[48,62,65,80,89,98,145,149]],"apologies":[null,"maud"]}`
+  )
+  expect tab.count(role(:alert)) == 0
+  tab.click("Read Tuesday’s clipping")
+  expect tab.is_visible("Otto is safe")
+}
