@@ -1,5 +1,6 @@
 // A save holds the positions of the covered words. If a test here fails, an edit has moved the
 // bleeps in players' saved weeks.
+import random
 import ../rules/words { Word, parse_line }
 import ../story/week { episodes }
 import ../town/listeners { Listener }
@@ -8,9 +9,9 @@ import ../town/topics { Person, Theme, Topic }
 import ../town/vocabulary { vocabulary }
 import ../rules/heard { Marks }
 import ./interview { Line, apology_to, lines_for, recap }
-import ./players { careful_nights, spoil_apology }
+import ./players { careful_nights, draw_apology, spoil_apology }
 import ./report { Report }
-import ./season { replay }
+import ./season { Season, replay }
 
 fn call_from(teller: Listener) -> Rumor {
   Rumor { teller, pieces: [Piece { source: :guessed(vocabulary[0]), marks: Marks {} }] }
@@ -141,4 +142,36 @@ test "the bleeps in an apology that isn't allowed count for nothing, and the oth
   apology: Person? = each(none, some(Person.maud))
   opened = replay(log_with([-5, -1]), apologies: [none, apology])
   expect opened == careful_nights([none, none]) and opened.log() == log_with([])
+}
+
+// A third of the boxes are covered, whether or not they're in an apology.
+fn draw_week(edit rng: random.Rng) -> Season {
+  var season = Season()
+  loop {
+    var show = season.next_broadcast(apology: draw_apology(season, edit rng)) else return season
+    show.play_through((_, _) => rng.below(3) == 0)
+    season.record(show)
+  }
+}
+
+test "if a bleeped apology is lost from a save, just the nights before it open, as they were played" (
+  seed: u32,
+) {
+  set_time_limit(120s)
+  var rng = random.new(seed)
+  played = draw_week(edit rng)
+  for night, report in played.reports {
+    if report.apology is none or report.stories[0].versions.is_empty() { continue }
+    refused = Person.all.filter(person => report.before.against(person) is not 1..=5)
+    var apologies = played.apologies()
+    match rng.below(3) {
+      0 => apologies.truncate(night)
+      1 => apologies[night] = none
+      else => apologies[night] = refused[rng.below(refused.size)]
+    }
+
+    opened = replay(played.log(), apologies: apologies)
+    expect opened.reports.size == night
+    expect opened.reports == played.reports[..night]
+  }
 }

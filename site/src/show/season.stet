@@ -83,6 +83,11 @@ fn covered_positions(report: Report) -> List<Int> {
 }
 
 pub fn replay(log: [List<Int>], apologies: [Person?] = []) -> Season {
+  // No night is opened without a bleep that was saved in its apology.
+  claim result.reports.size <= log.size and every night, report in result.reports {
+    every position in log[night] { position >= 0 or covered_positions(report).has(position) }
+  }
+
   var season = Season()
   for night, covered in log {
     var show = season.next_broadcast(apology: apologies.get(night) else none) else break
