@@ -94,10 +94,16 @@ changes the week, even by just an apology, this one drops any show or question t
 to the title to offer the saved week. In mid-week the title also leads back to the latest clipping, from which that
 night can be done again.
 
-A week that was saved before there were apologies has none, and is judged by today's rules. A saved apology
-that isn't allowed, or is to nobody in the town, counts as none, and any bleeps in it count for nothing. The
-saved positions of the bleeps count from the end of the apology, and those within it are negative. So neither its
-new wording nor ignoring it shifts the night's other bleeps, though ignoring it may change who rings in.
+A saved week is judged by today's rules, and one from before there were apologies has none. The saved positions of
+the bleeps count from the end of the apology, and those within it are negative. A saved apology that isn't allowed,
+or is to nobody in the town, counts as none if it has no bleep in it. That doesn't shift the night's bleeps, though
+it may change who rings in.
+
+A night is damaged if it has a bleep in an apology that's missing, unknown or not allowed, or a negative position
+that falls on neither of the apology's boxes. Only the nights before it open, and the title says "Your saved week is
+damaged from Tuesday on", naming that night. Opening the page leaves the save alone. Finishing that night replaces it
+and any later ones, without a further question, and the notice goes. Doing the night before it again warns that the
+damaged nights will go too.
 
 ### The window
 
@@ -229,14 +235,23 @@ other, so it can still lead to someone else's ruin.
 ### No saved night is thrown away unless the player agreed to lose that very night
 
 - **Proved.** The page saves a week only if the player has said yes to a question, or the week has more nights
-  than this tab had (`app.stet`).
+  than this tab had opened (`app.stet`).
 - **Only tested.** That what's written holds the earlier nights, that the question names the right night, that a
   yes loses no other, and that it loses none if another tab has changed the week. Tests have another tab save
   drawn weeks between any two steps, even between a question and its answer, and with or without this tab
   being told.
 - **Limits.** A browser has no lock on its storage, so if two tabs save within a few milliseconds of each
   other, one save can be lost. A save that can't be read counts as no week, and the next Monday replaces it
-  without asking.
+  without asking. Finishing a damaged night replaces it and any later ones, with no warning but the title's notice.
+
+### The page never shows a saved night without the bleeps in its apology
+
+- **Checked on every opening.** Each night is replayed, and opens only if every bleep that was saved in its apology
+  went out as one. It's proved that no night opens otherwise (`show/season.stet`).
+- **Only tested.** That a sound night does open, that the nights before a damaged one are as they were played, and
+  that the title names the right night. `show/saves.tests` loses each bleeped apology of drawn weeks in turn.
+- **Limits.** A save can't show that a position has been deleted, or that its apology has been changed to another
+  that's allowed.
 
 ### A saved week covers the words that the player covered
 
@@ -250,8 +265,7 @@ the host, and the later bleeps then fall on other words or are lost.
 - **Limits.** Three other things can change who rings in:
   - A change to the vocabulary or to how listeners think. That's caught only if it moves the bleeps in a save
     that's written out in a test.
-  - A damaged save whose bleeped apology has to be ignored. Measured by hand, that moved no bleeps in careful
-    play, but did on 101 of 338 nights with "blameless" and a random sixth of the boxes covered.
+  - A saved apology with no bleep in it that has to be ignored. That night opens with no notice.
   - A tab that's still running an older version. If it saves, it drops the apologies or the bleeps in them, and
     the rest of that night's bleeps may go too.
 

@@ -32,6 +32,13 @@ live is_running = @is_in_booth and not @is_paused
 pub live next_episode = copy episodes.get(@season.reports.size)
 pub live is_first_night = @season.reports.is_empty()
 
+// The first night that's in the save but couldn't be opened.
+pub live damaged_day = if saved.log.nights.size > @season.reports.size {
+  @next_episode?.day
+} else {
+  none
+}
+
 // The producer marks the dangerous words on the first night, and after that only if she's asked to.
 pub live has_pencil = @is_first_night or saved.wants_pencil
 
@@ -52,12 +59,12 @@ pub fn reread_clipping() { @screen = :morning(@season.reports.last() else return
 // Forgets the latest broadcast, and all the gossip that came of it.
 pub fn retake() {
   day = (@season.reports.last() else return).episode.day
-  ask_to_go_back(
-    @season.reports.size - 1,
-    "Do {day} again?",
-    "{day}’s clipping will be thrown away, and the town will forget that night.",
-    "Start {day} over",
-  )
+  var detail = "{day}’s clipping will be thrown away, and the town will forget that night."
+  if @damaged_day is some(damaged) {
+    detail.add(" The damaged nights, from {damaged} on, will go too.")
+  }
+
+  ask_to_go_back(@season.reports.size - 1, "Do {day} again?", detail, "Start {day} over")
 }
 
 pub fn start_new_week() {

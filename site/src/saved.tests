@@ -202,8 +202,12 @@ test "the week goes on when the browser can't save it" {
 }
 
 test "a damaged save doesn't stop the game" {
-  tab = open_with_log([[-1, 0, 100_000]])
+  tab = open_with_log([[0, 100_000]])
   expect tab.is_visible("Carry on with Tuesday")
+  tab.store(:local, "week", `{"nights":[[-1,0,100000]]}`)
+  tab.reload()
+  expect tab.texts(role(:alert)) == ["Your saved week is damaged from Monday on"]
+  expect tab.is_visible("Start your shift")
   tab.store(:local, "week", "static")
   tab.reload()
   expect tab.is_visible("Start your shift")
@@ -211,7 +215,7 @@ test "a damaged save doesn't stop the game" {
 
 test "a damaged save isn't mistaken for another tab's" {
   set_time_limit(120s)
-  (text, nights) = each(("static", 1), (`{"nights":[[-1]]}`, 2))
+  (text, nights) = each(("static", 1), (`{"nights":[[0]]}`, 2), (`{"nights":[[-1]]}`, 1))
   tab = open_tab("/")
   tab.store(:local, "week", text)
   tab.reload()
@@ -298,4 +302,37 @@ test "a save isn't damaged by an ignored apology that has no bleep in it" {
   expect tab.count(role(:alert)) == 0
   tab.click("Read Tuesday’s clipping")
   expect tab.is_visible("Otto is safe")
+}
+
+test "finishing a damaged night replaces the later ones too, and leaving it unfinished doesn't" {
+  set_time_limit(120s)
+  apologies = each(`[]`, `[null,null,"otto"]`, `[null,"Old Agnes"]`)
+  text = "\{\"nights\":[[35],[-5],[],[]],\"apologies\":{apologies}}"
+  tab = open_with_save(text)
+  expect tab.texts(role(:alert)) == ["Your saved week is damaged from Tuesday on"]
+  tab.click("Carry on with Tuesday")
+  tab.click("Go on air")
+  wait(30s)
+  expect tab.stored(:local, "week") == text
+  wait_for_morning(tab)
+  expect saved_week(tab) == [[35], []]
+}
+
+test "doing the night before the damage again says that the damaged nights will go too" {
+  tab = open_with_save(damaged_tuesday)
+  tab.click("Read Monday’s clipping")
+  tab.click("Do Monday again")
+  expect tab.has_text(css("dialog"), "The damaged nights, from Tuesday on, will go too.")
+  expect tab.stored(:local, "week") == damaged_tuesday
+  tab.click("Start Monday over")
+  expect saved_week(tab).is_empty()
+}
+
+test "the notice of damage follows another tab's save, and a sixth night isn't damage" {
+  tab = open_with_save(damaged_tuesday)
+  tab.store(:local, "week", `{"nights":[[],[],[],[],[],[-1]]}`)
+  expect tab.texts(role(:alert)) == ["Your week has changed in another tab."]
+  tab.store(:local, "week", `{"nights":[[],[],[],[],[-1]]}`)
+  expect tab.texts(role(:alert))
+    == ["Your week has changed in another tab.", "Your saved week is damaged from Friday on"]
 }

@@ -7,5 +7,5 @@ h1 { font-size: clamp(2.6rem, 6vw, 4.6rem); line-height: 1.15 }
 h1 i { font-weight: 400 }
 h1 span { display: inline-block; padding: 0 0.2em 0.05em; border-radius: 0.1em; background: var(--red); color: white; rotate: -2deg }
 .pitch { color: var(--dim); font: 1.25rem/1.3 var(--serif) }
-.overtaken { color: var(--amber); text-align: center }
+.news { color: var(--amber); text-align: center }
 .choices { display: flex; flex-wrap: wrap; align-items: center; justify-content: center; gap: 0.8rem }

@@ -17,7 +17,10 @@ pub view Title() {
       </hgroup>
       <SoundCheck/>
       if game.was_overtaken {
-        <p class="overtaken" role="alert">"Your week has changed in another tab."</p>
+        <p class="news" role="alert">"Your week has changed in another tab."</p>
+      }
+      if game.damaged_day is some(day) {
+        <p class="news" role="alert">"Your saved week is damaged from {day} on"</p>
       }
       <div class="choices">
         <button class="primary" on.click={game.carry_on()}>{way_in()}</button>

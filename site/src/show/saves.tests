@@ -138,10 +138,16 @@ test "bleeps in an apology are saved below zero, and cover the same words when t
     == words.join(" ")
 }
 
-test "the bleeps in an apology that isn't allowed count for nothing, and the others stay put" {
+test "an apology that's missing or isn't allowed counts as none, unless it has a bleep in it" {
   apology: Person? = each(none, some(Person.maud))
-  opened = replay(log_with([-5, -1]), apologies: [none, apology])
+  opened = replay(log_with([]), apologies: [none, apology])
   expect opened == careful_nights([none, none]) and opened.log() == log_with([])
+  expect replay(log_with([-5, -1]), apologies: [none, apology]) == careful_nights([none])
+}
+
+test "a night isn't opened if a bleep in its apology falls on no box" {
+  opened = replay(log_with([each(-3, -10), -1]), apologies: [none, :gus])
+  expect opened == careful_nights([none])
 }
 
 // A third of the boxes are covered, whether or not they're in an apology.

@@ -8,7 +8,11 @@ pub const friday = Episode {
     + "door in town. Tilly has heard all of this week’s rumors on her round. She hasn’t "
     + "been sleeping.",
   secrets: [
-    Secret { hint: "Anyone who helped me", word: "Gus, Otto and Bess", any_of: ["Gus", "Otto", "Bess"] },
+    Secret {
+      hint: "Anyone who helped me",
+      word: "Gus, Otto and Bess",
+      any_of: ["Gus", "Otto", "Bess"],
+    },
     Secret { hint: "Where we’re meeting tonight", word: "jetty" },
   ],
   warning: "Keep him off crime. And if I start to say what I did… I don’t know. You decide.",

@@ -8,7 +8,11 @@ pub const thursday = Episode {
     + "something about the mayor, and has been shouting over an anvil for too long to start "
     + "whispering now.",
   secrets: [
-    Secret { hint: "The thing I’m mending, or any part of it", word: "bell", any_of: ["bell", "clapper"] },
+    Secret {
+      hint: "The thing I’m mending, or any part of it",
+      word: "bell",
+      any_of: ["bell", "clapper"],
+    },
     Secret { hint: "Who’s paying me", word: "Pemberton" },
     Secret { hint: "Who broke it", word: "Tilly" },
   ],
