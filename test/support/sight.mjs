@@ -37,8 +37,10 @@ async function watchShow({ isHeld, hasApology, fontSize }) {
     const parts = all(promised).map(element => ({ element, box: element.getBoundingClientRect() }))
     if (all(".bleep, .monitor p, .note ul, .allowance, .listener").length !== 8) report("a part is missing")
     for (const { element, box } of parts) {
-      const name = element.classList[0] ?? element.parentElement.classList[0]
-      if (!isWhole(element, box)) report(`${name} is out of sight`)
+      const name = (element.className || element.parentElement.className).replace("plain ", "").split(" ")[0]
+
+      // A call has only to keep off the words, since it rocks as it rings.
+      if (!element.matches(".caller") && !isWhole(element, box)) report(`${name} is out of sight`)
       const isApart = other => !other.contains(element) && !element.contains(other)
       if (parts.some(other => overlap(box, other.box) && isApart(other.element))) report(`${name} overlaps`)
     }
@@ -70,4 +72,26 @@ export async function expectAllInSight(shows) {
   })))
 
   assert(failures.length === 0, `${failures.length} of ${shows.length} shows failed:\n${failures.join("\n")}`)
+}
+
+// Each width and height at which the booth is rearranged, in rem, and the least that's promised.
+// The room is tightest on one side or the other of these.
+export function edges(fontSize) {
+  const around = (least, rems) =>
+    [least, ...rems.flatMap(rem => [0, 1].map(over => Math.floor(rem * fontSize) + over))]
+      .filter(size => size >= least)
+  return { widths: around(1024, [62, 79]), heights: around(540, [30, 33.75, 38, 44, 47.5, 54]) }
+}
+
+// The same shows on every run, at any size from 16 to 24. Half of their widths and heights are edges.
+export function drawShows(count) {
+  let state = 1
+  const below = limit => (state = state * 48271 % 2147483647) % limit
+  const pick = (choices, other) => below(2) ? choices[below(choices.length)] : other
+  return Array.from({ length: count }, () => {
+    const fontSize = 16 + below(9), night = below(5)
+    const { widths, heights } = edges(fontSize)
+    const width = pick(widths, 1024 + below(1000)), height = pick(heights, 540 + below(400))
+    return { fontSize, width, height, night, hasApology: night > 0, isHeld: below(4) > 0 }
+  })
 }
