@@ -9,7 +9,7 @@ of an hour, and has five endings. The page synthesizes all of its sound.
 It's written in Stet, whose web pages are experimental. It has been tried only in Chromium.
 
     stet run --watch    # serves it at http://127.0.0.1:8080, with Node 22.15 or later
-    stet test           # some of the tests need Chromium
+    stet test --scripts # some of the tests need Chromium
     stet prove
 
 ## An open question
@@ -107,9 +107,11 @@ damaged nights will go too.
 
 ### The window
 
-In any window at least 1024 wide and 540 high, the whole button, every word in the delay, what the town
-hears, the guest's secrets, the count of bleeps and all four listeners are in sight without scrolling. The
-picture of the tape is left out of a window that's both short and narrow. The noticeboard works by keyboard,
+In any window at least 1024 wide and 540 high, with the browser's default font size anywhere from 16 to 24, the whole
+button, every word in the delay, what the town hears, the guest's secrets, the count of bleeps and all four listeners
+are in sight without scrolling. The words on the paper grow with that setting, and the rest grows as far as there's
+room. Where larger type leaves too little, lines roll away once they've gone out, and the pictures of the tape and the
+faces may be left out. So is the tape in a window that's both short and narrow. The noticeboard works by keyboard,
 and at 360 pixels wide without scrolling sideways.
 
 ## The rules that it keeps
@@ -292,6 +294,8 @@ That's who rings in, the host's questions, the papers' wording, and all that the
 - The booth is measured every three seconds of all five nights, at 1024 by 540 and in other tight and drawn
   windows. That doesn't take every detour, and uses only the fonts that the test's machine has.
 - With an apology, the booth is measured on each of the four nights, as the first part's last word is printed.
+- With default font sizes from 16 to 24, the scripts in `test/` measure every frame of 23 shows, and the one in `slow/`
+  over 400.
 - The noticeboard is measured at four widths from 360 to 1280 pixels, with each person chosen in turn.
 - Saturday's table is measured at four widths from 320 to 1280 pixels, and no word may be cut off.
 - No test says how the voices sound, or sees a color, such as that of the row under the pointer.

@@ -3,7 +3,7 @@ import assert from "node:assert/strict"
 import { withChromium } from "./chromium.mjs"
 
 // This runs in the page, and returns what was wrong, with when it first was.
-async function watchShow({ isHeld, hasApology, fontSize }) {
+async function watchShow({ isHeld, tapsEvery, hasApology, fontSize }) {
   (await waitFor(".primary")).click()
   const start = await waitFor(".primary", "Go on air")
   if (hasApology) all(".suspect:not(.fallen) input").at(-1).click()
@@ -33,6 +33,7 @@ async function watchShow({ isHeld, hasApology, fontSize }) {
   const faults = {}
   for (let frame = 0; bleep.isConnected; frame++) {
     if (frame > 1500) throw new Error("the show didn't end")
+    if (tapsEvery && frame % tapsEvery === 0) bleep.click()
     const report = fault => faults[fault] ??= frame
     const parts = all(promised).map(element => ({ element, box: element.getBoundingClientRect() }))
     if (all(".bleep, .monitor p, .note ul, .allowance, .listener").length !== 8) report("a part is missing")
@@ -60,6 +61,7 @@ const earlierNights = [[35], [129], [41], [133]]
 
 // A show is { fontSize, width, height }, and perhaps a `night` from 0 to 4, `hasApology`, and `isHeld`
 // to keep Space down, which brings the calls and detours. Without that, every secret is stamped.
+// `tapsEvery` taps the button once in so many frames, which brings other callers.
 export async function expectAllInSight(shows) {
   const queue = [...shows], failures = []
   await withChromium(open => Promise.all([1, 2, 3].map(async () => {

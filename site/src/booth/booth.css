@@ -25,7 +25,9 @@ h1 { flex: 1; margin-left: 0.7rem; font-size: 1.4rem }
 .lamp.lit { border-color: #ff8d7a; background: var(--red); box-shadow: 0 0 1.6rem #ff4b3599; color: white }
 
 .machine { grid-area: machine; display: flex; flex-direction: column; gap: 0.7rem }
-.platen { position: relative; display: flex; flex: 1 }
+
+/* The paper's words go by the browser's default font size, even where the rest can't keep up. */
+.platen { position: relative; display: flex; flex: 1; font-size: medium }
 
 /* A short laptop window keeps the three columns, and each of them tightens up at this same size. */
 @media (width > 62rem) and (max-height: 47.5rem) {
@@ -51,4 +53,18 @@ h1 { flex: 1; margin-left: 0.7rem; font-size: 1.4rem }
 /* A phone on its side has the button beside the paper. */
 @media (max-width: 62rem) and (max-height: 30rem) {
   .machine { flex-direction: row; gap: 1rem }
+}
+
+/* Larger type leaves a laptop's window fewer rem, yet from 1024 by 540 pixels everything has to stay
+   in sight. So the booth grows only as far as the height allows. A wide one keeps its columns. */
+@media (width > 62rem) and (540px <= height < 33.75rem) {
+  :global(html):has(.booth) { font-size: calc(100dvh / 33.75) }
+  .booth { grid-template-rows: auto minmax(0, 1fr); height: 100dvh }
+  .platen { min-height: 0; overflow: clip }
+}
+
+/* A narrow one has the desk beside the paper. */
+@media (1024px <= width <= 62rem) and (540px <= height <= 44rem) {
+  :global(html):has(.booth) { font-size: min(100%, 100dvh / 27) }
+  .machine { flex-direction: row; gap: 0.6rem }
 }

@@ -56,3 +56,9 @@ small { color: white; font-size: 0.8rem }
 @media (max-width: 62rem) and (max-height: 30rem) {
   .monitor { display: none }
 }
+
+/* With larger type in a laptop's window, the monitor is over the button. */
+@media (1024px <= width <= 62rem) and (540px <= height <= 44rem) {
+  .desk { flex: 0 0 14rem; flex-direction: column; padding: 0 0 0.8rem }
+  .monitor { display: block }
+}

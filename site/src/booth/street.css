@@ -80,3 +80,8 @@ small { display: block; color: var(--dim); font: 0.75rem/1.3 var(--font-sans); l
   .window { display: none }
   .mind { height: 1.3rem }
 }
+
+/* With larger type in a laptop's window, a thought still has room for two lines. */
+@media (1024px <= width <= 62rem) and (540px <= height <= 44rem) {
+  .street .mind { height: 2.2rem }
+}

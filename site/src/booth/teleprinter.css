@@ -4,7 +4,7 @@
   padding: 0.9rem 1.9rem;
   background: var(--holes) left top / 1.4rem 1.4rem repeat-y, var(--holes) right top / 1.4rem 1.4rem repeat-y, var(--paper);
   color: var(--ink);
-  font: clamp(1.05rem, min(3vh, 1.6vw), 1.45rem) / 1.65 var(--serif);
+  font: clamp(1.05em, min(3vh, 1.6vw), 1.45em) / 1.65 var(--serif);
   user-select: none;
   -webkit-user-select: none;
 }
@@ -74,7 +74,7 @@ button {
 }
 
 /* Where a whole part may not fit, each line rolls away once it has gone out. */
-@media (max-width: 62rem) and (max-height: 54rem) {
+@media (max-width: 62rem) and (max-height: 54rem), (width > 62rem) and (540px <= height < 33.75rem) {
   .line { max-height: 7em; transition: max-height 0.9s linear, padding 0.9s, opacity 0.6s }
   .line:not(:has(.delayed, .unspoken)) { max-height: 0; padding: 0; opacity: 0; pointer-events: none }
 }
