@@ -2,6 +2,7 @@
 // Only the word that the button would cover is any shade of yellow.
 import assert from "node:assert/strict"
 import { withChromium } from "./support/chromium.mjs"
+import { drawer } from "./support/drawer.mjs"
 
 // This runs in the page. A word is yellow if its box, or a ring round it, is.
 function yellowWords() {
@@ -21,7 +22,10 @@ function yellowWords() {
 }
 
 async function press(tab, key) {
-  for (const type of ["keyDown", "keyUp"]) await tab.send("Input.dispatchKeyEvent", { type, key })
+  const windowsVirtualKeyCode = key === "Tab" ? 9 : key.toUpperCase().charCodeAt(0)
+  for (const type of ["keyDown", "keyUp"]) {
+    await tab.send("Input.dispatchKeyEvent", { type, key, windowsVirtualKeyCode })
+  }
 }
 
 async function restMouseOn(tab, selector, text) {
@@ -68,6 +72,41 @@ async function theWordUnderTheMouseWaitsItsTurn(open) {
   assert.deepEqual([...turned], ["glazed", "buns", "Tilly"])
 }
 
+// Points at words, tabs among them, covers them and pauses, in a drawn order.
+async function justTheButtonsWordIsYellow(open) {
+  const tab = await startMonday(open), below = drawer(), seen = new Set()
+  for (let step = 0; step < 600; step++) {
+    const words = await tab.run(() => all(".delayed button, .aired button").map(word => word.textContent))
+    const move = below(12)
+    if (move < 4) await press(tab, ["Tab", "Tab", " ", "p"][move])
+    else if (move < 7 && words.length > 0) await restMouseOn(tab, ".word button", words[below(words.length)])
+    await nextFrames(tab, 1)
+
+    // The button names its word, which is red if it's covered already.
+    const expected = await tab.run(() => {
+      const word = all(".delayed button").find(word => word.textContent === all(".target")[0].textContent)
+      return word?.ariaPressed === "false" ? [word.textContent] : []
+    })
+
+    assert.deepEqual(await tab.run(yellowWords), expected)
+    for (const word of expected) seen.add(word)
+  }
+
+  assert(seen.size >= 5)
+}
+
+async function noWordOfTheSoundCheckIsYellow(open) {
+  const tab = await open({})
+  for (const word of ["water", "begonias", "greenhouse"]) {
+    await restMouseOn(tab, ".sample button", word)
+    await press(tab, "Tab")
+    await nextFrames(tab, 2)
+    assert.deepEqual(await tab.run(yellowWords), [])
+  }
+}
+
 await withChromium(async open => {
   await theWordUnderTheMouseWaitsItsTurn(open)
+  await justTheButtonsWordIsYellow(open)
+  await noWordOfTheSoundCheckIsYellow(open)
 })

@@ -1,6 +1,7 @@
 // Plays whole shows, and looks in every frame for all that README.md promises in sight.
 import assert from "node:assert/strict"
 import { withChromium } from "./chromium.mjs"
+import { drawer } from "./drawer.mjs"
 
 // This runs in the page, and returns what was wrong, with when it first was.
 async function watchShow({ isHeld, tapsEvery, hasApology, fontSize }) {
@@ -85,10 +86,9 @@ export function edges(fontSize) {
   return { widths: around(1024, [62, 79]), heights: around(540, [30, 33.75, 38, 44, 47.5, 54]) }
 }
 
-// The same shows on every run, at any size from 16 to 24. Half of their widths and heights are edges.
+// Shows at any font size from 16 to 24. Half of their widths and heights are edges.
 export function drawShows(count) {
-  let state = 1
-  const below = limit => (state = state * 48271 % 2147483647) % limit
+  const below = drawer()
   const pick = (choices, other) => below(2) ? choices[below(choices.length)] : other
   return Array.from({ length: count }, () => {
     const fontSize = 16 + below(9), night = below(5)
