@@ -22,7 +22,8 @@ word, which SPEC.md rules out. So for now such an apology only withdraws the rum
 
 - Read the guest's note, which says what mustn't go out.
 - Click a boxed word to cover it, and again to change your mind. Or tap the red button or Space as the
-  word turns yellow, or hold either down. Words without a box can't be bleeped, and nor can callers.
+  word turns yellow, or hold either down. Only the word that the button would cover is yellow, and the one under
+  the mouse is blue and underlined. Words without a box can't be bleeped, and nor can callers.
 - Cover what gives a name away, too. Everyone knows who carries a postbag.
 - Stay within the night's allowance of bleeps, or the guest becomes notorious anyway.
 - After each part, the two most worked-up listeners ring in. The host asks about the first one's
@@ -298,7 +299,8 @@ That's who rings in, the host's questions, the papers' wording, and all that the
   over 400.
 - The noticeboard is measured at four widths from 360 to 1280 pixels, with each person chosen in turn.
 - Saturday's table is measured at four widths from 320 to 1280 pixels, and no word may be cut off.
-- No test says how the voices sound, or sees a color, such as that of the row under the pointer.
+- `test/yellow.mjs` checks which words are yellow, after drawn moves of the mouse and the focus.
+- No test says how the voices sound, or sees any other color, such as that of the row under the pointer.
 
 ## Where things are
 

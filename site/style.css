@@ -15,6 +15,8 @@
   --faded-ink: #736753;
   --red-ink: #b0261a;
   --green-ink: #23683f;
+  --blue-ink: #1c569c;
+  --pale-blue: #d9e8f8;
   --serif: "Iowan Old Style", "Palatino Linotype", Georgia, "Liberation Serif", serif;
   --font-sans: "Avenir Next", Futura, "Segoe UI", "Liberation Sans", sans-serif;
   --font-heading: var(--serif);

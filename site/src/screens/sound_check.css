@@ -4,6 +4,7 @@ section { display: grid; gap: 0.9rem }
 .sample { font: clamp(1.2rem, 2.6vw, 1.65rem) / 1.9 var(--serif) }
 
 button {
+  --ring: var(--blue-ink);
   display: inline-block;
   padding: 0 0.3em;
   border-radius: 0.2em;
@@ -14,6 +15,6 @@ button {
   cursor: pointer;
 }
 
-button:hover { background: #ffe9b3 }
+button:hover { background: var(--pale-blue); text-decoration: underline }
 button[aria-pressed="true"] { background: var(--red-ink); color: white }
 .audience { display: grid; grid-template-columns: repeat(4, minmax(0, 1fr)); gap: min(0.6rem, 1vw) }
