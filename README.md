@@ -8,15 +8,9 @@ of an hour, and has five endings. The page synthesizes all of its sound.
 
 It's written in Stet, whose web pages are experimental. It has been tried only in Chromium.
 
-    stet run --watch    # serves it at http://127.0.0.1:8080, with Node 22.15 or later
-    stet test --scripts # some of the tests need Chromium
+    stet run --watch       # serves it at http://127.0.0.1:8080, with Node 22.15 or later
+    stet test --scripts    # some of the tests need Chromium
     stet prove
-
-## An open question
-
-Should an apology whose name is bleeped still sway the listeners? The ticket that boxed the name keeps all three
-things that an apology does. But listeners who stopped suspecting just that person would be acting on a bleeped
-word, which SPEC.md rules out. So for now such an apology only withdraws the rumors.
 
 ## How to play
 
@@ -115,11 +109,13 @@ room. Where larger type leaves too little, lines roll away once they've gone out
 faces may be left out. So is the tape in a window that's both short and narrow. The noticeboard works by keyboard,
 and at 360 pixels wide without scrolling sideways.
 
+A high-contrast theme loses the yellow, the fading of aired words and the meters. The button still names its word.
+
 ## The rules that it keeps
 
 Each rule below says which part of it is proved, and which is only tested. No proof rules out a panic, or
 says what the page draws or that the player's clicks and keys reach the show. Page tests check those.
-A "drawn" week or night is one that a test plays at random. REVIEWS.md has the known bugs.
+A "drawn" week or night is one that a test plays at random. REVIEWS.md has what reviews have found.
 
 ### Listeners never have access to a bleeped word
 
@@ -269,7 +265,7 @@ the host, and the later bleeps then fall on other words or are lost.
   - A change to the vocabulary or to how listeners think. That's caught only if it moves the bleeps in a save
     that's written out in a test.
   - A saved apology with no bleep in it that has to be ignored. That night opens with no notice.
-  - A tab that's still running an older version. If it saves, it drops the apologies or the bleeps in them, and
+  - A tab that's still running an older version. If it saves, it may drop the apologies or the bleeps in them, and
     the rest of that night's bleeps may go too.
 
 ### During a show, paused or not, Space and the red button cover the same words
@@ -313,6 +309,9 @@ That's who rings in, the host's questions, the papers' wording, and all that the
 | `game.stet`, `saved.stet`, `keys.stet` | The page's state |
 | `booth/`, `paper/`, `screens/`, `pictures/` | The views |
 | `sound/` | Notes as plain data, and the Web Audio that plays them |
+
+The scripts in `test/` drive the built site in Chromium, since a page test can't set the default font size or read a
+color. `slow/every_window.mjs` is too slow for the gate, so run it after a change to the booth's styles.
 
 Of Stet's parts it uses the look, icons, dialog, shortcuts and data_table. The clippings' pairs of
 quotations aren't a data table, since they're prose with nothing to sort. The noticeboard's cards are the

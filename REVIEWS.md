@@ -1,5 +1,7 @@
 # Reviews
 
+The bugs below are fixed, and the questions are settled. README.md has today's rules and limits.
+
 ## 2027-01-08, at 1477aba
 
 Two bugs, both seen on the built page in Chromium. Neither breaks one of SPEC.md's three rules.
