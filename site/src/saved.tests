@@ -22,6 +22,14 @@ test "a finished night and its gossip outlast a reload" {
   wait_to_hear(tab, "All day the town has talked of one word, “thugs”.")
 }
 
+test "after a night when nobody rang, Desmond still opens with the last call of the night before" {
+  set_time_limit(120s)
+  tab = open_with_save(`{"nights":[[28],[]]}`)
+  tab.click("Carry on with Wednesday")
+  tab.click("Go on air")
+  wait_to_hear(tab, "All day the town has talked of one word, “thugs”.")
+}
+
 test "a night that's taken back stays forgotten, and the earlier ones are kept" {
   set_time_limit(120s)
   tab = open_with_log([[]])
@@ -201,6 +209,23 @@ test "the week goes on when the browser can't save it" {
   expect saved_week(tab).size == 4
 }
 
+test "positions that are out of order, repeated or on no box aren't damage, and the next save tidies them" {
+  set_time_limit(120s)
+  untidy = `{"nights":[[141,35,35,0,80,91,94,137,999]]}`
+  tab = open_with_save(untidy)
+  expect tab.count(role(:alert)) == 0
+  tab.click("Read Monday’s clipping")
+  expect tab.is_visible("Gus is safe")
+  expect tab.has_text(css(".standfirst"), "had 6 bleeps. By breakfast, the town had 4 rumors.")
+  expect tab.stored(:local, "week") == untidy
+
+  tab.click("On to Tuesday")
+  tab.click("Go on air")
+  wait_for_morning(tab)
+  expect tab.stored(:local, "week")
+    == `{"nights":[[35,80,91,94,137,141],[]],"apologies":[null,null]}`
+}
+
 test "a damaged save doesn't stop the game" {
   tab = open_with_log([[0, 100_000]])
   expect tab.is_visible("Carry on with Tuesday")
@@ -326,6 +351,16 @@ test "doing the night before the damage again says that the damaged nights will 
   expect tab.stored(:local, "week") == damaged_tuesday
   tab.click("Start Monday over")
   expect saved_week(tab).is_empty()
+}
+
+test "a new week leaves nothing of a damaged one" {
+  tab = open_with_save(damaged_tuesday)
+  tab.click("Start a new week")
+  tab.click("Start over")
+  expect tab.stored(:local, "week") == `{"nights":[],"apologies":[]}`
+  tab.reload()
+  expect tab.count(role(:alert)) == 0
+  expect tab.texts(css(".choices button")) == ["Start your shift"]
 }
 
 test "the notice of damage follows another tab's save, and a sixth night isn't damage" {

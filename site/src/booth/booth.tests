@@ -1,5 +1,5 @@
 import random
-import test_tabs { BrowserTab, becomes_true, css, wait }
+import test_tabs { BrowserTab, becomes_true, css, open_tab, wait }
 import ../playing {
   SilentSpeaker, cover, start_monday, wait_for_morning, wait_for_word, wait_to_hear,
 }
@@ -17,6 +17,18 @@ test "words are printed seven seconds before the town hears them" {
   expect tab.is_visible("bell") and not tab.is_visible("Tilly")
   expect tab.texts(css(".monitor p")) == ["♪ The signature tune ♪"]
   wait(1200ms)
+  expect tab.texts(css(".monitor p")) == ["Good evening!"]
+}
+
+test "at one frame a second the show slows down, so that no word slips out unseen" {
+  tab = open_tab("/")
+  tab.set_frame_rate(1)
+  tab.click("Start your shift")
+  tab.click("Go on air")
+  wait(20s)
+  expect tab.texts(css(".monitor p")) == ["♪ The signature tune ♪"]
+  expect tab.texts(css(".delayed button")).has("bell")
+  wait(11s)
   expect tab.texts(css(".monitor p")) == ["Good evening!"]
 }
 

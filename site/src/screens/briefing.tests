@@ -1,5 +1,5 @@
 import test_tabs { css }
-import ../playing { SilentSpeaker, open_with_log, start_monday, wait_for_word }
+import ../playing { SilentSpeaker, open_with_log, start_monday, wait_for_morning, wait_for_word }
 import ../sound/speaker { Speaker }
 
 with test_tabs, Speaker = SilentSpeaker {}
@@ -19,6 +19,23 @@ test "on later nights they're circled only for a player who asks" {
   tab.click("Go on air")
   wait_for_word(tab, "lighthouse")
   expect tab.count(css(".circled")) == if asks { 1 } else { 0 }
+}
+
+test "asking for circles outlasts a reload and a new week" {
+  set_time_limit(120s)
+  tab = open_with_log([[]])
+  tab.click("Carry on with Tuesday")
+  tab.click("Circle the dangerous words for me")
+  tab.reload()
+  tab.set_frame_rate(5)
+  for step in ["Start a new week", "Start over", "Go on air"] { tab.click(step) }
+  wait_for_morning(tab)
+
+  tab.click("On to Tuesday")
+  expect tab.is_checked("Circle the dangerous words for me")
+  tab.click("Go on air")
+  wait_for_word(tab, "lighthouse")
+  expect tab.texts(css(".delayed .circled")) == ["lighthouse"]
 }
 
 test "Monday's briefing warns of ruin" {

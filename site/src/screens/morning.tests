@@ -78,6 +78,18 @@ test "a secret is lost if a caller names it, and the paper quotes the call" {
   expect tab.texts(css(".call")) == ["Nobody handles the bribes as tenderly as Otto. — Mr Farthing"]
 }
 
+test "a secret that went out isn't called guessed, but the calls that guessed it are still quoted" {
+  // Only the "Tilly" before "postbag" is covered.
+  tab = open_with_save(`{"nights":[[78]]}`)
+  tab.click("Read Monday’s clipping")
+  expect tab.texts(css(".fates li"))[0] == "Tilly Went out"
+  expect tab.is_visible("A caller got it right")
+  expect tab.texts(css(".call")) == [
+    "You can always tell Tilly by the postbag. — Mrs Pym",
+    "You can always tell Tilly by the postbag. — Sgt Hobb",
+  ]
+}
+
 test "a night with no bleeps has nothing to compare, and can be done again" {
   set_time_limit(120s)
   tab = start_monday()

@@ -79,6 +79,18 @@ test "a rumor is counted against those it names, or else its speaker" {
   expect count.x + count.width <= 345.0
 }
 
+test "when two themes tie, the table goes by the older rumor" {
+  set_time_limit(120s)
+  (monday, tellers, scandal): (List<Int>, List<Text>, Text) = each(
+    ([3, 14], ["— Sgt Hobb", "— Nan Crake"], "smuggling"),
+    ([14, 26], ["— Nan Crake", "— Mrs Pym"], "witchcraft"),
+  )
+  tab = open_with_log([monday, [], [], [], []])
+  tab.click("Read your clippings")
+  expect tab.texts(css(".believed cite")) == tellers
+  expect tab.texts(css("tbody td, tbody th")) == ["Gus the baker", scandal, "2"]
+}
+
 test "no word in the table is cut off, and no name wraps where there's room" {
   set_time_limit(120s)
   tab = open_with_log(frantic_week().log())

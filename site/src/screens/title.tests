@@ -14,6 +14,18 @@ test "the sound check shows what each listener makes of the covered words" {
   expect tab.texts(css(".thought")) == ["seduce?!", "poison?!", "launder?!", "exhume?!"]
 }
 
+test "with all three of its words covered, each listener guesses at each" {
+  tab = open_tab("/")
+  tab.click("water")
+  tab.click("greenhouse")
+  expect tab.texts(css(".thought")) == [
+    "seduce?! underpants?! boudoir?!",
+    "poison?! explosives?! hideout?!",
+    "launder?! racehorses?! pawnshop?!",
+    "exhume?! tentacles?! graveyard?!",
+  ]
+}
+
 test "the page is silent until a click, and the sound check stops when it's left" {
   tab = open_tab("/")
   wait(5s)
