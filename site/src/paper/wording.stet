@@ -1,6 +1,7 @@
 // The words of The Muttering Mercury.
+import ../show/ending { Ending, ending_of }
 import ../show/report { Belief, Report }
-import ../show/season { Ending, Season }
+import ../show/season { Season }
 import ../show/standings { Reputation, Standings }
 import ../town/topics { Person, Theme }
 
@@ -70,7 +71,7 @@ pub table last_headline(ending: Ending) -> Str {
   :scapegoat  => "Bell returns, nobody knows how"
 }
 
-pub fn last_word(season: Season) -> Text { closing_words(season.ending(), season.standings) }
+pub fn last_word(season: Season) -> Text { closing_words(ending_of(season), season.standings) }
 
 fn closing_words(ending: Ending, standings: Standings) -> Text {
   var text: Text = tillys_story(ending, standings.is_ruined(:tilly))

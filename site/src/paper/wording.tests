@@ -22,7 +22,7 @@ test "the scapegoat goes by the rumors that still stand" {
   expect last_word(season).contains("The town has settled on Desmond the radio host")
 }
 
-fn saturday_headline(log: [List<Int>]) -> Text { last_headline(replay(log).ending()) }
+fn saturday_headline(log: [List<Int>]) -> Text { last_headline(ending_of(replay(log))) }
 
 // The careful week, with these words covered on Friday too. 146 is "cracked", and 148 is "bell".
 fn headline_after_care(also_covered: [Int]) -> Text {

@@ -4,6 +4,7 @@ import ../paper/clipping { Banner, Clipping, Newsprint }
 import ../paper/reputations { Reputations }
 import ../paper/wording { last_headline, last_word }
 import ../pictures/skyline { Skyline }
+import ../show/ending { ending_of }
 import ../show/report { Report }
 import ../show/season { Season }
 
@@ -12,7 +13,7 @@ pub view Scrapbook(season: Season) {
   <Skyline has_bell={true}/>
   <div class="scrapbook">
     <Newsprint>
-      <Banner headline={last_headline(season.ending())} standfirst={last_word(season)}/>
+      <Banner headline={last_headline(ending_of(season))} standfirst={last_word(season)}/>
       <Tally reports={season.reports}/>
       <Reputations
         reputations={season.standings.reputations()}

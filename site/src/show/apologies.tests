@@ -8,6 +8,7 @@ import ../town/rumor { Rumor }
 import ../town/topics { Person, Topic }
 import ../town/vocabulary { vocabulary }
 import ./broadcast { Broadcast, Story }
+import ./ending { ending_of }
 import ./interview { apology_to }
 import ./players { careful_nights, careful_week, draw_apology, spoil_apology }
 import ./report { Report }
@@ -159,7 +160,7 @@ test "apologies to Otto on Wednesday and Crispin on Thursday ruin nobody" {
   expect season.reports[3].before.against(:crispin) == 5
   expect believes(season.reports[3], "That’s no ghost, that’s Desmond testing the skull!")
   expect season.reports.all(report => report.ruins().is_empty() and report.verdict() == :protected)
-  expect season.ending() == :forgiven
+  expect ending_of(season) == :forgiven
   expect replay(season.log(), apologies: season.apologies()) == season
 }
 

@@ -4,8 +4,9 @@ import ../rules/heard { Heard }
 import ../rules/words { Word }
 import ../story/week { marked_words }
 import ./broadcast { Output }
+import ./ending { Ending, ending_of }
 import ./players { draw_apology }
-import ./season { Ending, Season }
+import ./season { Season }
 
 // A night's report, the words of each call as the radio played them, and the week's ending so far.
 data Night { report: Report, calls: List<List<Text>>, ending: Ending }
@@ -37,7 +38,7 @@ fn draw_week(seed: Int) -> List<Night> {
     nights.push(Night {
       report: season.reports[nights.size],
       calls: calls_heard(outputs),
-      ending: season.ending(),
+      ending: ending_of(season),
     })
   }
 }

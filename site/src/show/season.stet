@@ -1,4 +1,4 @@
-// The week as a whole: the broadcasts so far, whose name has suffered, and how it ends.
+// The week so far: its broadcasts, whose name has suffered, and the town as they left it.
 import ../story/week { episodes }
 import ../town/topics { Person }
 import ../town/town { Town }
@@ -105,40 +105,4 @@ pub fn replay(log: [List<Int>], apologies: [Person?] = []) -> Season {
   }
 
   season
-}
-
-pub type Ending = forgiven | at_a_price | old_news | sacked | scapegoat
-
-pub fn Season.ending(self) -> Ending {
-  // Tilly has owned up just if some word of her confession went out.
-  claim (result is :forgiven | :at_a_price | :old_news) == any report in @reports {
-    any story in report.stories {
-      any said in story.said { said.word.stake == :confession and not said.is_covered }
-    }
-  }
-
-  // The happiest ending never comes with anyone ruined, and there's no price unless someone is.
-  spec has_ruin = any person: Person { @standings.against(person) >= 6 }
-  claim if result == :forgiven { not has_ruin }
-  claim if result == :at_a_price { has_ruin }
-
-  ending_for(
-    @reports.any(report => report.has_confession()),
-    @reports.any(gives_tilly_away),
-    Person.all.any(person => @standings.is_ruined(person)),
-  )
-}
-
-table ending_for(has_confessed: Bool, was_given_away: Bool, is_anyone_ruined: Bool) -> Ending {
-  true  | false | false => :forgiven
-  true  | false | true  => :at_a_price
-  true  | true  | _     => :old_news
-  false | true  | _     => :sacked
-  false | false | _     => :scapegoat
-}
-
-fn gives_tilly_away(report: Report) -> Bool {
-  secret =
-    report.episode.secrets.find_where(it => it.word == Person.tilly.label()) else return false
-  report.fate(secret) != :kept
 }

@@ -2,6 +2,7 @@ import random
 import ../rules/words { Word, parse_line }
 import ../story/episode { Part }
 import ./broadcast { Output }
+import ./ending { ending_of }
 import ./report { Verdict }
 import ./players {
   careful_week, draw_apology, frantic_week, idle_week, literal_week, make_move, play_live,
@@ -13,13 +14,13 @@ test "with no bleeps, every secret gets out and nobody is slandered" {
   expect season.reports.size == 5
   expect season.reports.all(report => report.fates().all(fate => fate == :aired))
   expect season.standings.reputations().is_empty()
-  expect season.ending() == :old_news
+  expect ending_of(season) == :old_news
 }
 
 test "covering the secrets and what gives them away protects every guest" {
   season = careful_week()
   expect season.reports.map(report => report.verdict()) == [:protected; 5]
-  expect season.ending() == :at_a_price
+  expect ending_of(season) == :at_a_price
 }
 
 test "a right guess loses nothing if it's neither aired nor believed" {
@@ -45,15 +46,6 @@ test "covering only the secrets lets the town guess a name every night" {
 
 test "covering everything protects nobody" {
   expect frantic_week().reports.all(report => report.verdict() != :protected)
-}
-
-test "half a confession is one" {
-  season = play_week(word => word.stake is :secret(_) | :giveaway or word.text == "cracked")
-  expect season.ending() == :at_a_price
-}
-
-test "Tilly is sacked if she's found out, and then isn't heard owning up" {
-  expect play_week(word => word.stake == :confession).ending() == :sacked
 }
 
 test "a covered verb is guessed to be a verb" {
