@@ -15,7 +15,7 @@ with Speaker = WebSpeaker {}
 claim never uses Speaker.play except [game.play]
 
 // The week is saved only after a yes, or with more nights than it had.
-claim never uses saved.save_log except [game.change_season]
+claim never uses saved.save_nights except [game.change_season]
 
 claim before game.change_season(changed) {
   dialog.confirm returned true or changed.reports.size > game.season.reports.size

@@ -1,5 +1,5 @@
 import test_tabs { becomes_true, css, open_tab, role, wait }
-import ./playing { open_with_log, start_monday, wait_for_word }
+import ./playing { open_with_log, open_with_week, start_monday, wait_for_word }
 import ./show/players { frantic_week }
 
 // These use the real speaker. A reload hushes it, and a page that's unloading can't reach a fake.
@@ -33,7 +33,7 @@ test "a reload during a show takes its apology back" {
 
 test "the screens fit a phone" {
   set_time_limit(120s)
-  tab = open_with_log(frantic_week().log())
+  tab = open_with_week(frantic_week())
   tab.resize(360, 700)
   for step in ["Read your clippings", "Do Friday again", "Start Friday over", "Go on air"] {
     expect not tab.overflows_horizontally(css("html"))
@@ -46,7 +46,7 @@ test "the screens fit a phone" {
 
 test "on a small phone, the last word of a long part can be reached in time" {
   set_time_limit(120s)
-  tab = open_with_log(frantic_week().log()[..3])
+  tab = open_with_week(frantic_week(nights: 3))
   tab.resize(360, 640)
   tab.click("Carry on with Thursday")
   tab.click("Go on air")

@@ -3,7 +3,8 @@ import widgets/dialog
 import ./saved
 import ./show/broadcast { Broadcast }
 import ./show/report { Report }
-import ./show/season { Season, replay }
+import ./show/saved_night { OpenedWeek, replay, saved_nights }
+import ./show/season { Season }
 import ./sound/notes { Note }
 import ./sound/score { notes_for, old_agnes }
 import ./sound/speaker { Speaker }
@@ -18,7 +19,7 @@ pub type Screen = title | briefing | on_air(Broadcast) | morning(Report) | scrap
 // Something that's holding the bleep button down. The mouse and each finger have their own id.
 pub type Holder = space | pointer(Int)
 
-pub var season = saved_season()
+var week = replay(saved.nights)
 pub var screen = Screen.title
 var holders = Set<Holder>()
 pub var is_paused = false
@@ -26,23 +27,16 @@ pub var is_paused = false
 // Whether another tab's change to the week has brought this one back to the title.
 pub var was_overtaken = false
 
+pub live season = @week.season
+pub live damaged_day = @week.damaged_day
 pub live is_held = not @holders.is_empty()
 pub live is_in_booth = @screen is :on_air(_)
 live is_running = @is_in_booth and not @is_paused
 pub live next_episode = copy episodes.get(@season.reports.size)
 pub live is_first_night = @season.reports.is_empty()
 
-// The first night that's in the save but couldn't be opened.
-pub live damaged_day = if saved.log.nights.size > @season.reports.size {
-  @next_episode?.day
-} else {
-  none
-}
-
 // The producer marks the dangerous words on the first night, and after that only if she's asked to.
 pub live has_pencil = @is_first_night or saved.wants_pencil
-
-fn saved_season() -> Season { replay(saved.log.nights, apologies: saved.log.apologies) }
 
 pub fn carry_on() {
   @was_overtaken = false
@@ -54,7 +48,7 @@ pub fn carry_on() {
   }
 }
 
-pub fn reread_clipping() { @screen = :morning(@season.reports.last() else return) }
+pub fn read_latest_clipping() { @screen = :morning(@season.reports.last() else return) }
 
 // Forgets the latest broadcast, and all the gossip that came of it.
 pub fn retake() {
@@ -80,15 +74,14 @@ action ask_to_go_back(nights_kept: Int, question: Text, detail: Text, accept: Te
     return
   }
 
-  shorter = replay(@season.log()[..nights_kept], apologies: @season.apologies())
+  shorter = replay(saved_nights(@season)[..nights_kept]).season
   if change_season(shorter) { carry_on() }
 }
 
 // Returns false if another tab got there first, and then this one follows it.
 fn change_season(take changed: Season) -> Bool {
-  log = saved.Log { nights: changed.log(), apologies: changed.apologies() }
-  if not saved.save_log(log) { return false }
-  @season = changed
+  if not saved.save_nights(saved_nights(changed)) { return false }
+  @week = OpenedWeek { season: changed }
   true
 }
 
@@ -97,8 +90,8 @@ task follow_other_tabs {
 
   // A question that's still open was about the old week.
   ask_to_go_back.stop()
-  saved.load_log()
-  @season = saved_season()
+  saved.load_nights()
+  @week = replay(saved.nights)
   @screen = :title
   @was_overtaken = true
 }
@@ -162,10 +155,9 @@ fn advance(elapsed: Size) {
   outputs = if edit @screen is :on_air(show) { show.advance(elapsed, @is_held) } else { return }
   for output in outputs { play(notes_for(output)) }
   if @screen is :on_air(show) and show.is_over() {
-    report = Report(show, @season.standings)
     var longer = @season
     longer.record(show)
-    if change_season(longer) { @screen = :morning(report) }
+    if change_season(longer) { read_latest_clipping() }
   }
 }
 

@@ -1,6 +1,7 @@
 // Steps that the page tests share.
 import json
 import test_tabs { BrowserTab, becomes_true, css, open_tab, wait }
+import ./show/saved_night { SavedNight, saved_nights }
 import ./show/season { Season }
 import ./sound/notes { Note }
 import ./sound/speaker { Speaker }
@@ -62,9 +63,13 @@ pub fn open_with_log(nights: [List<Int>]) -> BrowserTab {
   open_with_save("\{\"nights\":{json.encode(copy nights)}}")
 }
 
-pub fn save_of(season: Season) -> Text {
-  names = season.apologies().map(apology => apology.map(person => "{person.name}"))
-  json.fill(`{"nights":?,"apologies":?}`, season.log(), names)
+// This spells a save out by itself, so that it can check saved.stet.
+fn spell(nights: [SavedNight]) -> Text {
+  names = nights.map(night => night.apology.map(person => "{person.name}"))
+  json.fill(`{"nights":?,"apologies":?}`, nights.map(night => night.bleeps), names)
 }
 
+pub fn save_of(season: Season) -> Text { spell(saved_nights(season)) }
+
+pub fn open_with_nights(nights: [SavedNight]) -> BrowserTab { open_with_save(spell(nights)) }
 pub fn open_with_week(season: Season) -> BrowserTab { open_with_save(save_of(season)) }

@@ -1,24 +1,31 @@
 // What the browser keeps between visits.
 import json { Json }
 import storage
+import ./show/saved_night { SavedNight }
 import ./town/topics { Person }
 
-// The week is saved as a Season's log and its apologies, night by night. They're saved as text, so
-// that an unknown name doesn't make the whole week unreadable.
+// The saved nights as they're spelled in storage. An apology is kept as text, so that an unknown
+// name doesn't make the whole week unreadable.
 data Week { nights: List<List<Int>> = [], apologies: List<Text?> = [] }
 Week is Json
 
-// A saved week as the game reads it, with one apology or none for each night.
-pub data Log { nights: List<List<Int>>, apologies: List<Person?> }
-
-fn Week.log(self) -> Log {
-  Log {
-    nights: @nights,
-    apologies: List.filled_by(
-      @nights.size,
-      night => Person.from_name(try try @apologies.get(night)),
-    ),
+fn encode(nights: [SavedNight]) -> Week {
+  Week {
+    nights: nights.map(night => night.bleeps),
+    apologies: nights.map(night => night.apology.map(person => "{person.name}")),
   }
+}
+
+// A night has no apology if the list stops short of it, or its name is nobody's.
+fn decode(week: Week) -> List<SavedNight> {
+  List.filled_by(week.nights.size, night => SavedNight {
+    bleeps: week.nights[night],
+    apology: if week.apologies.get(night) is some(some(name)) {
+      Person.from_name(name)
+    } else {
+      none
+    },
+  })
 }
 
 data Settings { is_muted: Bool = false, wants_pencil: Bool = false }
@@ -27,27 +34,26 @@ Settings is Json
 live week = storage.slot("week", Week {})
 live settings = storage.slot("settings", Settings {})
 
-// The log as this tab last loaded or saved it. Another tab may have saved since.
-pub var log = @week.value.log()
-pub live is_out_of_date = @log != @week.value.log()
+// The nights as this tab last loaded or saved them. Another tab may have saved since.
+pub var nights = decode(@week.value)
+pub live is_out_of_date = @nights != decode(@week.value)
 
 pub live wants_pencil = @settings.value.wants_pencil
 pub live is_muted = @settings.value.is_muted
 
-pub fn load_log() { @log = @week.value.log() }
+pub fn load_nights() { @nights = decode(@week.value) }
 
 // Each night depends on the ones before it, so two tabs' weeks can't be merged. If another tab has
 // changed the week, this leaves it alone and returns false.
-pub fn save_log(changed: Log) -> Bool {
-  known = copy @log
+pub fn save_nights(changed: [SavedNight]) -> Bool {
+  known = copy @nights
   was_current = @week.change(it => {
-    if it.log() != known { return false }
-    it.nights = changed.nights
-    it.apologies = changed.apologies.map(apology => apology.map(person => "{person.name}"))
+    if decode(it) != known { return false }
+    it = encode(changed)
     true
   })
 
-  if was_current { @log = changed }
+  if was_current { @nights = changed }
   was_current
 }
 

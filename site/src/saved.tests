@@ -240,7 +240,7 @@ test "a damaged save doesn't stop the game" {
 
 test "a damaged save isn't mistaken for another tab's" {
   set_time_limit(120s)
-  (text, nights) = each(("static", 1), (`{"nights":[[0]]}`, 2), (`{"nights":[[-1]]}`, 1))
+  (text, nights_after) = each(("static", 1), (`{"nights":[[0]]}`, 2), (`{"nights":[[-1]]}`, 1))
   tab = open_tab("/")
   tab.store(:local, "week", text)
   tab.reload()
@@ -248,7 +248,7 @@ test "a damaged save isn't mistaken for another tab's" {
   tab.click(css(".primary"))
   tab.click("Go on air")
   wait_for_morning(tab)
-  expect saved_week(tab).size == nights
+  expect saved_week(tab).size == nights_after
 }
 
 test "the sound stays off after a reload" {

@@ -1,7 +1,7 @@
 // Measures the booth in a laptop's window.
 import random
 import test_tabs { BrowserTab, becomes_true, css, role, wait }
-import ../playing { SilentSpeaker, open_with_log }
+import ../playing { SilentSpeaker, open_with_week }
 import ../show/players { frantic_week }
 import ../sound/speaker { Speaker }
 
@@ -9,7 +9,7 @@ with test_tabs, Speaker = SilentSpeaker {}
 
 // Starts a night after a week that has left the town with plenty to say.
 fn go_on_air(night: Int) -> BrowserTab {
-  tab = open_with_log(frantic_week().log()[..night])
+  tab = open_with_week(frantic_week(nights: night))
   tab.resize(1024, 540)
   tab.click(css(".primary"))
   tab.click("Go on air")
@@ -70,7 +70,7 @@ test "any window from 1024 by 540 shows all that the player needs, all through e
 
 test "an apology's extra line leaves all that the player needs in sight" {
   set_time_limit(240s)
-  tab = open_with_log(frantic_week().log()[..each(1..5)])
+  tab = open_with_week(frantic_week(nights: each(1..5)))
   tab.resize(1024, 540)
   tab.click(css(".primary"))
   tab.click(role(:radio, tab.texts(css(".suspect:not(.fallen) b"))[0]))

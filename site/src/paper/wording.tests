@@ -1,5 +1,5 @@
-import ../show/players { careful_nights, careful_week, play_week }
-import ../show/season { replay }
+import ../show/players { careful_nights, careful_week, nights_of, play_week }
+import ../show/saved_night { replay, saved_nights }
 
 test "a night of guessed names has no word for a headline" {
   season = play_week(word => word.text == "Maud")
@@ -22,13 +22,15 @@ test "the scapegoat goes by the rumors that still stand" {
   expect last_word(season).contains("The town has settled on Desmond the radio host")
 }
 
-fn saturday_headline(log: [List<Int>]) -> Text { last_headline(ending_of(replay(log))) }
+fn saturday_headline(bleeps: [List<Int>]) -> Text {
+  last_headline(ending_of(replay(nights_of(bleeps)).season))
+}
 
 // The careful week, with these words covered on Friday too. 146 is "cracked", and 148 is "bell".
 fn headline_after_care(also_covered: [Int]) -> Text {
-  var log = careful_week().log()
-  log[4].extend(also_covered)
-  saturday_headline(log)
+  var bleeps = saved_nights(careful_week()).map(night => night.bleeps)
+  bleeps[4].extend(also_covered)
+  saturday_headline(bleeps)
 }
 
 test headline_after_care {

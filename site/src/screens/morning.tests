@@ -1,6 +1,6 @@
 import test_tabs { becomes_true, css, role }
 import ../playing {
-  SilentSpeaker, cover, open_with_log, open_with_save, start_monday, wait_for_morning,
+  SilentSpeaker, cover, open_with_save, open_with_week, start_monday, wait_for_morning,
 }
 import ../show/players { careful_week }
 import ../sound/speaker { Speaker }
@@ -55,7 +55,7 @@ test "a secret is lost if it's missed once, or if the town works it out" {
 
 test "a secret is lost if a caller names it, and the paper quotes the call" {
   set_time_limit(120s)
-  tab = open_with_log(careful_week().log()[..2])
+  tab = open_with_week(careful_week(nights: 2))
   tab.click("Carry on with Wednesday")
   tab.click("Go on air")
   cover(tab, ["Crispin", "stacks", "welding", "Bess", "Otto", "oars", "Otto"])

@@ -1,15 +1,16 @@
 import test_tabs { BrowserTab, css, role, wait }
 import ../playing {
-  SilentSpeaker, cover, open_with_log, open_with_week, save_of, wait_for_morning, wait_to_hear,
+  SilentSpeaker, cover, open_with_nights, open_with_week, save_of, wait_for_morning, wait_to_hear,
 }
-import ../show/players { careful_nights, careful_week, frantic_week }
-import ../show/season { replay }
+import ../show/players { careful_nights, careful_week, frantic_week, idle_week, nights_of }
+import ../show/saved_night { replay, saved_nights }
+import ../show/season { Season }
 import ../sound/speaker { Speaker }
 
 with test_tabs, Speaker = SilentSpeaker {}
 
-fn open_board(nights: [List<Int>]) -> BrowserTab {
-  tab = open_with_log(nights)
+fn open_board(season: Season) -> BrowserTab {
+  tab = open_with_week(season)
   tab.click(css(".primary"))
   tab
 }
@@ -39,13 +40,13 @@ fn expect_board_after_careful_monday(tab: BrowserTab) {
 }
 
 test "there's no board on Monday" {
-  tab = open_board([])
+  tab = open_board(Season())
   expect tab.is_visible("Go on air") and tab.count(css(".noticeboard")) == 0
 }
 
 test "with no rumors standing, the board says so and offers nobody" {
   set_time_limit(120s)
-  tab = open_board([[]])
+  tab = open_board(idle_week(nights: 1))
   expect tab.has_text(css(".noticeboard"), "No rumors are standing")
   expect tab.count(role(:radio)) == 0
   expect forecast(tab) == [
@@ -58,7 +59,7 @@ test "with no rumors standing, the board says so and offers nobody" {
 
 test "the board has the worst off first, and doesn't offer the ruined" {
   set_time_limit(120s)
-  tab = open_board(frantic_week().log()[..1])
+  tab = open_board(frantic_week(nights: 1))
   expect suspects(tab) == [
     "Gus: 10 rumors, ruined",
     "Otto: 2 rumors, 4 from ruin",
@@ -71,14 +72,14 @@ test "the board has the worst off first, and doesn't offer the ruined" {
 
 test "Crispin can't be chosen on a careful Friday" {
   set_time_limit(120s)
-  tab = open_board(careful_week().log()[..4])
+  tab = open_board(careful_week(nights: 4))
   expect suspects(tab)[0] == "Crispin: 8 rumors, ruined"
   expect tab.is_disabled(role(:radio, "Crispin"))
 }
 
 test "the last choice goes on air and is saved, and doing the night again takes it back" {
   set_time_limit(120s)
-  tab = open_board(careful_week().log()[..1])
+  tab = open_board(careful_week(nights: 1))
   expect_board_after_careful_monday(tab)
   tab.click(role(:radio, "Otto"))
   tab.click(role(:radio, "Crispin"))
@@ -110,7 +111,7 @@ test "the last choice goes on air and is saved, and doing the night again takes 
 
 test "another tab's change takes the choice back" {
   set_time_limit(120s)
-  tab = open_board(careful_week().log()[..1])
+  tab = open_board(careful_week(nights: 1))
   tab.click(role(:radio, "Crispin"))
   tab.store(:local, "week", save_of(careful_nights([none, none])))
   tab.store(:local, "week", save_of(careful_nights([none])))
@@ -120,15 +121,14 @@ test "another tab's change takes the choice back" {
 
 test "a ruined guest doesn't count as safe" {
   set_time_limit(120s)
-  log = careful_nights([none, :crispin]).log() + [[], [], []]
-  tab = open_with_week(replay(log, apologies: [none, :crispin]))
+  tab = open_with_nights(saved_nights(careful_nights([none, :crispin])) + nights_of([[], [], []]))
   tab.click("Read your clippings")
   expect tab.texts(css(".tally li"))[..2] == ["1 of 5 guests safe", "5 of 13 secrets kept"]
 }
 
 test "the board works by keyboard, and the arrows skip the ruined" {
   set_time_limit(120s)
-  tab = open_board(frantic_week().log()[..1])
+  tab = open_board(frantic_week(nights: 1))
   tab.press("tab")
   expect tab.is_focused(role(:radio, "Nobody"))
   tab.press("down")
@@ -144,7 +144,7 @@ test "the board works by keyboard, and the arrows skip the ruined" {
 
 test "the forecast follows the choice at once, and marks the names that it changes" {
   set_time_limit(120s)
-  tab = open_board(careful_week().log()[..1])
+  tab = open_board(careful_week(nights: 1))
   expect tab.texts(css(".who")) == ["Mrs Pym", "Sgt Hobb", "Mr Farthing", "Nan Crake"]
   tab.click(role(:radio, "Crispin"))
   expect forecast(tab) == [
@@ -166,14 +166,14 @@ test "the forecast follows the choice at once, and marks the names that it chang
 
 test "an apology that changes nothing in the forecast is said to change no names" {
   set_time_limit(120s)
-  tab = open_board(careful_week().log()[..4])
+  tab = open_board(careful_week(nights: 4))
   tab.click(role(:radio, "Otto"))
   expect tab.is_visible("An apology to Otto changes no names.") and tab.count(css("mark")) == 0
 }
 
 test "the board fits a phone, with no word cut off, and a choice moves nothing" {
   set_time_limit(120s)
-  tab = open_board(each(careful_week(), frantic_week()).log()[..4])
+  tab = open_board(each(careful_week(nights: 4), frantic_week(nights: 4)))
   for width in [360, 600, 970, 1280] {
     tab.resize(width, 700)
     height = tab.bounding_box(css(".noticeboard")).height
@@ -187,12 +187,13 @@ test "the board fits a phone, with no word cut off, and a choice moves nothing" 
 
 test "the longest name fits the forecast on a phone, even when it's marked" {
   set_time_limit(120s)
-  tab = open_board([
+  nights = nights_of([
     [17, 61, 88, 96, 100, 126],
     [12, 55, 65, 69, 82],
     [15, 25, 48, 63, 84, 112, 137, 142],
     [69, 79, 137],
   ])
+  tab = open_board(replay(nights).season)
   tab.resize(360, 700)
   tab.click(role(:radio, "Marigold"))
   expect tab.texts(css("mark")).has("Pemberton")

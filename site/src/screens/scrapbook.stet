@@ -17,7 +17,7 @@ pub view Scrapbook(season: Season) {
       <Tally reports={season.reports}/>
       <Reputations
         reputations={season.standings.reputations()}
-        were_any_withdrawn={season.apologies().any(it => it is not none)}
+        were_any_withdrawn={season.reports.any(report => report.apology is not none)}
       />
     </Newsprint>
     <div class="divider">

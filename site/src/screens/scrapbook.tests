@@ -1,20 +1,22 @@
 import random
 import test_tabs { css }
 import ../playing {
-  SilentSpeaker, open_with_log, open_with_save, open_with_week, save_of, wait_for_morning,
+  SilentSpeaker, open_with_log, open_with_nights, open_with_save, open_with_week, save_of,
+  wait_for_morning,
 }
 import ../rules/heard { Heard, transcript }
 import ../show/players {
-  careful_nights, careful_week, frantic_week, play_live, play_week, spoil_apology,
+  careful_nights, careful_week, frantic_week, nights_of, play_live, play_week, spoil_apology,
 }
-import ../show/season { Season, replay }
+import ../show/saved_night { replay, saved_nights }
+import ../show/season { Season }
 import ../sound/speaker { Speaker }
 
 with test_tabs, Speaker = SilentSpeaker {}
 
 test "the fifth broadcast leads to Saturday's paper, and all five clippings" {
   set_time_limit(120s)
-  tab = open_with_log(careful_week().log()[..4])
+  tab = open_with_week(careful_week(nights: 4))
   tab.click("Carry on with Friday")
   tab.click("Go on air")
   wait_for_morning(tab)
@@ -39,7 +41,7 @@ test "a saved week's clippings print what the radio played, and what the town be
     season.record(show)
   }
 
-  tab = open_with_log(season.log())
+  tab = open_with_week(season)
   tab.click("Read your clippings")
   for night in 1..=5 { tab.click(css(":nth-child({night} of .pasted) summary")) }
 
@@ -56,7 +58,7 @@ test "a saved week's clippings print what the radio played, and what the town be
 test "a caller's right guess in a saved week counts toward the tally, and is quoted" {
   set_time_limit(120s)
   wednesday: List<Int> = [25, 30, 41, 44, 90, 94, 98, 114, 132, 139, 144]
-  tab = open_with_log(careful_week().log()[..2] + [wednesday, [], []])
+  tab = open_with_nights(saved_nights(careful_week(nights: 2)) + nights_of([wednesday, [], []]))
   tab.click("Read your clippings")
   expect tab.texts(css(".tally li"))[..2] == ["2 of 5 guests safe", "7 of 13 secrets kept"]
   expect tab.texts(css(":nth-child(3 of .pasted) .call"))
@@ -69,7 +71,7 @@ test "a rumor is counted against those it names, or else its speaker" {
 
   // Gus says "baking" by night and "worried" in the fog. Bess says "polished" of Tilly.
   season = play_week(word => word.text is "baking" | "worried" | "polished")
-  tab = open_with_log(season.log())
+  tab = open_with_week(season)
   tab.click("Read your clippings")
   expect tab.texts(css("tbody td, tbody th"))
     == ["Gus the baker", "witchcraft", "2", "Tilly the postwoman", "embezzlement", "1"]
@@ -93,7 +95,7 @@ test "when two themes tie, the table goes by the older rumor" {
 
 test "no word in the table is cut off, and no name wraps where there's room" {
   set_time_limit(120s)
-  tab = open_with_log(frantic_week().log())
+  tab = open_with_week(frantic_week())
   tab.click("Read your clippings")
 
   // These are the longest name and the longest scandal.
@@ -140,7 +142,7 @@ test "Do Friday again asks first, and declining changes nothing" {
 
 test "a ruin is reported once, in that night's clipping" {
   set_time_limit(120s)
-  tab = open_with_log(careful_week().log())
+  tab = open_with_week(careful_week())
   tab.click("Read your clippings")
   expect tab.count(css(".ruin")) == 1
   expect tab.has_text(
@@ -221,7 +223,7 @@ test "a rumor from Thursday's apology still stands on Saturday" {
 
 test "if every rumor was withdrawn, the table doesn't say that there were none" {
   set_time_limit(120s)
-  tab = open_with_week(replay([[35], [], [], [], []], apologies: [none, :otto]))
+  tab = open_with_save(`{"nights":[[35],[],[],[],[]],"apologies":[null,"otto"]}`)
   tab.click("Read your clippings")
   expect tab.texts(css(".tally li"))[2] == "1 rumor started"
   expect tab.is_visible("Every rumor has been withdrawn.")
@@ -244,14 +246,16 @@ test "a helper who's believed in another's gap is guessed, in a saved week too" 
 
 test "a helper who's only thought of in another's gap loses nothing" {
   set_time_limit(120s)
-  nights: List<List<Int>> = [
+  var nights = nights_of([
     [35, 80, 91, 94, 137, 141],
     [48, 62, 65, 80, 89, 98, 145, 149],
     [41, 44, 66, 91, 95, 99, 131, 138, 143],
     [26, 52, 88, 96, 102, 107, 115, 142, 154, 160, 165],
     [29, 37, 39, 74, 77, 81, 91],
-  ]
-  season = replay(nights, apologies: [none, :gus, none, :finch, none])
+  ])
+  nights[1].apology = :gus
+  nights[3].apology = :finch
+  season = replay(nights).season
   versions = season.reports[4].stories.flat_map(story => story.versions)
   expect versions.count(version => version.text().starts_with("But Bess has been so loyal")) == 2
 

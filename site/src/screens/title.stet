@@ -25,7 +25,7 @@ pub view Title() {
       <div class="choices">
         <button class="primary" on.click={game.carry_on()}>{way_in()}</button>
         if game.next_episode is not none and game.season.reports.last() is some(report) {
-          <button class="ghost" on.click={game.reread_clipping()}>
+          <button class="ghost" on.click={game.read_latest_clipping()}>
             "Read {report.episode.day}’s clipping"
           </button>
         }

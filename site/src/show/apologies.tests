@@ -10,9 +10,10 @@ import ../town/vocabulary { vocabulary }
 import ./broadcast { Broadcast, Story }
 import ./ending { ending_of }
 import ./interview { apology_to }
-import ./players { careful_nights, careful_week, draw_apology, spoil_apology }
+import ./players { careful_nights, draw_apology, spoil_apology }
 import ./report { Report }
-import ./season { Season, replay }
+import ./saved_night { replay, saved_nights }
+import ./season { Season }
 
 fn show_after(season: Season, apology: Person?) -> Broadcast {
   season.next_broadcast(apology: apology) else panic("the week is over")
@@ -161,24 +162,13 @@ test "apologies to Otto on Wednesday and Crispin on Thursday ruin nobody" {
   expect believes(season.reports[3], "That’s no ghost, that’s Desmond testing the skull!")
   expect season.reports.all(report => report.ruins().is_empty() and report.verdict() == :protected)
   expect ending_of(season) == :forgiven
-  expect replay(season.log(), apologies: season.apologies()) == season
+  expect replay(saved_nights(season)).season == season
 }
 
 test "the same person can have a second apology, for just the rumors since the first" {
   season = careful_nights([none, :otto, :otto, :otto])
   expect season.reports.map(report => report.before.against(:otto)) == [0, 1, 4, 0]
-  expect season.apologies() == [none, :otto, :otto, none]
-}
-
-test "an apology on Monday, to someone with no rumors or to the ruined counts as none" {
-  season = careful_week()
-  expect replay(season.log(), apologies: [:gus, :maud, none, none, :crispin, :otto]) == season
-}
-
-test "a night's bleeps don't shift if its apology is ignored" {
-  log = careful_nights([none, :gus]).log()
-  expect replay(log).reports[1].stories.flat_map(story => story.said)[log[1][0]].word.text
-    == "lighthouse"
+  expect saved_nights(season).map(night => night.apology) == [none, :otto, :otto, none]
 }
 
 // Each name that a listener guessed, with its length, unless another word of their version names or

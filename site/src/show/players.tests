@@ -3,21 +3,32 @@ import random { Rng }
 import ../rules/words { Word }
 import ../town/topics { Person }
 import ./broadcast { Broadcast, Output }
+import ./saved_night { SavedNight }
 import ./season { Season }
 
-pub fn play_week(covers: fn(Word) -> Bool) -> Season {
+pub fn play_week(covers: fn(Word) -> Bool, nights: Int = 5) -> Season {
   var season = Season()
-  loop {
-    var show = season.next_broadcast() else return season
+  for _ in 0..nights {
+    var show = season.next_broadcast() else panic("the week is too short")
     show.play_through((_, word) => covers(word))
     season.record(show)
   }
+
+  season
 }
 
-pub fn idle_week() -> Season { play_week(_ => false) }
-pub fn frantic_week() -> Season { play_week(_ => true) }
+pub fn idle_week(nights: Int = 5) -> Season { play_week(_ => false, nights: nights) }
+pub fn frantic_week(nights: Int = 5) -> Season { play_week(_ => true, nights: nights) }
 pub fn literal_week() -> Season { play_week(word => word.stake is :secret(_)) }
-pub fn careful_week() -> Season { play_week(word => word.stake is :secret(_) | :giveaway) }
+
+pub fn careful_week(nights: Int = 5) -> Season {
+  play_week(word => word.stake is :secret(_) | :giveaway, nights: nights)
+}
+
+// A night with no apology for each of these lists of bleeps.
+pub fn nights_of(bleeps: [List<Int>]) -> List<SavedNight> {
+  bleeps.map(positions => SavedNight { bleeps: positions })
+}
 
 // A careful night for each of these apologies.
 pub fn careful_nights(apologies: [Person?]) -> Season {

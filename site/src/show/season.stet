@@ -3,7 +3,6 @@ import ../story/week { episodes }
 import ../town/topics { Person }
 import ../town/town { Town }
 import ./broadcast { Broadcast }
-import ./interview { apology_to }
 import ./report { Report }
 import ./standings { Standings }
 
@@ -61,48 +60,4 @@ pub fn Season.record(edit self, show: Broadcast) {
   @standings = report.after()
   @reports.push(report)
   @town = show.town
-}
-
-// The positions of the words that were covered on each night. Nothing in the game is random, so
-// these and the apologies are all that has to be saved.
-pub fn Season.log(self) -> List<List<Int>> { @reports.map(covered_positions) }
-
-pub fn Season.apologies(self) -> List<Person?> { @reports.map(report => report.apology) }
-
-// A log's positions count from the end of any apology, so those within it are negative. If one with
-// no bleep in it has to be ignored, the others don't shift.
-fn apology_length(apology: Person?) -> Int { apology_to(apology else return 0).words.size }
-
-fn covered_positions(report: Report) -> List<Int> {
-  var positions = List<Int>()
-  for position, said in report.stories.flat_map(story => story.said) {
-    if said.is_covered { positions.push(position - apology_length(report.apology)) }
-  }
-
-  positions
-}
-
-// Stops before a night whose apology can't be bleeped as it was saved. Other listeners might then
-// ring in, so there's no telling which words the rest of the log means.
-pub fn replay(log: [List<Int>], apologies: [Person?] = []) -> Season {
-  // No night is opened without a bleep that was saved in its apology.
-  claim result.reports.size <= log.size and every night, report in result.reports {
-    every position in log[night] { position >= 0 or covered_positions(report).has(position) }
-  }
-
-  var season = Season()
-  for night, covered in log {
-    invariant season.reports.size == night and every earlier, report in season.reports {
-      every position in log[earlier] { position >= 0 or covered_positions(report).has(position) }
-    }
-
-    var show = season.next_broadcast(apology: apologies.get(night) else none) else break
-    start = apology_length(show.apology)
-    show.play_through((position, _) => covered.has(position - start))
-    replayed = covered_positions(Report(show, season.standings))
-    if covered.any(position => position < 0 and not replayed.has(position)) { break }
-    season.record(show)
-  }
-
-  season
 }

@@ -1,7 +1,7 @@
 import random
 import ./players { careful_week, frantic_week }
 import ./report { Report, Verdict }
-import ./season { Season, replay }
+import ./season { Season }
 
 fn counts(reputations: [Reputation]) -> Text {
   reputations.map(it => "{it.person.label()} {it.rumors}").join(", ")
@@ -27,7 +27,7 @@ test "a careful week ruins Crispin on Thursday, and his rumors go on mounting" {
 }
 
 test "notorious outranks ruined" {
-  monday = replay(frantic_week().log()[..1])
+  monday = frantic_week(nights: 1)
   expect monday.reports[0].verdict() == :smothered
   expect ruins_by_night(monday) == ["Gus 10"]
   expect counts(monday.standings.reputations()) == "Gus 10, Otto 2, Crispin 2, Finch 1"

@@ -1,17 +1,17 @@
-// A save holds the positions of the covered words. If a test here fails, an edit has moved the
-// bleeps in players' saved weeks.
+// A save holds the positions of the covered words. If a test of the outline or of a written-out
+// save fails, an edit has moved the bleeps in players' saved weeks. Changing a script can do that,
+// and so can anything that changes who rings in.
 import random
 import ../rules/words { Word, parse_line }
-import ../story/week { episodes }
 import ../town/listeners { Listener }
 import ../town/rumor { Piece, Rumor }
-import ../town/topics { Person, Theme, Topic }
+import ../town/topics { Theme, Topic }
 import ../town/vocabulary { vocabulary }
 import ../rules/heard { Marks }
-import ./interview { Line, apology_to, lines_for, recap }
-import ./players { careful_nights, draw_apology, spoil_apology }
+import ./broadcast { Output }
+import ./interview { Line, lines_for, recap }
+import ./players { careful_nights, careful_week, draw_apology, nights_of, play_live, spoil_apology }
 import ./report { Report }
-import ./season { Season, replay }
 
 fn call_from(teller: Listener) -> Rumor {
   Rumor { teller, pieces: [Piece { source: :guessed(vocabulary[0]), marks: Marks {} }] }
@@ -95,7 +95,9 @@ const saved_weeks: List<List<Night>> = [
   ],
 ]
 
-fn reopen(week: [Night]) -> List<Report> { replay(week.map(night => night.positions)).reports }
+fn reopen(week: [Night]) -> List<Report> {
+  replay(nights_of(week.map(night => night.positions))).season.reports
+}
 
 fn covered_words(report: Report) -> Text {
   said = report.stories.flat_map(story => story.said)
@@ -118,18 +120,78 @@ test "those weeks have a bleep in each of the twenty detours" {
   expect retorts.filter(retort => not bleeped_lines.has(parse_line(retort))) == []
 }
 
-// A careful Monday, and a careful Tuesday with these bleeps in its apology.
-fn log_with(apology_bleeps: [Int]) -> List<List<Int>> {
-  [[35, 80, 91, 94, 137, 141], apology_bleeps + [48, 62, 65, 80, 89, 98, 145, 149]]
+test "a week is rebuilt exactly from its save" {
+  season = careful_week()
+  expect replay(saved_nights(season)) == OpenedWeek { season }
+}
+
+test "a week that's already saved still covers the same words" {
+  nights = nights_of([
+    [35, 80, 91, 94, 137, 141],
+    [48, 62, 65, 80, 89, 98, 145, 149],
+    [41, 44, 66, 91, 95, 99, 131, 138, 143],
+    [52, 72, 75, 84, 92, 98, 103, 111, 138, 150, 156, 161],
+    [29, 37, 39, 74, 77, 81, 91],
+  ])
+
+  expect replay(nights).season == careful_week()
+}
+
+// The positions of the bleeps among the interview's words, as someone at a radio would count them.
+fn bleeps_heard(outputs: [Output]) -> List<Int> {
+  var bleeps = List<Int>(), position = 0
+  for output in outputs {
+    :speech(:studio(_), heard) = output else continue
+    if heard.signal is :bleep(_) { bleeps.push(position) }
+    position += 1
+  }
+
+  bleeps
+}
+
+test "a week that was played live is rebuilt exactly from its save, up to any night" (seed: u32) {
+  set_time_limit(120s)
+  var rng = random.new(seed), season = Season(), heard = List<SavedNight>()
+  for _ in 0..5 {
+    apology = draw_apology(season, edit rng)
+    var show = season.next_broadcast(apology: apology) else panic("the week is too short")
+    history = play_live(edit show, edit rng)
+    season.record(show)
+
+    // An apology is nine words long, and a save counts from its end.
+    start = if apology is none { 0 } else { 9 }
+    bleeps = bleeps_heard(history.flat_map(((_, outputs)) => outputs))
+    heard.push(SavedNight { bleeps: bleeps.map(position => position - start), apology })
+
+    expect saved_nights(season) == heard
+    expect replay(heard) == OpenedWeek { season }
+  }
+}
+
+test "any bleeps can be replayed, and never give more than five nights" (bleeps: List<List<u8>>) {
+  opened = replay(nights_of(bleeps.map(night => night.map(position => Int(position)))))
+  expect opened.season.reports.size == min(bleeps.size, 5) and opened.damaged_day is none
+}
+
+// A careful Monday, and a careful Tuesday with this apology and these bleeps in it.
+fn two_nights(apology: Person?, apology_bleeps: [Int]) -> List<SavedNight> {
+  [
+    SavedNight { bleeps: [35, 80, 91, 94, 137, 141] },
+    SavedNight { bleeps: apology_bleeps + [48, 62, 65, 80, 89, 98, 145, 149], apology },
+  ]
+}
+
+fn damaged_on_tuesday() -> OpenedWeek {
+  OpenedWeek { season: careful_nights([none]), damaged_day: "Tuesday" }
 }
 
 test "bleeps in an apology are saved below zero, and cover the same words when they're opened" {
   (positions, words): (List<Int>, List<Str>) =
     each(([], []), ([-5], ["Gus"]), ([-1], ["blameless"]), ([-5, -1], ["Gus", "blameless"]))
   played = spoil_apology(careful_nights([none]), :gus, words)
-  expect played.log() == log_with(positions)
+  expect saved_nights(played) == two_nights(:gus, positions)
 
-  opened = replay(log_with(positions), apologies: [none, :gus])
+  opened = replay(two_nights(:gus, positions)).season
   expect opened == played
   expect opened.reports[1].stories[0].said
       .filter(it => it.is_covered)
@@ -140,14 +202,30 @@ test "bleeps in an apology are saved below zero, and cover the same words when t
 
 test "an apology that's missing or isn't allowed counts as none, unless it has a bleep in it" {
   apology: Person? = each(none, some(Person.maud))
-  opened = replay(log_with([]), apologies: [none, apology])
-  expect opened == careful_nights([none, none]) and opened.log() == log_with([])
-  expect replay(log_with([-5, -1]), apologies: [none, apology]) == careful_nights([none])
+  opened = replay(two_nights(apology, [])).season
+  expect opened == careful_nights([none, none]) and saved_nights(opened) == two_nights(none, [])
+  expect replay(two_nights(apology, [-5, -1])) == damaged_on_tuesday()
+}
+
+test "an apology on Monday, to someone with no rumors or to the ruined counts as none" {
+  season = careful_week()
+  var nights = saved_nights(season)
+  nights[0].apology = :gus
+  nights[1].apology = :maud
+  nights[4].apology = :crispin
+  nights.push(SavedNight { apology: :otto })
+  expect replay(nights) == OpenedWeek { season }
+}
+
+test "a night's bleeps don't shift if its apology is ignored" {
+  var nights = saved_nights(careful_nights([none, :gus]))
+  nights[1].apology = none
+  said = replay(nights).season.reports[1].stories.flat_map(story => story.said)
+  expect said[nights[1].bleeps[0]].word.text == "lighthouse"
 }
 
 test "a night isn't opened if a bleep in its apology falls on no box" {
-  opened = replay(log_with([each(-3, -10), -1]), apologies: [none, :gus])
-  expect opened == careful_nights([none])
+  expect replay(two_nights(:gus, [each(-3, -10), -1])) == damaged_on_tuesday()
 }
 
 // A third of the boxes are covered, whether or not they're in an apology.
@@ -169,15 +247,15 @@ test "if a bleeped apology is lost from a save, just the nights before it open, 
   for night, report in played.reports {
     if report.apology is none or report.stories[0].versions.is_empty() { continue }
     refused = Person.all.filter(person => report.before.against(person) is not 1..=5)
-    var apologies = played.apologies()
+    var nights = saved_nights(played)
     match rng.below(3) {
-      0 => apologies.truncate(night)
-      1 => apologies[night] = none
-      else => apologies[night] = refused[rng.below(refused.size)]
+      0 => for later in night..nights.size { nights[later].apology = none }
+      1 => nights[night].apology = none
+      else => nights[night].apology = refused[rng.below(refused.size)]
     }
 
-    opened = replay(played.log(), apologies: apologies)
-    expect opened.reports.size == night
-    expect opened.reports == played.reports[..night]
+    opened = replay(nights)
+    expect opened.damaged_day == report.episode.day
+    expect opened.season.reports == played.reports[..night]
   }
 }
