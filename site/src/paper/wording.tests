@@ -1,4 +1,4 @@
-import ../show/players { careful_nights, careful_week, nights_of, play_week }
+import ../show/players { careful_nights, careful_week, nights_of, play_night, play_week }
 import ../show/saved_night { replay, saved_nights }
 
 test "a night of guessed names has no word for a headline" {
@@ -16,9 +16,7 @@ test "if the confession is covered too, the town blames whoever it has talked of
 
 test "the scapegoat goes by the rumors that still stand" {
   var season = careful_nights([none, none, :otto, :crispin])
-  var friday = season.next_broadcast() else panic("the week is too short")
-  friday.play_through((_, word) => word.stake != :harmless)
-  season.record(friday)
+  play_night(edit season, none, (_, word) => word.stake != :harmless)
   expect last_word(season).contains("The town has settled on Desmond the radio host")
 }
 

@@ -6,7 +6,8 @@ import ../playing {
 }
 import ../rules/heard { Heard, transcript }
 import ../show/players {
-  careful_nights, careful_week, frantic_week, nights_of, play_live, play_week, spoil_apology,
+  careful_nights, careful_week, frantic_week, heard_from_studio, is_dangerous, nights_of,
+  play_night, play_night_live, play_week, spoil_apology,
 }
 import ../show/saved_night { replay, saved_nights }
 import ../show/season { Season }
@@ -33,12 +34,7 @@ test "a saved week's clippings print what the radio played, and what the town be
   set_time_limit(120s)
   var rng = random.new(1), season = Season(), played = List<Heard>()
   for _ in 0..5 {
-    var show = season.next_broadcast() else panic("the week is too short")
-    for output in play_live(edit show, edit rng).flat_map(((_, outputs)) => outputs) {
-      if output is :speech(:studio(_), heard) { played.push(heard) }
-    }
-
-    season.record(show)
+    played.extend(heard_from_studio(play_night_live(edit season, none, edit rng)))
   }
 
   tab = open_with_week(season)
@@ -207,9 +203,7 @@ test "a rumor from Thursday's apology still stands on Saturday" {
   var season = spoil_apology(careful_nights([none, none, :otto]), :crispin, ["blameless"])
   thursday = copy season.reports[3]
   expect thursday.verdict() == :protected and thursday.bleeps() == 13
-  var friday = season.next_broadcast() else panic("the week is too short")
-  friday.play_through((_, word) => word.stake is :secret(_) | :giveaway)
-  season.record(friday)
+  play_night(edit season, none, (_, word) => is_dangerous(word))
 
   tab = open_with_week(season)
   tab.click("Read your clippings")

@@ -10,14 +10,13 @@ import ../town/vocabulary { vocabulary }
 import ./broadcast { Broadcast, Story }
 import ./ending { ending_of }
 import ./interview { apology_to }
-import ./players { careful_nights, draw_apology, spoil_apology }
+import ./players {
+  apology_adjective, apology_name, careful_nights, draw_apology, next_show, play_night,
+  spoil_apology, words_in_apology,
+}
 import ./report { Report }
 import ./saved_night { replay, saved_nights }
 import ./season { Season }
-
-fn show_after(season: Season, apology: Person?) -> Broadcast {
-  season.next_broadcast(apology: apology) else panic("the week is over")
-}
 
 fn believes(report: Report, text: Str) -> Bool {
   report.beliefs().any(belief => belief.rumor.text() == text)
@@ -42,8 +41,8 @@ test "the town takes in an apology to anyone as its line ends, unless the name i
     last = show.reel.cues.last_where(cue => cue.line == 0) else panic("the line is empty")
     time = last.airs_at()
     _ = show.advance(6000, false)
-    if hides_name { show.toggle(4) }
-    if hides_adjective { show.toggle(8) }
+    if hides_name { show.toggle(apology_name) }
+    if hides_adjective { show.toggle(apology_adjective) }
     _ = show.advance(time - 6001, false)
     expect show.town == before
       and show.bleeps_used() == [hides_name, hides_adjective].count(it => it)
@@ -112,10 +111,10 @@ test "with the name covered, the rumors are withdrawn, but listeners guess as if
 }
 
 test "bleeps in the apology count against the allowance" {
-  var show = show_after(careful_nights([none]), :gus)
+  var show = next_show(careful_nights([none]), apology: :gus)
   _ = show.advance(6000, false)
-  show.toggle(4)
-  show.toggle(8)
+  show.toggle(apology_name)
+  show.toggle(apology_adjective)
   expect show.bleeps_used() == 2
   expect spoil_apology(careful_nights([none]), :gus, ["Gus", "blameless"]).reports[1].bleeps() == 10
 }
@@ -135,10 +134,8 @@ test "after an apology to Crispin on Wednesday, his own gap is filled as forecas
   expect Listener.all.map(listener => season.town_after(:crispin).forecast(listener, 2))
     == ["Otto", "Otto", "Desmond", "Otto"]
 
-  var show = show_after(season, :crispin)
-  show.play_through(
-    (position, word) => position >= apology_to(:crispin).words.size and word.text == "Crispin"
-  )
+  var show = next_show(season, apology: :crispin)
+  show.play_through((position, word) => position >= words_in_apology and word.text == "Crispin")
   story = show.stories[3]
   expect transcript(air(story.said)).starts_with("I never discuss what ██ does")
   expect story.versions.sorted_by(it => Int(it.teller)).map(it => it.worst_guess().text)
@@ -195,15 +192,19 @@ test "until the first calls, every unprompted name is as forecast, in mid-line t
   for _ in 0..60 {
     var season = Season()
     for _ in 0..5 {
-      var show = show_after(season, draw_apology(season, edit rng))
+      var show = next_show(season, apology: draw_apology(season, edit rng))
       (chosen, usual) = (season.town_after(show.apology), season.town_after(none))
       while not show.is_over() {
         is_before_calls = show.part == 0
         _ = show.advance(if is_before_calls { 400 } else { 1500 }, rng.below(3) > 0)
         if not is_before_calls { continue }
 
-        // An apology's fifth word is its name.
-        board = if show.said_so_far().get(4)?.is_covered == true { usual } else { chosen }
+        board = if show.said_so_far().get(apology_name)?.is_covered == true {
+          usual
+        } else {
+          chosen
+        }
+
         for version in show.thoughts() + show.stories.flat_map(story => story.versions) {
           for (syllables, name) in unprompted_names(version) {
             expect name == board.forecast(version.teller, syllables)
@@ -225,8 +226,8 @@ test "an apology changes no earlier clipping, and no forecast but of its own nam
   var rng = random.new(seed), season = Season()
   for _ in 0..5 {
     apology = draw_apology(season, edit rng)
-    usual = show_after(season, none)
-    var show = show_after(season, apology)
+    usual = next_show(season)
+    show = next_show(season, apology: apology)
     for listener in Listener.all {
       for syllables in 1..=3 {
         name = usual.town.forecast(listener, syllables)
@@ -237,8 +238,7 @@ test "an apology changes no earlier clipping, and no forecast but of its own nam
 
     expect show.lines[if apology is none { 0 } else { 1 }..] == usual.lines
     earlier = copy season.reports
-    show.play_through((_, _) => rng.below(3) == 0)
-    season.record(show)
+    play_night(edit season, apology, (_, _) => rng.below(3) == 0)
     expect season.reports[..earlier.size] == earlier
   }
 }

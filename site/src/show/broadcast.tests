@@ -5,7 +5,7 @@ import ../story/monday { monday }
 import ../story/tuesday { tuesday }
 import ../story/week { episodes }
 import ../town/topics { Theme }
-import ./players { play_live }
+import ./players { Move, heard_from_studio, make_move, play_live }
 
 fn played(episode: Episode, covered: [Str]) -> Broadcast {
   var show = Broadcast(episode, Town())
@@ -63,29 +63,13 @@ test "the town does just the same, whichever words were under the bleeps" {
   expect one.stories.map(story => story.versions) == another.stories.map(story => story.versions)
 }
 
-type Act = wait(u16) | hold(u16) | press | click(u8)
-
 test "whatever the player does, the radio plays what the transcript says" (
   night: u8,
-  acts: List<Act>,
+  moves: List<Move>,
 ) {
   var show = Broadcast(episodes[night % 5], Town()), outputs = List<Output>()
-  for act in acts {
-    match act {
-      :wait(time) => outputs.extend(show.advance(time, false))
-      :hold(time) => outputs.extend(show.advance(time, true))
-      :press => show.press()
-      :click(position) => show.toggle(position)
-    }
-  }
-
-  played_words = outputs.filter_map(output => if output is :speech(:studio(_), heard) {
-    some(heard)
-  } else {
-    none
-  })
-
-  expect played_words == air(show.said_so_far())
+  for move in moves { outputs.extend(make_move(edit show, move)) }
+  expect heard_from_studio(outputs) == air(show.said_so_far())
 }
 
 test "whoever rings in, the guest gives every planned answer, once and in order" (seed: u32) {

@@ -1,7 +1,7 @@
-import ./players { play_week }
+import ./players { is_dangerous, play_week }
 
 test "half a confession is one" {
-  season = play_week(word => word.stake is :secret(_) | :giveaway or word.text == "cracked")
+  season = play_week(word => is_dangerous(word) or word.text == "cracked")
   expect ending_of(season) == :at_a_price
 }
 

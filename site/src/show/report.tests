@@ -1,46 +1,29 @@
 // Judges drawn weeks as someone would who had the scripts and a radio, and compares the reports.
-import random { Rng }
 import ../rules/heard { Heard }
 import ../rules/words { Word }
 import ../story/week { marked_words }
 import ./broadcast { Output }
 import ./ending { Ending, ending_of }
-import ./players { draw_apology }
-import ./season { Season }
+import ./players { draw_week }
 
 // A night's report, the words of each call as the radio played them, and the week's ending so far.
 data Night { report: Report, calls: List<List<Text>>, ending: Ending }
 
 // Nearly every secret is covered, so that the guesses decide.
-fn draw_cover(word: Word, edit rng: Rng) -> Bool {
-  rng.below(100) < match word.stake {
+fn percent_covered(word: Word) -> Int {
+  match word.stake {
     :secret(_) => 98
     :giveaway => 95
     else => 50
   }
 }
 
-fn draw_week(seed: Int) -> List<Night> {
-  var rng = random.new(seed), season = Season(), nights = List<Night>()
-  loop {
-    var show = season.next_broadcast(apology: draw_apology(season, edit rng)) else return nights
-    var outputs = List<Output>()
-    while not show.is_over() {
-      for position, cue in copy show.reel.cues {
-        outputs.extend(show.advance(cue.spoken_at - show.reel.now, false))
-        if draw_cover(cue.word, edit rng) { show.toggle(position) }
-      }
-
-      outputs.extend(show.advance(show.reel.ends_at - show.reel.now, false))
-    }
-
-    season.record(show)
-    nights.push(Night {
-      report: season.reports[nights.size],
-      calls: calls_heard(outputs),
-      ending: ending_of(season),
-    })
-  }
+fn nights_heard(seed: Int) -> List<Night> {
+  draw_week(seed, percent_covered).map(night => Night {
+    report: night.season.reports.last() else panic("no night was played"),
+    calls: calls_heard(night.radio),
+    ending: ending_of(night.season),
+  })
 }
 
 fn calls_heard(outputs: [Output]) -> List<List<Text>> {
@@ -137,7 +120,7 @@ fn expect_same_calls(rumors: [Rumor], calls: [List<Text>]) {
 test "a report has just the night's calls, and quotes just those that guessed a secret" (
   seed: u32,
 ) {
-  for night in draw_week(seed) {
+  for night in nights_heard(seed) {
     expect_same_calls(night.report.calls, night.calls)
     expect_same_calls(night.report.lucky_calls(), right_calls(night))
   }
@@ -145,7 +128,7 @@ test "a report has just the night's calls, and quotes just those that guessed a 
 
 test "the ending has Tilly found out just if her name was lost on some night" (seed: u32) {
   var is_lost = false
-  for night in draw_week(seed) {
+  for night in nights_heard(seed) {
     for i, mention in worst_mentions(night) {
       if night.report.episode.secrets[i].word == "Tilly" and fate_after(mention) != :kept {
         is_lost = true
@@ -160,7 +143,7 @@ test "a secret is kept just if it wasn't said, phoned in or believed in any of i
   set_time_limit(120s)
   var seen = Set<Mention>()
   for seed in 0..300 {
-    for night in draw_week(seed) {
+    for night in nights_heard(seed) {
       worst = worst_mentions(night)
       expect night.report.fates() == worst.map(fate_after)
       for mention in worst { _ = seen.add(mention) }

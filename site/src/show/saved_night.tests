@@ -10,7 +10,10 @@ import ../town/vocabulary { vocabulary }
 import ../rules/heard { Marks }
 import ./broadcast { Output }
 import ./interview { Line, lines_for, recap }
-import ./players { careful_nights, careful_week, draw_apology, nights_of, play_live, spoil_apology }
+import ./players {
+  careful_nights, careful_week, draw_apology, draw_week, heard_from_studio, nights_of,
+  play_night_live, spoil_apology, words_in_apology,
+}
 import ./report { Report }
 
 fn call_from(teller: Listener) -> Rumor {
@@ -139,11 +142,9 @@ test "a week that's already saved still covers the same words" {
 
 // The positions of the bleeps among the interview's words, as someone at a radio would count them.
 fn bleeps_heard(outputs: [Output]) -> List<Int> {
-  var bleeps = List<Int>(), position = 0
-  for output in outputs {
-    :speech(:studio(_), heard) = output else continue
+  var bleeps = List<Int>()
+  for position, heard in heard_from_studio(outputs) {
     if heard.signal is :bleep(_) { bleeps.push(position) }
-    position += 1
   }
 
   bleeps
@@ -154,13 +155,10 @@ test "a week that was played live is rebuilt exactly from its save, up to any ni
   var rng = random.new(seed), season = Season(), heard = List<SavedNight>()
   for _ in 0..5 {
     apology = draw_apology(season, edit rng)
-    var show = season.next_broadcast(apology: apology) else panic("the week is too short")
-    history = play_live(edit show, edit rng)
-    season.record(show)
+    bleeps = bleeps_heard(play_night_live(edit season, apology, edit rng))
 
-    // An apology is nine words long, and a save counts from its end.
-    start = if apology is none { 0 } else { 9 }
-    bleeps = bleeps_heard(history.flat_map(((_, outputs)) => outputs))
+    // A save counts from the end of the apology.
+    start = if apology is none { 0 } else { words_in_apology }
     heard.push(SavedNight { bleeps: bleeps.map(position => position - start), apology })
 
     expect saved_nights(season) == heard
@@ -228,22 +226,14 @@ test "a night isn't opened if a bleep in its apology falls on no box" {
   expect replay(two_nights(:gus, [each(-3, -10), -1])) == damaged_on_tuesday()
 }
 
-// A third of the boxes are covered, whether or not they're in an apology.
-fn draw_week(edit rng: random.Rng) -> Season {
-  var season = Season()
-  loop {
-    var show = season.next_broadcast(apology: draw_apology(season, edit rng)) else return season
-    show.play_through((_, _) => rng.below(3) == 0)
-    season.record(show)
-  }
-}
-
 test "if a bleeped apology is lost from a save, just the nights before it open, as they were played" (
   seed: u32,
 ) {
   set_time_limit(120s)
   var rng = random.new(seed)
-  played = draw_week(edit rng)
+
+  // A third of the boxes are covered, whether or not they're in an apology.
+  played = copy draw_week(seed, _ => 33)[4].season
   for night, report in played.reports {
     if report.apology is none or report.stories[0].versions.is_empty() { continue }
     refused = Person.all.filter(person => report.before.against(person) is not 1..=5)

@@ -4,7 +4,8 @@ import ../story/episode { Part }
 import ./ending { ending_of }
 import ./report { Verdict }
 import ./players {
-  careful_week, frantic_week, idle_week, literal_week, make_move, nights_of, play_live, play_week,
+  careful_week, frantic_week, idle_week, is_dangerous, literal_week, make_move, next_show,
+  nights_of, play_live, play_week,
 }
 import ./saved_night { SavedNight, replay, saved_nights }
 
@@ -53,7 +54,7 @@ test "a covered verb is guessed to be a verb" {
 }
 
 test "the live player covers words in every way, and takes some back" {
-  start = Season().next_broadcast() else panic("no broadcast")
+  start = next_show(Season())
   var rng = random.new(1), changes = Set<Text>()
   for _ in 0..5 {
     var played = copy start, show = copy start
@@ -83,7 +84,7 @@ test "a guest is notorious only past their allowance" {
 // Whether these extra bleeps keep the guest safe, with no secret said beyond the planned answers.
 fn steers_clear(take show: Broadcast, before: Standings, decoys: [Word]) -> Bool {
   planned = show.episode.parts.flat_map(answer_words).count(word => word.stake is :secret(_))
-  show.play_through((_, word) => word.stake is :secret(_) | :giveaway or decoys.has(word))
+  show.play_through((_, word) => is_dangerous(word) or decoys.has(word))
   blurted = show.said_so_far().count(said => said.word.stake is :secret(_))
   blurted == planned and Report(show, before).verdict() == :protected
 }
@@ -95,7 +96,7 @@ fn answer_words(part: Part) -> List<Word> {
 test "one spare bleep before each round of calls can keep the host off a guest's weak spot" {
   night = each(0..5)
   season = careful_week(nights: night)
-  show = season.next_broadcast() else panic("no broadcast")
+  show = next_show(season)
   parts = show.episode.parts.map(answer_words)
   expect parts[0].any(first => parts[1].any(second => steers_clear(show, season.standings, [
     first,

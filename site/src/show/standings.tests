@@ -1,5 +1,5 @@
 import random
-import ./players { careful_week, frantic_week }
+import ./players { careful_week, frantic_week, is_dangerous, play_night }
 import ./report { Report, Verdict }
 import ./season { Season }
 
@@ -69,12 +69,12 @@ test "drawn weeks, with apologies asked for anyone, agree with a plain ledger" {
       asked = Person.all[rng.below(Person.all.size)]
       withdrawn = ledger.themes(asked).size
       is_allowed = withdrawn > 0 and not ledger.ruined.has(asked)
-      var show = season.next_broadcast(apology: asked) else panic("the week is too short")
       spare_percent = [0, 10, 50][rng.below(3)]
-      show.play_through(
-        (_, word) => word.stake is :secret(_) | :giveaway or rng.below(100) < spare_percent
+      play_night(
+        edit season,
+        asked,
+        (_, word) => is_dangerous(word) or rng.below(100) < spare_percent,
       )
-      season.record(show)
       report = season.reports[verdicts.size]
 
       expect report.apology == if is_allowed { some(asked) } else { none }
