@@ -1,10 +1,12 @@
 // Steps that the page tests share.
 import json
 import test_tabs { BrowserTab, becomes_true, css, open_tab, wait }
+import ./show/players { careful_nights }
 import ./show/saved_night { SavedNight, saved_nights }
 import ./show/season { Season }
 import ./sound/notes { Note }
 import ./sound/speaker { Speaker }
+import ./town/topics { Person }
 
 // With this in place of Web Audio, a test can run in the simulated browser.
 pub data SilentSpeaker { is_suspended: Bool = false }
@@ -49,6 +51,13 @@ pub fn wait_for_morning(tab: BrowserTab) {
   expect tab.is_visible("The morning after")
 }
 
+// Covers what a careful player would on a Tuesday with this apology, and sits out the show.
+pub fn finish_tuesday_carefully(tab: BrowserTab, apology: Person) {
+  said = careful_nights([none, apology]).reports[1].stories.flat_map(story => story.said)
+  cover(tab, said.filter(it => it.is_covered).map(it => it.word.text))
+  wait_for_morning(tab)
+}
+
 // Opens the page in a browser that has this week saved.
 pub fn open_with_save(text: Str) -> BrowserTab {
   tab = open_tab("/")
@@ -63,13 +72,25 @@ pub fn open_with_log(nights: [List<Int>]) -> BrowserTab {
   open_with_save("\{\"nights\":{json.encode(copy nights)}}")
 }
 
-// This spells a save out by itself, so that it can check saved.stet.
+// The tests spell a save out for themselves, as a check on saved.stet. `apologies` is JSON, so that
+// it can be of any length, and name anyone.
+pub fn save_text(bleeps: [List<Int>], apologies: Str) -> Text {
+  "\{\"nights\":{json.encode(copy bleeps)},\"apologies\":{apologies}}"
+}
+
 fn spell(nights: [SavedNight]) -> Text {
   names = nights.map(night => night.apology.map(person => "{person.name}"))
-  json.fill(`{"nights":?,"apologies":?}`, nights.map(night => night.bleeps), names)
+  save_text(nights.map(night => night.bleeps), json.encode(names))
 }
 
 pub fn save_of(season: Season) -> Text { spell(saved_nights(season)) }
 
 pub fn open_with_nights(nights: [SavedNight]) -> BrowserTab { open_with_save(spell(nights)) }
 pub fn open_with_week(season: Season) -> BrowserTab { open_with_save(save_of(season)) }
+
+// Opens the briefing for the night after these, which has the noticeboard unless it's Monday's.
+pub fn open_briefing(season: Season) -> BrowserTab {
+  tab = open_with_week(season)
+  tab.click(css(".primary"))
+  tab
+}

@@ -1,10 +1,11 @@
 import random
 import test_tabs { BrowserTab, css, open_tab, role, wait }
 import ./playing {
-  SilentSpeaker, cover, open_with_log, open_with_save, open_with_week, save_of, start_monday,
-  wait_for_morning, wait_to_hear,
+  SilentSpeaker, cover, open_with_log, open_with_save, open_with_week, save_of, save_text,
+  start_monday, wait_for_morning, wait_to_hear,
 }
 import ./show/players { careful_nights }
+import ./show/written_saves { bleeped_adjective, bleeped_name, careful_monday, careful_tuesday }
 import ./sound/speaker { Speaker }
 import ./story/week { episodes }
 
@@ -229,7 +230,7 @@ test "positions that are out of order, repeated or on no box aren't damage, and 
 test "a damaged save doesn't stop the game" {
   tab = open_with_log([[0, 100_000]])
   expect tab.is_visible("Carry on with Tuesday")
-  tab.store(:local, "week", `{"nights":[[-1,0,100000]]}`)
+  tab.store(:local, "week", save_text([[bleeped_adjective, 0, 100_000]], `[]`))
   tab.reload()
   expect tab.texts(role(:alert)) == ["Your saved week is damaged from Monday on"]
   expect tab.is_visible("Start your shift")
@@ -240,7 +241,8 @@ test "a damaged save doesn't stop the game" {
 
 test "a damaged save isn't mistaken for another tab's" {
   set_time_limit(120s)
-  (text, nights_after) = each(("static", 1), (`{"nights":[[0]]}`, 2), (`{"nights":[[-1]]}`, 1))
+  (text, nights_after) =
+    each(("static", 1), (`{"nights":[[0]]}`, 2), (save_text([[bleeped_adjective]], `[]`), 1))
   tab = open_tab("/")
   tab.store(:local, "week", text)
   tab.reload()
@@ -289,7 +291,7 @@ test "a saved apology that isn't allowed counts as none, and costs no night" {
     (`[null,"Old Agnes"]`, 0),
     (`[null,null,null,null,null,"otto"]`, 0),
   )
-  tab = open_with_save("\{\"nights\":[[35],[],[],[],[]],\"apologies\":{apologies}}")
+  tab = open_with_save(save_text([[35], [], [], [], []], apologies))
   tab.click("Read your clippings")
   expect tab.count(css(".pasted")) == 5 and tab.count(css(".apology")) == count
   tab.click("Do Friday again")
@@ -299,7 +301,7 @@ test "a saved apology that isn't allowed counts as none, and costs no night" {
 
 // Tuesday's "blameless" is covered, but Maud has no rumors to apologize for.
 const damaged_tuesday =
-  `{"nights":[[35,80,91,94,137,141],[-1,62,89,98,145,149]],"apologies":[null,"maud"]}`
+  save_text([careful_monday, [bleeped_adjective, 62, 89, 98, 145, 149]], `[null,"maud"]`)
 
 test "a save that has lost a bleeped apology says so, until that night is done again" {
   set_time_limit(120s)
@@ -321,9 +323,7 @@ test "a save that has lost a bleeped apology says so, until that night is done a
 }
 
 test "a save isn't damaged by an ignored apology that has no bleep in it" {
-  tab = open_with_save(
-    `{"nights":[[35,80,91,94,137,141],[48,62,65,80,89,98,145,149]],"apologies":[null,"maud"]}`
-  )
+  tab = open_with_save(save_text([careful_monday, careful_tuesday], `[null,"maud"]`))
   expect tab.count(role(:alert)) == 0
   tab.click("Read Tuesday’s clipping")
   expect tab.is_visible("Otto is safe")
@@ -332,7 +332,7 @@ test "a save isn't damaged by an ignored apology that has no bleep in it" {
 test "finishing a damaged night replaces the later ones too, and leaving it unfinished doesn't" {
   set_time_limit(120s)
   apologies = each(`[]`, `[null,null,"otto"]`, `[null,"Old Agnes"]`)
-  text = "\{\"nights\":[[35],[-5],[],[]],\"apologies\":{apologies}}"
+  text = save_text([[35], [bleeped_name], [], []], apologies)
   tab = open_with_save(text)
   expect tab.texts(role(:alert)) == ["Your saved week is damaged from Tuesday on"]
   tab.click("Carry on with Tuesday")
@@ -365,9 +365,9 @@ test "a new week leaves nothing of a damaged one" {
 
 test "the notice of damage follows another tab's save, and a sixth night isn't damage" {
   tab = open_with_save(damaged_tuesday)
-  tab.store(:local, "week", `{"nights":[[],[],[],[],[],[-1]]}`)
+  tab.store(:local, "week", save_text([[], [], [], [], [], [bleeped_adjective]], `[]`))
   expect tab.texts(role(:alert)) == ["Your week has changed in another tab."]
-  tab.store(:local, "week", `{"nights":[[],[],[],[],[-1]]}`)
+  tab.store(:local, "week", save_text([[], [], [], [], [bleeped_adjective]], `[]`))
   expect tab.texts(role(:alert))
     == ["Your week has changed in another tab.", "Your saved week is damaged from Friday on"]
 }

@@ -1,33 +1,22 @@
 // Plays Tuesday's apology to Gus on the page, after a careful Monday.
 import test_tabs { BrowserTab, becomes_true, css, role, wait }
 import ../playing {
-  SilentSpeaker, cover, open_with_week, save_of, wait_for_morning, wait_for_word, wait_to_hear,
+  SilentSpeaker, cover, finish_tuesday_carefully, open_briefing, save_of, wait_for_word,
+  wait_to_hear,
 }
 import ../show/players { careful_nights, spoil_apology }
 import ../sound/speaker { Speaker }
 
 with test_tabs, Speaker = SilentSpeaker {}
 
-fn open_board() -> BrowserTab {
-  tab = open_with_week(careful_nights([none]))
-  tab.click("Carry on with Tuesday")
-  tab
-}
-
 fn apologize(tab: BrowserTab) {
   tab.click(role(:radio, "Gus"))
   tab.click("Go on air")
 }
 
-fn finish_carefully(tab: BrowserTab) {
-  said = careful_nights([none, :gus]).reports[1].stories.flat_map(story => story.said)
-  cover(tab, said.filter(it => it.is_covered).map(it => it.word.text))
-  wait_for_morning(tab)
-}
-
 test "the apology has two boxed words, and the pencil circles neither" {
   set_time_limit(120s)
-  tab = open_board()
+  tab = open_briefing(careful_nights([none]))
   tab.click("Circle the dangerous words for me")
   apologize(tab)
   wait_for_word(tab, "blameless")
@@ -39,7 +28,7 @@ test "the apology has two boxed words, and the pencil circles neither" {
 test "a tap of the button covers the apology's name, and holding it covers both words" {
   set_time_limit(120s)
   is_held = each(false, true)
-  tab = open_board()
+  tab = open_briefing(careful_nights([none]))
   apologize(tab)
   expect becomes_true(60s, () => tab.texts(css(".target")) == ["Gus"])
   if is_held { tab.key_down("space") } else { tab.click("Bleep") }
@@ -49,25 +38,25 @@ test "a tap of the button covers the apology's name, and holding it covers both 
 
 test "a change of mind about “blameless” leaves the night as if it had been left alone" {
   set_time_limit(240s)
-  tab = open_board()
+  tab = open_briefing(careful_nights([none]))
   apologize(tab)
   cover(tab, ["blameless"])
   wait(2s)
   tab.click("blameless")
   wait_to_hear(tab, "Radio Muttering apologizes to Gus, who is perfectly blameless.")
-  finish_carefully(tab)
+  finish_tuesday_carefully(tab, :gus)
   expect tab.stored(:local, "week") == save_of(careful_nights([none, :gus]))
   expect tab.has_text(css(".standfirst"), "had 8 bleeps")
 }
 
 test "a spoiled apology is guessed at, printed and saved, and goes when the night is done again" {
   set_time_limit(240s)
-  tab = open_board()
+  tab = open_briefing(careful_nights([none]))
   apologize(tab)
   cover(tab, ["blameless"])
   wait_to_hear(tab, "Radio Muttering apologizes to Gus, who is perfectly ██.")
   expect tab.texts(css(".thought")) == ["naked?!", "deadly?!", "bankrupt?!", "undead?!"]
-  finish_carefully(tab)
+  finish_tuesday_carefully(tab, :gus)
 
   expect tab.is_visible("Otto is safe") and tab.has_text(css(".standfirst"), "had 9 bleeps")
   expect tab.has_text(css(".apology"), "Gus the baker, and withdrawn 1 rumor.")

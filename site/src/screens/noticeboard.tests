@@ -1,6 +1,6 @@
 import test_tabs { BrowserTab, css, role, wait }
 import ../playing {
-  SilentSpeaker, cover, open_with_nights, open_with_week, save_of, wait_for_morning, wait_to_hear,
+  SilentSpeaker, finish_tuesday_carefully, open_briefing, open_with_nights, save_of, wait_to_hear,
 }
 import ../show/players { careful_nights, careful_week, frantic_week, idle_week, nights_of }
 import ../show/saved_night { replay, saved_nights }
@@ -8,12 +8,6 @@ import ../show/season { Season }
 import ../sound/speaker { Speaker }
 
 with test_tabs, Speaker = SilentSpeaker {}
-
-fn open_board(season: Season) -> BrowserTab {
-  tab = open_with_week(season)
-  tab.click(css(".primary"))
-  tab
-}
 
 fn suspects(tab: BrowserTab) -> List<Text> {
   standings = tab.texts(css(".suspect .standing"))
@@ -40,13 +34,13 @@ fn expect_board_after_careful_monday(tab: BrowserTab) {
 }
 
 test "there's no board on Monday" {
-  tab = open_board(Season())
+  tab = open_briefing(Season())
   expect tab.is_visible("Go on air") and tab.count(css(".noticeboard")) == 0
 }
 
 test "with no rumors standing, the board says so and offers nobody" {
   set_time_limit(120s)
-  tab = open_board(idle_week(nights: 1))
+  tab = open_briefing(idle_week(nights: 1))
   expect tab.has_text(css(".noticeboard"), "No rumors are standing")
   expect tab.count(role(:radio)) == 0
   expect forecast(tab) == [
@@ -59,7 +53,7 @@ test "with no rumors standing, the board says so and offers nobody" {
 
 test "the board has the worst off first, and doesn't offer the ruined" {
   set_time_limit(120s)
-  tab = open_board(frantic_week(nights: 1))
+  tab = open_briefing(frantic_week(nights: 1))
   expect suspects(tab) == [
     "Gus: 10 rumors, ruined",
     "Otto: 2 rumors, 4 from ruin",
@@ -72,14 +66,14 @@ test "the board has the worst off first, and doesn't offer the ruined" {
 
 test "Crispin can't be chosen on a careful Friday" {
   set_time_limit(120s)
-  tab = open_board(careful_week(nights: 4))
+  tab = open_briefing(careful_week(nights: 4))
   expect suspects(tab)[0] == "Crispin: 8 rumors, ruined"
   expect tab.is_disabled(role(:radio, "Crispin"))
 }
 
 test "the last choice goes on air and is saved, and doing the night again takes it back" {
   set_time_limit(120s)
-  tab = open_board(careful_week(nights: 1))
+  tab = open_briefing(careful_week(nights: 1))
   expect_board_after_careful_monday(tab)
   tab.click(role(:radio, "Otto"))
   tab.click(role(:radio, "Crispin"))
@@ -88,17 +82,9 @@ test "the last choice goes on air and is saved, and doing the night again takes 
   expect tab.texts(css(".delayed"))[..2] == ["Radio", "Muttering"]
     and tab.count(css(".monitor p", showing: "Radio")) == 0
   wait_to_hear(tab, "Radio Muttering apologizes to Crispin, who is perfectly blameless.")
-  tuesday = careful_nights([none, :crispin])
-  cover(
-    tab,
-    tuesday.reports[1].stories
-      .flat_map(story => story.said)
-      .filter(said => said.is_covered)
-      .map(said => said.word.text),
-  )
-  wait_for_morning(tab)
+  finish_tuesday_carefully(tab, :crispin)
 
-  expect tab.stored(:local, "week") == save_of(tuesday)
+  expect tab.stored(:local, "week") == save_of(careful_nights([none, :crispin]))
   expect tab.is_visible("Otto is ruined") and not tab.screen().contains("left you a kipper")
   expect tab.count(css(".fates .kept")) == 3
   expect tab.has_text(css(".apology"), "Crispin the vicar, and withdrawn 1 rumor.")
@@ -111,7 +97,7 @@ test "the last choice goes on air and is saved, and doing the night again takes 
 
 test "another tab's change takes the choice back" {
   set_time_limit(120s)
-  tab = open_board(careful_week(nights: 1))
+  tab = open_briefing(careful_week(nights: 1))
   tab.click(role(:radio, "Crispin"))
   tab.store(:local, "week", save_of(careful_nights([none, none])))
   tab.store(:local, "week", save_of(careful_nights([none])))
@@ -128,7 +114,7 @@ test "a ruined guest doesn't count as safe" {
 
 test "the board works by keyboard, and the arrows skip the ruined" {
   set_time_limit(120s)
-  tab = open_board(frantic_week(nights: 1))
+  tab = open_briefing(frantic_week(nights: 1))
   tab.press("tab")
   expect tab.is_focused(role(:radio, "Nobody"))
   tab.press("down")
@@ -144,7 +130,7 @@ test "the board works by keyboard, and the arrows skip the ruined" {
 
 test "the forecast follows the choice at once, and marks the names that it changes" {
   set_time_limit(120s)
-  tab = open_board(careful_week(nights: 1))
+  tab = open_briefing(careful_week(nights: 1))
   expect tab.texts(css(".who")) == ["Mrs Pym", "Sgt Hobb", "Mr Farthing", "Nan Crake"]
   tab.click(role(:radio, "Crispin"))
   expect forecast(tab) == [
@@ -166,14 +152,14 @@ test "the forecast follows the choice at once, and marks the names that it chang
 
 test "an apology that changes nothing in the forecast is said to change no names" {
   set_time_limit(120s)
-  tab = open_board(careful_week(nights: 4))
+  tab = open_briefing(careful_week(nights: 4))
   tab.click(role(:radio, "Otto"))
   expect tab.is_visible("An apology to Otto changes no names.") and tab.count(css("mark")) == 0
 }
 
 test "the board fits a phone, with no word cut off, and a choice moves nothing" {
   set_time_limit(120s)
-  tab = open_board(each(careful_week(nights: 4), frantic_week(nights: 4)))
+  tab = open_briefing(each(careful_week(nights: 4), frantic_week(nights: 4)))
   for width in [360, 600, 970, 1280] {
     tab.resize(width, 700)
     height = tab.bounding_box(css(".noticeboard")).height
@@ -193,7 +179,7 @@ test "the longest name fits the forecast on a phone, even when it's marked" {
     [15, 25, 48, 63, 84, 112, 137, 142],
     [69, 79, 137],
   ])
-  tab = open_board(replay(nights).season)
+  tab = open_briefing(replay(nights).season)
   tab.resize(360, 700)
   tab.click(role(:radio, "Marigold"))
   expect tab.texts(css("mark")).has("Pemberton")

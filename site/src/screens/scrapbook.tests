@@ -1,7 +1,7 @@
 import random
 import test_tabs { css }
 import ../playing {
-  SilentSpeaker, open_with_log, open_with_nights, open_with_save, open_with_week, save_of,
+  SilentSpeaker, open_with_log, open_with_save, open_with_week, save_of, save_text,
   wait_for_morning,
 }
 import ../rules/heard { Heard, transcript }
@@ -9,8 +9,9 @@ import ../show/players {
   careful_nights, careful_week, frantic_week, heard_from_studio, is_dangerous, nights_of,
   play_night, play_night_live, play_week, spoil_apology,
 }
-import ../show/saved_night { replay, saved_nights }
+import ../show/saved_night { SavedNight, replay }
 import ../show/season { Season }
+import ../show/written_saves { bleeped_adjective, bleeped_name, careful_bleeps, otto_phoned_in }
 import ../sound/speaker { Speaker }
 
 with test_tabs, Speaker = SilentSpeaker {}
@@ -53,8 +54,7 @@ test "a saved week's clippings print what the radio played, and what the town be
 
 test "a caller's right guess in a saved week counts toward the tally, and is quoted" {
   set_time_limit(120s)
-  wednesday: List<Int> = [25, 30, 41, 44, 90, 94, 98, 114, 132, 139, 144]
-  tab = open_with_nights(saved_nights(careful_week(nights: 2)) + nights_of([wednesday, [], []]))
+  tab = open_with_log(otto_phoned_in + [[], []])
   tab.click("Read your clippings")
   expect tab.texts(css(".tally li"))[..2] == ["2 of 5 guests safe", "7 of 13 secrets kept"]
   expect tab.texts(css(":nth-child(3 of .pasted) .call"))
@@ -149,13 +149,7 @@ test "a ruin is reported once, in that night's clipping" {
 
 test "a careful week that was saved before there was ruin ends at a price" {
   set_time_limit(120s)
-  tab = open_with_log([
-    [35, 80, 91, 94, 137, 141],
-    [48, 62, 65, 80, 89, 98, 145, 149],
-    [41, 44, 66, 91, 95, 99, 131, 138, 143],
-    [52, 72, 75, 84, 92, 98, 103, 111, 138, 150, 156, 161],
-    [29, 37, 39, 74, 77, 81, 91],
-  ])
+  tab = open_with_log(careful_bleeps)
   tab.click("Read your clippings")
   expect tab.is_visible("Agnes rings, but at a price")
   expect tab.texts(css(".standfirst"))[0].ends_with("expense. Crispin ends the week ruined.")
@@ -170,9 +164,7 @@ test "two apologies in time bring the happiest ending, and a reload changes none
   set_time_limit(120s)
 
   // This was saved before an apology could be bleeped.
-  tab = open_with_save(
-    `{"nights":[[35,80,91,94,137,141],[48,62,65,80,89,98,145,149],[41,44,66,91,95,99,131,138,143],[52,72,75,84,92,98,103,111,138,150,156,161],[29,37,39,74,77,81,91]],"apologies":[null,null,"otto","crispin",null]}`
-  )
+  tab = open_with_save(save_text(careful_bleeps, `[null,null,"otto","crispin",null]`))
   expect tab.stored(:local, "week") == save_of(careful_nights([none, none, :otto, :crispin, none]))
   tab.click("Read your clippings")
   expect tab.is_visible("Agnes rings, postwoman forgiven")
@@ -225,9 +217,8 @@ test "if every rumor was withdrawn, the table doesn't say that there were none" 
 
 test "a helper who's believed in another's gap is guessed, in a saved week too" {
   set_time_limit(120s)
-  tab = open_with_save(
-    `{"nights":[[35,80,91,94,137,141],[48,62,65,80,89,98,145,149],[41,44,66,91,95,99,131,138,143],[52,72,75,84,92,98,103,111,138,150,156,161],[-5,-1,29,37,39,64,74,77,81,91]],"apologies":[null,null,null,"finch","otto"]}`
-  )
+  friday: List<Int> = [bleeped_name, bleeped_adjective, 29, 37, 39, 64, 74, 77, 81, 91]
+  tab = open_with_save(save_text(careful_bleeps[..4] + [friday], `[null,null,null,"finch","otto"]`))
   tab.click("Read your clippings")
   expect tab.has_text(
     css(":nth-child(5 of .pasted) .believed"),
@@ -240,15 +231,13 @@ test "a helper who's believed in another's gap is guessed, in a saved week too" 
 
 test "a helper who's only thought of in another's gap loses nothing" {
   set_time_limit(120s)
-  var nights = nights_of([
-    [35, 80, 91, 94, 137, 141],
-    [48, 62, 65, 80, 89, 98, 145, 149],
-    [41, 44, 66, 91, 95, 99, 131, 138, 143],
-    [26, 52, 88, 96, 102, 107, 115, 142, 154, 160, 165],
-    [29, 37, 39, 74, 77, 81, 91],
-  ])
+  var nights = nights_of(careful_bleeps)
   nights[1].apology = :gus
-  nights[3].apology = :finch
+  nights[3] = SavedNight {
+    bleeps: [26, 52, 88, 96, 102, 107, 115, 142, 154, 160, 165],
+    apology: :finch,
+  }
+
   season = replay(nights).season
   versions = season.reports[4].stories.flat_map(story => story.versions)
   expect versions.count(version => version.text().starts_with("But Bess has been so loyal")) == 2

@@ -15,6 +15,9 @@ import ./players {
   play_night_live, spoil_apology, words_in_apology,
 }
 import ./report { Report }
+import ./written_saves {
+  bleeped_adjective, bleeped_name, careful_bleeps, careful_monday, careful_tuesday,
+}
 
 fn call_from(teller: Listener) -> Rumor {
   Rumor { teller, pieces: [Piece { source: :guessed(vocabulary[0]), marks: Marks {} }] }
@@ -129,15 +132,7 @@ test "a week is rebuilt exactly from its save" {
 }
 
 test "a week that's already saved still covers the same words" {
-  nights = nights_of([
-    [35, 80, 91, 94, 137, 141],
-    [48, 62, 65, 80, 89, 98, 145, 149],
-    [41, 44, 66, 91, 95, 99, 131, 138, 143],
-    [52, 72, 75, 84, 92, 98, 103, 111, 138, 150, 156, 161],
-    [29, 37, 39, 74, 77, 81, 91],
-  ])
-
-  expect replay(nights).season == careful_week()
+  expect replay(nights_of(careful_bleeps)).season == careful_week()
 }
 
 // The positions of the bleeps among the interview's words, as someone at a radio would count them.
@@ -174,8 +169,8 @@ test "any bleeps can be replayed, and never give more than five nights" (bleeps:
 // A careful Monday, and a careful Tuesday with this apology and these bleeps in it.
 fn two_nights(apology: Person?, apology_bleeps: [Int]) -> List<SavedNight> {
   [
-    SavedNight { bleeps: [35, 80, 91, 94, 137, 141] },
-    SavedNight { bleeps: apology_bleeps + [48, 62, 65, 80, 89, 98, 145, 149], apology },
+    SavedNight { bleeps: careful_monday },
+    SavedNight { bleeps: apology_bleeps + careful_tuesday, apology },
   ]
 }
 
@@ -184,8 +179,12 @@ fn damaged_on_tuesday() -> OpenedWeek {
 }
 
 test "bleeps in an apology are saved below zero, and cover the same words when they're opened" {
-  (positions, words): (List<Int>, List<Str>) =
-    each(([], []), ([-5], ["Gus"]), ([-1], ["blameless"]), ([-5, -1], ["Gus", "blameless"]))
+  (positions, words): (List<Int>, List<Str>) = each(
+    ([], []),
+    ([bleeped_name], ["Gus"]),
+    ([bleeped_adjective], ["blameless"]),
+    ([bleeped_name, bleeped_adjective], ["Gus", "blameless"]),
+  )
   played = spoil_apology(careful_nights([none]), :gus, words)
   expect saved_nights(played) == two_nights(:gus, positions)
 
@@ -202,7 +201,7 @@ test "an apology that's missing or isn't allowed counts as none, unless it has a
   apology: Person? = each(none, some(Person.maud))
   opened = replay(two_nights(apology, [])).season
   expect opened == careful_nights([none, none]) and saved_nights(opened) == two_nights(none, [])
-  expect replay(two_nights(apology, [-5, -1])) == damaged_on_tuesday()
+  expect replay(two_nights(apology, [bleeped_name, bleeped_adjective])) == damaged_on_tuesday()
 }
 
 test "an apology on Monday, to someone with no rumors or to the ruined counts as none" {
@@ -223,7 +222,9 @@ test "a night's bleeps don't shift if its apology is ignored" {
 }
 
 test "a night isn't opened if a bleep in its apology falls on no box" {
-  expect replay(two_nights(:gus, [each(-3, -10), -1])) == damaged_on_tuesday()
+  (small_word, before_the_start) = (-3, -10)
+  expect replay(two_nights(:gus, [each(small_word, before_the_start), bleeped_adjective]))
+    == damaged_on_tuesday()
 }
 
 test "if a bleeped apology is lost from a save, just the nights before it open, as they were played" (

@@ -7,7 +7,8 @@ import ./players {
   careful_week, frantic_week, idle_week, is_dangerous, literal_week, make_move, next_show,
   nights_of, play_live, play_week,
 }
-import ./saved_night { SavedNight, replay, saved_nights }
+import ./saved_night { replay }
+import ./written_saves { otto_phoned_in }
 
 test "with no bleeps, every secret gets out and nobody is slandered" {
   season = idle_week()
@@ -34,8 +35,7 @@ test "a right guess loses nothing if it's neither aired nor believed" {
 }
 
 test "a right guess that a caller airs loses the secret" {
-  wednesday = SavedNight { bleeps: [25, 30, 41, 44, 90, 94, 98, 114, 132, 139, 144] }
-  season = replay(saved_nights(careful_week(nights: 2)) + [wednesday]).season
+  season = replay(nights_of(otto_phoned_in)).season
   expect season.reports[2].fates() == [:kept, :kept, :guessed]
   expect season.reports[2].verdict() == :exposed
 }
