@@ -1,4 +1,5 @@
 @import "stet/look";
+@import "./booth_layouts.css";
 
 @palette { color: #f2b441; gray: warm }
 

@@ -1,5 +1,6 @@
 // Plays whole shows, and looks in every frame for all that README.md promises in sight.
 import assert from "node:assert/strict"
+import { readFileSync } from "node:fs"
 import { withChromium } from "./chromium.mjs"
 import { drawer } from "./drawer.mjs"
 
@@ -77,13 +78,22 @@ export async function expectAllInSight(shows) {
   assert(failures.length === 0, `${failures.length} of ${shows.length} shows failed:\n${failures.join("\n")}`)
 }
 
-// Each width and height at which the booth is rearranged, in rem, and the least that's promised.
-// The room is tightest on one side or the other of these.
+const layouts = readFileSync(new URL("../../site/booth_layouts.css", import.meta.url), "utf8")
+
+// Each width, or each height, at which the booth is rearranged, in rem.
+function breakpoints(side) {
+  const rems = [...layouts.matchAll(new RegExp(`${side} [<>]=? ([\\d.]+)rem`, "g"))].map(match => Number(match[1]))
+  assert(rems.length > 0, `booth_layouts.css has no query on the ${side}`)
+  return [...new Set(rems)].sort((a, b) => a - b)
+}
+
+// The least size that's promised, and the sizes on each side of a breakpoint, in pixels. The room is
+// tightest at one of these.
 export function edges(fontSize) {
   const around = (least, rems) =>
     [least, ...rems.flatMap(rem => [0, 1].map(over => Math.floor(rem * fontSize) + over))]
       .filter(size => size >= least)
-  return { widths: around(1024, [62, 79]), heights: around(540, [30, 33.75, 38, 44, 47.5, 54]) }
+  return { widths: around(1024, breakpoints("width")), heights: around(540, breakpoints("height")) }
 }
 
 // Shows at any font size from 16 to 24. Half of their widths and heights are edges.

@@ -1,3 +1,4 @@
+/* The sheets in this folder are for a large window. site/booth_layouts.css has every other. */
 .booth {
   display: grid;
   grid-template: "top top top" auto "studio machine street" 1fr / 14rem minmax(0, 1fr) 16.5rem;
@@ -28,43 +29,3 @@ h1 { flex: 1; margin-left: 0.7rem; font-size: 1.4rem }
 
 /* The paper's words go by the browser's default font size, even where the rest can't keep up. */
 .platen { position: relative; display: flex; flex: 1; font-size: medium }
-
-/* A short laptop window keeps the three columns, and each of them tightens up at this same size. */
-@media (width > 62rem) and (max-height: 47.5rem) {
-  .booth { row-gap: 0.4rem; padding-block: 0.4rem }
-  .lamp { padding: 0.25rem 0 }
-  .machine { gap: 0.6rem }
-}
-
-@media (max-width: 62rem) {
-  .booth {
-    grid-template: "top" auto "studio" auto "street" auto "machine" minmax(0, 1fr) / minmax(0, 1fr);
-    height: 100dvh;
-    gap: 0.45rem;
-    padding: 0.4rem 0.5rem 0;
-  }
-
-  h1 { margin-left: 0.2rem; font-size: 0.95rem; line-height: 1.1 }
-  .lamp { width: 4.6rem; padding: 0.25rem 0; font-size: 0.7rem }
-  .machine { gap: 0.45rem }
-  .platen { min-height: 10rem; overflow: clip }
-}
-
-/* A phone on its side has the button beside the paper. */
-@media (max-width: 62rem) and (max-height: 30rem) {
-  .machine { flex-direction: row; gap: 1rem }
-}
-
-/* Larger type leaves a laptop's window fewer rem, yet from 1024 by 540 pixels everything has to stay
-   in sight. So the booth grows only as far as the height allows. A wide one keeps its columns. */
-@media (width > 62rem) and (540px <= height < 33.75rem) {
-  :global(html):has(.booth) { font-size: calc(100dvh / 33.75) }
-  .booth { grid-template-rows: auto minmax(0, 1fr); height: 100dvh }
-  .platen { min-height: 0; overflow: clip }
-}
-
-/* A narrow one has the desk beside the paper. */
-@media (1024px <= width <= 62rem) and (540px <= height <= 44rem) {
-  :global(html):has(.booth) { font-size: min(100%, 100dvh / 27) }
-  .machine { flex-direction: row; gap: 0.6rem }
-}

@@ -19,7 +19,3 @@
 .opener { color: var(--ink-tint); font-style: italic; font-weight: 700 }
 
 @keyframes ring { from { rotate: -1deg } to { rotate: 1deg } }
-
-@media (max-width: 62rem) {
-  .caller { inset: auto 2% 0.4rem; grid-template-columns: 3.6em 1fr; padding: 0.3em 0.6em }
-}

@@ -35,30 +35,3 @@ p { font: 1.25rem/1.3 var(--serif) }
 .bleep:focus-visible { outline-offset: 10px }
 b { font-size: 1.35rem; letter-spacing: 0.08em; text-transform: uppercase }
 small { color: white; font-size: 0.8rem }
-
-@media (width > 62rem) and (max-height: 47.5rem) {
-  .monitor { padding: 0.3rem 0.8rem }
-  p { font-size: 1.1rem; line-height: 1.2 }
-  .bleep { width: 5.6rem; height: 5.6rem }
-  b { font-size: 1.1rem }
-  small { font-size: 0.72rem }
-}
-
-@media (max-width: 62rem) {
-  .desk { gap: 0.9rem; padding: 0.5rem 0.5rem 0.6rem 0 }
-  .monitor { padding: 0.3rem 0.6rem }
-  h2, small { font-size: 0.62rem }
-  p { font-size: 0.92rem; line-height: 1.15 }
-  .bleep { width: 4.8rem; height: 4.8rem }
-  b { font-size: 0.95rem }
-}
-
-@media (max-width: 62rem) and (max-height: 30rem) {
-  .monitor { display: none }
-}
-
-/* With larger type in a laptop's window, the monitor is over the button. */
-@media (1024px <= width <= 62rem) and (540px <= height <= 44rem) {
-  .desk { flex: 0 0 14rem; flex-direction: column; padding: 0 0 0.8rem }
-  .monitor { display: block }
-}

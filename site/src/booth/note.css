@@ -15,15 +15,3 @@ p { font-style: italic }
 ul { display: grid; gap: 0.35em; padding-left: 1.1em; font-size: 1.12em; font-weight: 700 }
 li { margin: 0 }
 .stamp { display: inline-block; padding: 0 0.3em; border: 2px solid; color: var(--red-ink); rotate: -5deg }
-
-@media (max-height: 46rem) {
-  .pinned { font-size: 0.85rem }
-  .stamp { border-width: 1px; font-size: 0.58rem }
-}
-
-@media (max-width: 62rem) {
-  .pinned { padding: 0.3em 0.6em; font-size: 0.8rem; rotate: none }
-  .pinned::before, .pinned p { display: none }
-  .pinned ul { display: flex; flex-wrap: wrap; gap: 0 1.8em }
-  .stamp { border-width: 1px; font-size: 0.58rem }
-}

@@ -54,34 +54,3 @@ small { display: block; color: var(--dim); font: 0.75rem/1.3 var(--font-sans); l
 [role="meter"] div { height: 0.4rem; background: var(--tint); transition: width 0.4s }
 
 @keyframes pop { from { transform: scale(0.4) } }
-
-@media (width > 62rem) and (max-height: 47.5rem) {
-  .street { gap: 0.35rem }
-  .listener { grid-template-columns: 4.2rem minmax(0, 1fr); padding: 0.2rem 0.5rem }
-  .about { gap: 0.1rem }
-  h2 { font-size: 1rem; line-height: 1.1 }
-  small { line-height: 1.15 }
-  .mind { min-height: 0 }
-  .thought { padding: 0.1rem 0.5rem; border-radius: 0.7rem; font-size: 0.92rem; line-height: 1.1 }
-}
-
-@media (max-width: 62rem) {
-  .street { grid-template-columns: repeat(4, minmax(0, 1fr)); gap: 0.3rem }
-  .listener { grid-template: auto 1fr / minmax(0, 1fr); gap: 0.1rem; padding: 0.2rem; text-align: center }
-  .window { width: 2.7rem; margin: auto; padding-top: 0.1rem; border-width: 1px 1px 3px }
-  .about { gap: 0 }
-  h2 { font-size: 0.78rem }
-  small, .thought::before { display: none }
-  .mind { place-items: center; height: 2.2rem; min-height: 0; flex: none }
-  .thought { padding: 0.15rem 0.3rem; border-radius: 0.5rem; font-size: 0.76rem }
-}
-
-@media (max-width: 62rem) and (max-height: 30rem) {
-  .window { display: none }
-  .mind { height: 1.3rem }
-}
-
-/* With larger type in a laptop's window, a thought still has room for two lines. */
-@media (1024px <= width <= 62rem) and (540px <= height <= 44rem) {
-  .street .mind { height: 2.2rem }
-}

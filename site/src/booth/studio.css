@@ -18,24 +18,3 @@ i { flex: 1; height: 0.9rem; border-radius: 2px; background: #081115 }
 small { color: var(--dim) }
 .over .used { background: var(--red) }
 .over, .over small { color: #ff9c8e }
-
-/* The column can't make the page taller, so the portraits shrink to the room that's left. */
-@media (width > 62rem) {
-  .studio { contain: size }
-  .glass { grid-template-rows: minmax(0, 1fr) }
-  figure { display: flex; flex-direction: column }
-}
-
-@media (width > 62rem) and (max-height: 47.5rem) {
-  .studio { gap: 0.8rem }
-  .glass { padding-top: 0.3rem }
-  .allowance { gap: 0.25rem; padding: 0.5rem 0.8rem }
-  small { font-size: 0.8rem; line-height: 1.2 }
-}
-
-@media (max-width: 62rem) {
-  .studio { gap: 0.3rem }
-  .glass, small { display: none }
-  .allowance { display: flex; align-items: center; padding: 0.15rem 0.6rem }
-  i { height: 0.5rem }
-}

@@ -6,15 +6,3 @@ span { display: flex; align-items: center; gap: 0.3rem }
 .quiet { fill: #93714e }
 .loud { fill: var(--cream) }
 .covered { fill: #ff5140 }
-
-@media (max-width: 40rem) {
-  p { top: 4%; font-size: 0.55rem }
-}
-
-/* In a window that's both short and narrow, the lines wrap and need the room. So they do with larger
-   type in a laptop's window. */
-@media (max-width: 79rem) and (max-height: 38rem),
-  (width > 62rem) and (540px <= height < 33.75rem),
-  (1024px <= width <= 62rem) and (540px <= height <= 44rem) {
-  .tape { display: none }
-}

@@ -64,20 +64,3 @@ button {
 .paused .delayed button::after { animation-play-state: paused }
 
 @keyframes burn { to { transform: scaleX(0) } }
-
-@media (width > 62rem) and (max-height: 47.5rem) {
-  .paper { padding: 0.4rem 1.6rem; line-height: 1.55 }
-  .line { grid-template-columns: 4.8rem 1fr; padding: 0.1em 0 }
-}
-
-@media (max-width: 40rem) {
-  .paper { padding: 0.4rem 0.7rem; background: var(--paper); font-size: 1.05rem }
-  .line { display: block; padding: 0.1em 0 }
-  .speaker { margin-right: 0.5em; font-size: 0.58rem }
-}
-
-/* Where a whole part may not fit, each line rolls away once it has gone out. */
-@media (max-width: 62rem) and (max-height: 54rem), (width > 62rem) and (540px <= height < 33.75rem) {
-  .line { max-height: 7em; transition: max-height 0.9s linear, padding 0.9s, opacity 0.6s }
-  .line:not(:has(.delayed, .unspoken)) { max-height: 0; padding: 0; opacity: 0; pointer-events: none }
-}
