@@ -62,6 +62,13 @@ button.primary {
 
 button.primary:hover { background: #ffcb69 }
 
+/* A word that can be bleeped, on the teleprinter or in the sound check. Yellow is kept for the word
+   that the button would cover, so the focus ring and the word under the mouse are blue. */
+.boxed { --ring: var(--blue-ink); display: inline-block; border-radius: 0.2em; color: inherit; font: inherit; font-weight: 700; line-height: 1.4 }
+.coverable { background: #fffdf6; box-shadow: 0 0 0 1px #b3a485, 0 2px 0 1px #b3a485; cursor: pointer }
+.coverable:hover { background: var(--pale-blue); text-decoration: underline }
+.coverable[aria-pressed="true"] { background: var(--red-ink); color: white }
+
 /* The newspaper's table and the noticeboard's are printed straight on the paper. */
 :is(.clipping, .forecast) :is(div:has(table), table, thead, tr, th, td) { background: none }
 :is(.clipping, .forecast) tr { --row-background: transparent }

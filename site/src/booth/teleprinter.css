@@ -15,29 +15,21 @@
 .word { white-space: nowrap }
 .aired { color: #80745f }
 
-/* Yellow is for the word that the button would cover. So no other has it as a ring, or as it fades. */
+/* The rest of a word's look is `.boxed` in style.css. With a transition, one that has gone out would
+   still be yellow beside the next. */
 button {
-  --ring: var(--blue-ink);
   position: relative;
-  display: inline-block;
   min-height: 0;
   margin: 0 0.1em;
   padding: 0 0.28em;
-  border-radius: 0.2em;
-  color: inherit;
-  font: inherit;
-  font-weight: 700;
-  line-height: 1.4;
   opacity: 1;
   touch-action: manipulation;
   transition: none;
 }
 
+.delayed .next { box-shadow: 0 0 0 2px var(--ink) }
+.delayed .next[aria-pressed="false"] { background: #ffd777 }
 .aired button { background: #241d160f; cursor: default }
-.delayed button { background: #fffdf6; box-shadow: 0 0 0 1px #b3a485, 0 2px 0 1px #b3a485; cursor: pointer }
-.delayed button:hover { background: var(--pale-blue); text-decoration: underline }
-.delayed button.next { background: #ffd777; box-shadow: 0 0 0 2px var(--ink) }
-.delayed button[aria-pressed="true"] { background: var(--red-ink); color: white }
 .aired button[aria-pressed="true"] { background: var(--ink); color: #998c76 }
 
 .delayed .circled[aria-pressed="false"]::before {

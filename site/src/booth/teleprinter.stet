@@ -48,7 +48,8 @@ view PrintedWord(word: Word, stage: Stage, is_covered: Bool, is_next: Bool, on.t
     if word.can_be_bleeped() {
       // A disabled button would swallow the Space key if it had the focus.
       <button
-        class="plain"
+        class="plain boxed"
+        class.coverable={stage == :delayed}
         class.circled={game.has_pencil and word.stake is :secret(_) | :giveaway}
         class.next={is_next}
         aria-pressed={is_covered}
