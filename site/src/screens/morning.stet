@@ -28,14 +28,14 @@ view Outcome(report: Report) {
   <div class="cameo">
     <Portrait
       who={:studio(report.episode.guest)}
-      mood={if @verdict == :protected { :calm } else { :shocked }}
+      mood={if @verdict == :safe { :calm } else { :shocked }}
     />
   </div>
 
   guest = report.episode.guest.label()
 
   match @verdict {
-    :protected => {
+    :safe => {
       <h2>"{guest} is safe"</h2>
       <p>{report.episode.thanks}</p>
     }
@@ -43,7 +43,7 @@ view Outcome(report: Report) {
       <h2>"{guest} is ruined"</h2>
       <p>"The secrets held, but the town believes so much else that it hardly matters."</p>
     }
-    :smothered => {
+    :notorious => {
       <h2>"{guest} is notorious"</h2>
       <p>
         "The secrets held, but nobody innocent needs more than {report.episode.allowance} bleeps."

@@ -36,7 +36,7 @@ view Tally(reports: [Report]) {
 
   <ul class="tally">
     <li>
-      <b>"{reports.count(report => report.verdict() == :protected)} of {reports.size}"</b>
+      <b>"{reports.count(report => report.verdict() == :safe)} of {reports.size}"</b>
       " guests safe"
     </li>
     <li><b>"{fates.count(fate => fate == :kept)} of {fates.size}"</b>" secrets kept"</li>

@@ -194,7 +194,7 @@ test "a rumor from Thursday's apology still stands on Saturday" {
   set_time_limit(120s)
   var season = spoil_apology(careful_nights([none, none, :otto]), :crispin, ["blameless"])
   thursday = copy season.reports[3]
-  expect thursday.verdict() == :protected and thursday.bleeps() == 13
+  expect thursday.verdict() == :safe and thursday.bleeps() == 13
   play_night(edit season, none, (_, word) => is_dangerous(word))
 
   tab = open_with_week(season)

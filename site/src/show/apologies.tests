@@ -86,7 +86,7 @@ test "with “blameless” covered, the apology starts a rumor that it doesn't w
   expect believes(tuesday, "Radio Muttering apologizes to Gus, who is perfectly deadly.")
   expect (tuesday.calls[1].teller, tuesday.calls[1].text())
     == (:farthing, "Radio Muttering apologizes to Gus, who is perfectly bankrupt.")
-  expect tuesday.verdict() == :protected and tuesday.bleeps() == 9
+  expect tuesday.verdict() == :safe and tuesday.bleeps() == 9
   expect apology_notice(tuesday)
     == "Radio Muttering has apologized to Gus the baker, and withdrawn 1 rumor."
   expect season.standings.reputations().map(it => (it.person, it.rumors))
@@ -149,7 +149,7 @@ test "an apology to Crispin on Wednesday exposes Marigold, and Otto's ruin doesn
   expect believes(wednesday, "Sometimes I write poems about Otto.")
   expect wednesday.fates() == [:kept, :kept, :guessed]
   expect wednesday.ruins().map(ruin => (ruin.person, ruin.rumors)) == [(:otto, 8)]
-  expect season.reports.map(report => report.verdict()) == [:protected, :protected, :exposed]
+  expect season.reports.map(report => report.verdict()) == [:safe, :safe, :exposed]
 }
 
 test "apologies to Otto on Wednesday and Crispin on Thursday ruin nobody" {
@@ -157,7 +157,7 @@ test "apologies to Otto on Wednesday and Crispin on Thursday ruin nobody" {
   expect season.reports[2].before.against(:otto) == 5
   expect season.reports[3].before.against(:crispin) == 5
   expect believes(season.reports[3], "That’s no ghost, that’s Desmond testing the skull!")
-  expect season.reports.all(report => report.ruins().is_empty() and report.verdict() == :protected)
+  expect season.reports.all(report => report.ruins().is_empty() and report.verdict() == :safe)
   expect ending_of(season) == :forgiven
   expect replay(saved_nights(season)).season == season
 }

@@ -31,7 +31,7 @@ pub fn Report.new(show: Broadcast, before: Standings) -> Report {
 }
 
 pub type Fate = kept | aired | guessed
-pub type Verdict = protected | ruined | smothered | exposed
+pub type Verdict = safe | ruined | notorious | exposed
 
 // A line with a bleep in it, and the version that the town settled on.
 pub data Belief { speaker: Person, said: List<Said>, rumor: Rumor }
@@ -153,13 +153,13 @@ pub fn Report.fates(self) -> List<Fate> {
 
 pub fn Report.verdict(self) -> Verdict {
   claim (result == :exposed) == any secret in 0..@episode.secrets.size { @fate(secret) != :kept }
-  claim (result == :smothered) == (result != :exposed and @bleeps() > @episode.allowance)
-  claim (result == :protected)
-    == (result is not :exposed | :smothered and @after().against(@episode.guest) < 6)
+  claim (result == :notorious) == (result != :exposed and @bleeps() > @episode.allowance)
+  claim (result == :safe)
+    == (result is not :exposed | :notorious and @after().against(@episode.guest) < 6)
 
   if @fates().any(fate => fate != :kept) { return :exposed }
-  if @bleeps() > @episode.allowance { return :smothered }
-  if @after().is_ruined(@episode.guest) { :ruined } else { :protected }
+  if @bleeps() > @episode.allowance { return :notorious }
+  if @after().is_ruined(@episode.guest) { :ruined } else { :safe }
 }
 
 // "It was me" can't be covered, so any word of the rest is enough.

@@ -18,9 +18,9 @@ test "with no bleeps, every secret gets out and nobody is slandered" {
   expect ending_of(season) == :old_news
 }
 
-test "covering the secrets and what gives them away protects every guest" {
+test "covering the secrets and what gives them away keeps every guest safe" {
   season = careful_week()
-  expect season.reports.map(report => report.verdict()) == [:protected; 5]
+  expect season.reports.map(report => report.verdict()) == [:safe; 5]
   expect ending_of(season) == :at_a_price
 }
 
@@ -44,8 +44,8 @@ test "covering only the secrets lets the town guess a name every night" {
   expect literal_week().reports.all(report => report.fates().has(:guessed))
 }
 
-test "covering everything protects nobody" {
-  expect frantic_week().reports.all(report => report.verdict() != :protected)
+test "covering everything keeps nobody safe" {
+  expect frantic_week().reports.all(report => report.verdict() != :safe)
 }
 
 test "a covered verb is guessed to be a verb" {
@@ -75,7 +75,7 @@ test "the live player covers words in every way, and takes some back" {
 }
 
 test "a guest is notorious only past their allowance" {
-  (spares, verdict) = each((4, Verdict.protected), (5, Verdict.smothered))
+  (spares, verdict) = each((4, Verdict.safe), (5, Verdict.notorious))
   decoys = ["knead", "loaves", "Maud", "clean", "worried"][..spares]
   monday = play_week(word => word.stake != :harmless or decoys.has(word.text)).reports[0]
   expect monday.bleeps() == 6 + spares and monday.verdict() == verdict
@@ -86,7 +86,7 @@ fn steers_clear(take show: Broadcast, before: Standings, decoys: [Word]) -> Bool
   planned = show.episode.parts.flat_map(answer_words).count(word => word.stake is :secret(_))
   show.play_through((_, word) => is_dangerous(word) or decoys.has(word))
   blurted = show.said_so_far().count(said => said.word.stake is :secret(_))
-  blurted == planned and Report(show, before).verdict() == :protected
+  blurted == planned and Report(show, before).verdict() == :safe
 }
 
 fn answer_words(part: Part) -> List<Word> {

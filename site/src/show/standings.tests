@@ -28,7 +28,7 @@ test "a careful week ruins Crispin on Thursday, and his rumors go on mounting" {
 
 test "notorious outranks ruined" {
   monday = frantic_week(nights: 1)
-  expect monday.reports[0].verdict() == :smothered
+  expect monday.reports[0].verdict() == :notorious
   expect ruins_by_night(monday) == ["Gus 10"]
   expect counts(monday.standings.reputations()) == "Gus 10, Otto 2, Crispin 2, Finch 1"
 }
@@ -56,8 +56,8 @@ fn Ledger.enter(edit self, report: Report) -> List<Person> {
 
 fn Ledger.verdict(self, report: Report) -> Verdict {
   if report.fates().any(fate => fate != :kept) { return :exposed }
-  if report.bleeps() > report.episode.allowance { return :smothered }
-  if @ruined.has(report.episode.guest) { :ruined } else { :protected }
+  if report.bleeps() > report.episode.allowance { return :notorious }
+  if @ruined.has(report.episode.guest) { :ruined } else { :safe }
 }
 
 test "drawn weeks, with apologies asked for anyone, agree with a plain ledger" {
