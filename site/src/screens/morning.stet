@@ -57,7 +57,7 @@ view Outcome(report: Report) {
   <ul class="fates">
     for i, secret in report.episode.secrets key i {
       <li>
-        "{secret.word} " <b class="eyebrow {report.fate(i).name}">{describe(report.fate(i))}</b>
+        "{secret.label} " <b class="eyebrow {report.fate(i).name}">{describe(report.fate(i))}</b>
       </li>
     }
   </ul>

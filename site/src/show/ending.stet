@@ -35,6 +35,6 @@ table ending_for(has_confessed: Bool, was_given_away: Bool, is_anyone_ruined: Bo
 
 fn gives_tilly_away(report: Report) -> Bool {
   secret =
-    report.episode.secrets.find_where(it => it.word == Person.tilly.label()) else return false
+    report.episode.secrets.find_where(it => it.words.has(Person.tilly.label())) else return false
   report.fate(secret) != :kept
 }

@@ -20,7 +20,14 @@ pub type Report {
     every version in story.versions { version.pieces.size == story.said.size }
   }
 
+  // A secret lists each word that was said for it, so an exact guess always gives it away.
+  claim every story in @stories {
+    every said in story.said { @episode.lists(said.word) }
+  }
+
 pub fn Report.new(show: Broadcast, before: Standings) -> Report {
+  require show.stories.all(story => story.said.all(said => show.episode.lists(said.word)))
+
   Report {
     episode: show.episode,
     stories: show.stories,
@@ -46,8 +53,7 @@ pub fn Belief.blamed(self) -> List<Person> {
 fn Report.uncovers(self, version: Rumor, line: [Said], secret: Int) -> Bool {
   for i, said in line {
     if not said.is_covered or said.word.stake != :secret(secret) { continue }
-    guess = version.pieces[i].text()
-    if guess == said.word.text or @episode.secrets[secret].any_of.has(guess) { return true }
+    if @episode.secrets[secret].words.has(version.pieces[i].text()) { return true }
   }
 
   false
@@ -124,7 +130,7 @@ spec fn Report.has_in_place(self, version: Rumor, story: Story, secret: Int) -> 
   any i, said in story.said {
     word = version.pieces[i].text()
     said.word.stake == :secret(secret)
-      and (word == said.word.text or @episode.secrets[secret].any_of.has(word))
+      and (word == said.word.text or @episode.secrets[secret].words.has(word))
   }
 }
 

@@ -130,7 +130,7 @@ test "the ending has Tilly found out just if her name was lost on some night" (s
   var is_lost = false
   for night in nights_heard(seed) {
     for i, mention in worst_mentions(night) {
-      if night.report.episode.secrets[i].word == "Tilly" and fate_after(mention) != :kept {
+      if night.report.episode.secrets[i].label == "Tilly" and fate_after(mention) != :kept {
         is_lost = true
       }
     }

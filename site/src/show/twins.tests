@@ -78,7 +78,11 @@ fn reword(take episode: Episode, stories: [Story], edit rng: Rng) -> Episode {
   reword_detour(edit episode.occult, stories, edit rng)
 
   // The guest's note could give a word away too.
-  for edit secret in episode.secrets { secret.word = vocabulary[rng.below(vocabulary.size)].text }
+  for edit secret in episode.secrets {
+    secret.label = vocabulary[rng.below(vocabulary.size)].text
+    secret.words = [secret.label]
+  }
+
   episode
 }
 

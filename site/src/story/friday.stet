@@ -10,10 +10,10 @@ pub const friday = Episode {
   secrets: [
     Secret {
       hint: "Anyone who helped me",
-      word: "Gus, Otto and Bess",
-      any_of: ["Gus", "Otto", "Bess"],
+      label: "Gus, Otto and Bess",
+      words: ["Gus", "Otto", "Bess"],
     },
-    Secret { hint: "Where we’re meeting tonight", word: "jetty" },
+    Secret { hint: "Where we’re meeting tonight", label: "jetty", words: ["jetty"] },
   ],
   warning: "Keep him off crime. And if I start to say what I did… I don’t know. You decide.",
   allowance: 14,

@@ -8,8 +8,8 @@ pub const monday = Episode {
     + "postwoman, cracked her, and is having her mended in secret by Saturday. Tonight’s "
     + "guest saw everything, and has never had a thought without saying it.",
   secrets: [
-    Secret { hint: "Who I saw at the tower", word: "Tilly" },
-    Secret { hint: "What I lent her", word: "wheelbarrow" },
+    Secret { hint: "Who I saw at the tower", label: "Tilly", words: ["Tilly"] },
+    Secret { hint: "What I lent her", label: "wheelbarrow", words: ["wheelbarrow"] },
   ],
   warning: "Bleeping a name is no good if they hear what she carries. And don’t let him get onto "
     + "money.",

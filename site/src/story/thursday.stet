@@ -10,11 +10,11 @@ pub const thursday = Episode {
   secrets: [
     Secret {
       hint: "The thing I’m mending, or any part of it",
-      word: "bell",
-      any_of: ["bell", "clapper"],
+      label: "bell",
+      words: ["bell", "clapper"],
     },
-    Secret { hint: "Who’s paying me", word: "Pemberton" },
-    Secret { hint: "Who broke it", word: "Tilly" },
+    Secret { hint: "Who’s paying me", label: "Pemberton", words: ["Pemberton"] },
+    Secret { hint: "Who broke it", label: "Tilly", words: ["Tilly"] },
   ],
   warning: "I can’t abide talk of ghosts. Get Nan Crake going and I’ll set her straight, names "
     + "and all.",

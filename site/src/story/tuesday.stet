@@ -7,9 +7,9 @@ pub const tuesday = Episode {
   setting: "A bell can’t swim, so somebody must have rowed her. The ferryman has practiced "
     + "saying nothing all afternoon, and can now keep it up for nearly four seconds.",
   secrets: [
-    Secret { hint: "Who my passenger was", word: "Tilly" },
-    Secret { hint: "What the real cargo was", word: "bell" },
-    Secret { hint: "Where we took it", word: "lighthouse" },
+    Secret { hint: "Who my passenger was", label: "Tilly", words: ["Tilly"] },
+    Secret { hint: "What the real cargo was", label: "bell", words: ["bell"] },
+    Secret { hint: "Where we took it", label: "lighthouse", words: ["lighthouse"] },
   ],
   warning: "I’m a rotten liar. If the sergeant rings and it turns to crime, I’ll go to pieces.",
   allowance: 11,

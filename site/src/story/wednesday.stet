@@ -7,9 +7,9 @@ pub const wednesday = Episode {
   setting: "Whoever is mending Agnes had to look up how. The librarian is the soul of "
     + "discretion, provided that nobody asks her anything.",
   secrets: [
-    Secret { hint: "Who borrowed the book", word: "Bess" },
-    Secret { hint: "What the book teaches", word: "welding" },
-    Secret { hint: "Who my poems are about", word: "Otto" },
+    Secret { hint: "Who borrowed the book", label: "Bess", words: ["Bess"] },
+    Secret { hint: "What the book teaches", label: "welding", words: ["welding"] },
+    Secret { hint: "Who my poems are about", label: "Otto", words: ["Otto"] },
   ],
   warning: "People are known by the tools of their trade. And if he asks about romance, I shall "
     + "simply die.",

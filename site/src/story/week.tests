@@ -83,11 +83,11 @@ test "each secret on a note is said in that night's interview, and no other is" 
   }
 }
 
-test "a secret that has several words in the script lists just those" {
+test "each secret lists just the words that the script marks for it, and is labeled with the first" {
   for episode in episodes {
     for number, secret in episode.secrets {
-      listed = if secret.any_of.is_empty() { [secret.word] } else { secret.any_of }
-      expect Set.of(listed) == marked_words(episode, number)
+      expect Set.of(secret.words) == marked_words(episode, number)
+      expect secret.label == secret.words[0] or secret.label == "Gus, Otto and Bess"
     }
   }
 }
