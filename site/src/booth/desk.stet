@@ -8,7 +8,10 @@ pub view Desk(show: Broadcast) {
 
   <section class="desk" aria-label="Desk">
     <Monitor show={show}/>
-    // Enter and screen readers send only a click, with a count of 0.
+
+    // Having a pointermove handler, even an empty one, makes the button follow a pointer that
+    // slides off it, so that it still hears the release. A long press mustn't open the browser's
+    // menu. Enter and screen readers send only a click, with a count of 0.
     <button
       class="plain bleep"
       class.held={game.is_held}

@@ -12,6 +12,8 @@ pub view Tape(reel: Reel) {
     <svg viewBox="0 0 720 96">
       <rect x="48" y="42" width="624" height="32" fill="#4a2f1e"/>
       for position, cue in reel.cues key position {
+        // A word stays for a second after it starts to air, while its later syllables pass the
+        // mast.
         if not (0 <= reel.now - cue.spoken_at < delay + 1000) { continue }
         <Syllables cue={cue} now={reel.now} is_covered={reel.covered.has(position)}/>
       }

@@ -9,6 +9,10 @@ pub const syllable_time = 190
 // How close to the air a word has to be for a tap of the button to catch it.
 const reach = 1500
 
+// Only claims use this. They have their own figures, so that a slip in `delay` or `reach` breaks a
+// proof.
+pub const seven_seconds = 7000
+
 // The time from the start of a word to the start of the next.
 pub fn speaking_time(syllables: Int, punctuation: Str) -> Int {
   pause = if punctuation.is_empty() { 130 } else if punctuation == "," { 330 } else { 750 }
@@ -33,7 +37,7 @@ pub type Reel {
   }
 
   // The tape doesn't end with a word still in the delay.
-  claim every cue in @cues { cue.spoken_at + 7000 <= @ends_at }
+  claim every cue in @cues { cue.spoken_at + seven_seconds <= @ends_at }
 
 pub spec fn Reel.words_of(self, line: Int) -> [Word] {
   @cues.filter(cue => cue.line == line).map(cue => cue.word)
@@ -85,7 +89,7 @@ pub fn Reel.can_change(self, position: Int) -> Bool {
   claim result
     == (0 <= position < @cues.size
       and @cues[position].word.grammar != :small
-      and @cues[position].spoken_at <= @now < @cues[position].spoken_at + 7000)
+      and @cues[position].spoken_at <= @now < @cues[position].spoken_at + seven_seconds)
 
   cue = @cues.get(position) else return false
   cue.word.can_be_bleeped() and cue.spoken_at <= @now < cue.airs_at()
@@ -109,7 +113,7 @@ pub fn Reel.toggle(edit self, position: Int) {
 // The next word that can be bleeped, once it's close to the air.
 pub fn Reel.in_reach(self) -> Int? {
   claim every i, cue in @cues {
-    if cue.word.grammar != :small and 0 < cue.spoken_at + 7000 - @now <= 1500 {
+    if cue.word.grammar != :small and 0 < cue.spoken_at + seven_seconds - @now <= 1500 {
       result is some(first) and first <= i
     } else {
       result != i
@@ -138,7 +142,9 @@ pub fn Reel.advance(edit self, elapsed: Size, is_held: Bool) {
   claim every i, cue in @cues {
     @covered.has(i)
       == ((old @covered).has(i)
-        or (is_held and cue.word.can_be_bleeped() and old @now < cue.spoken_at + 7000 <= @now))
+        or (is_held
+          and cue.word.can_be_bleeped()
+          and old @now < cue.spoken_at + seven_seconds <= @now))
   }
 
   // A line that has gone out can't be changed afterward.
@@ -173,8 +179,8 @@ proof fn past_line_is_fixed(before: Reel, after: Reel, line: Int) {
   positions = range_list(0, before.cues.size)
   filter_same(
     positions,
-    i => before.cues[i].line == line and before.cues[i].spoken_at + 7000 <= before.now,
-    i => after.cues[i].line == line and after.cues[i].spoken_at + 7000 <= after.now,
+    i => before.cues[i].line == line and before.cues[i].spoken_at + seven_seconds <= before.now,
+    i => after.cues[i].line == line and after.cues[i].spoken_at + seven_seconds <= after.now,
   )
 }
 
@@ -187,7 +193,7 @@ pub fn Reel.said(self, position: Int) -> Said {
 // The words of a line that were spoken at least seven seconds ago, each with its own cover.
 pub spec fn Reel.gone_out(self, line: Int) -> [Said] {
   range_list(0, @cues.size)
-    .filter(i => @cues[i].line == line and @cues[i].spoken_at + 7000 <= @now)
+    .filter(i => @cues[i].line == line and @cues[i].spoken_at + seven_seconds <= @now)
     .map(i => Said { word: @cues[i].word, is_covered: @covered.has(i) })
 }
 
@@ -207,7 +213,7 @@ pub fn Reel.aired_part(self, line: Int) -> List<Said> {
 }
 
 pub spec fn Reel.is_past(self, line: Int) -> Bool {
-  every cue in @cues { cue.line != line or cue.spoken_at + 7000 <= @now }
+  every cue in @cues { cue.line != line or cue.spoken_at + seven_seconds <= @now }
 }
 
 pub fn Reel.has_aired(self, line: Int) -> Bool {

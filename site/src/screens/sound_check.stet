@@ -36,7 +36,11 @@ pub view SoundCheck() {
       <p class="sample">
         for position, said in @line key position {
           if said.word.can_be_bleeped() {
-            <button class="plain boxed coverable" aria-pressed={said.is_covered} on.click={toggle(position)}>
+            <button
+              class="plain boxed coverable"
+              aria-pressed={said.is_covered}
+              on.click={toggle(position)}
+            >
               {said.word.text}
             </button>
           } else {

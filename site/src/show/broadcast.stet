@@ -2,7 +2,7 @@
 // censor.air returns.
 import ../rules/censor { Said, air, air_word }
 import ../rules/heard { Heard }
-import ../rules/reel { Reel, delay, speaking_time }
+import ../rules/reel { Reel, delay, seven_seconds, speaking_time }
 import ../rules/words { Word }
 import ../story/episode { Episode }
 import ../town/listeners { Listener }
@@ -110,7 +110,7 @@ pub fn Broadcast.advance(edit self, elapsed: Size, is_held: Bool) -> List<Output
         == (tape.covered.has(i)
           or (is_held
             and cue.word.grammar != :small
-            and tape.now < cue.spoken_at + 7000 <= @reel.now))
+            and tape.now < cue.spoken_at + seven_seconds <= @reel.now))
     }
   }
 
@@ -145,7 +145,7 @@ spec fn studio_words(outputs: [Output]) -> [Heard] {
 
 // The positions of the words that reach the air after `from`, and no later than `to`.
 spec fn due(tape: Reel, from: Int, to: Int) -> [Int] {
-  range_list(0, tape.cues.size).filter(i => from < tape.cues[i].spoken_at + 7000 <= to)
+  range_list(0, tape.cues.size).filter(i => from < tape.cues[i].spoken_at + seven_seconds <= to)
 }
 
 spec fn Broadcast.speech_at(self, position: Int) -> Output {
@@ -155,6 +155,8 @@ spec fn Broadcast.speech_at(self, position: Int) -> Output {
 }
 
 fn Broadcast.outputs_since(self, before: Int) -> List<Output> {
+  // The first claim follows from the second, but the prover can't make that step, and `advance`
+  // needs it in this form. The second is for secrecy.stet, which compares the callers' words too.
   claim studio_words(result) == due(@reel, before, @reel.now)
     .map(i => air_word(Said { word: @reel.cues[i].word, is_covered: @reel.covered.has(i) }))
   claim result
@@ -165,12 +167,12 @@ fn Broadcast.outputs_since(self, before: Int) -> List<Output> {
   for position, cue in @reel.cues {
     invariant studio_words(outputs)
       == range_list(0, position)
-        .filter(i => before < @reel.cues[i].spoken_at + 7000 <= @reel.now)
+        .filter(i => before < @reel.cues[i].spoken_at + seven_seconds <= @reel.now)
         .map(i => air_word(Said { word: @reel.cues[i].word, is_covered: @reel.covered.has(i) }))
     invariant outputs
       == phone_outputs(@calls, before, @reel.now)
         + range_list(0, position)
-          .filter(i => before < @reel.cues[i].spoken_at + 7000 <= @reel.now)
+          .filter(i => before < @reel.cues[i].spoken_at + seven_seconds <= @reel.now)
           .map(i => @speech_at(i))
 
     if before < cue.airs_at() <= @reel.now {
@@ -232,7 +234,7 @@ fn Broadcast.start_next_part(edit self) {
   claim @part == old @part + 1 and @stories == old @stories
   claim @earlier_calls == old @earlier_calls + (old @calls).map(call => call.rumor)
 
-  turn = @town.calls.size / 2
+  turn = @town.rounds_of_calls()
   rumors = @town.take_calls()
   lead = copy rumors.first_where(rumor => not @followed.has(rumor.teller))
   if lead is some(rumor) { @followed.push(rumor.teller) }
@@ -246,6 +248,25 @@ fn Broadcast.start_next_part(edit self) {
   // The host starts talking early enough to reach the air just as the last caller hangs up.
   calls_end = @calls.last()?.ends_at else 0
   @reel = Reel(@lines.map(line => line.words), max(0, calls_end - delay))
+}
+
+// A claim can't call what edits the town, so the claims on a show call these instead. To a proof,
+// their result is none if the call doesn't return.
+fn after_hearing(take town: Town, line: [Heard]) -> (Town, List<Rumor>)? {
+  versions = town.hear(line)
+  if apology_in(line) is some(person) { town.hear_apology(person) }
+  (town, versions)
+}
+
+fn after_calls(take town: Town) -> Town? {
+  _ = town.take_calls()
+  town
+}
+
+spec fn after_stories(town: Town, stories: [Story]) -> Town? {
+  last = stories.last() else return town
+  before = try after_stories(town, stories[..stories.size - 1])
+  (try after_hearing(before, air(last.said))).0
 }
 
 pub fn Broadcast.talking_in_studio(self) -> Person? {

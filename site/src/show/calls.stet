@@ -8,6 +8,7 @@ import ../town/rumor { Rumor }
 pub const caller_pace = 72
 
 const hang_up_time = 800
+const openers_per_caller = 4
 
 pub data Call { rumor: Rumor, opener: Text, rings_at: Int, words: List<(Int, Word)>, ends_at: Int }
 
@@ -15,7 +16,7 @@ pub data Call { rumor: Rumor, opener: Text, rings_at: Int, words: List<(Int, Wor
 pub fn schedule(rumors: [Rumor], turn: Int) -> List<Call> {
   var calls = List<Call>(), time = 0
   for rumor in rumors {
-    opener = opener_for(rumor.teller, turn % 4)
+    opener = opener_for(rumor.teller, turn % openers_per_caller)
     rings_at = time
     time += hang_up_time
     var words = List<(Int, Word)>()

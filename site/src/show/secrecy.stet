@@ -30,7 +30,7 @@ spec fn sound_alike(one: Reel, other: Reel) -> Bool {
         and other.covered.has(i) == one.covered.has(i)
         and (twin.word.text == cue.word.text
           or one.covered.has(i)
-          or one.now < cue.spoken_at + 7000)
+          or one.now < cue.spoken_at + seven_seconds)
     }
 }
 
@@ -42,8 +42,8 @@ proof fn lines_air_alike(one: Reel, other: Reel, line: Int) {
 
   filter_same(
     range_list(0, one.cues.size),
-    i => one.cues[i].line == line and one.cues[i].spoken_at + 7000 <= one.now,
-    i => other.cues[i].line == line and other.cues[i].spoken_at + 7000 <= other.now,
+    i => one.cues[i].line == line and one.cues[i].spoken_at + seven_seconds <= one.now,
+    i => other.cues[i].line == line and other.cues[i].spoken_at + seven_seconds <= other.now,
   )
 }
 
@@ -66,8 +66,8 @@ pub fn twins_play_alike(one: Broadcast, other: Broadcast, since: Int) -> Bool {
 
   proof filter_same(
     range_list(0, one.reel.cues.size),
-    i => since < one.reel.cues[i].spoken_at + 7000 <= one.reel.now,
-    i => since < other.reel.cues[i].spoken_at + 7000 <= other.reel.now,
+    i => since < one.reel.cues[i].spoken_at + seven_seconds <= one.reel.now,
+    i => since < other.reel.cues[i].spoken_at + seven_seconds <= other.reel.now,
   )
   proof map_same(due(one.reel, since, one.reel.now), i => one.speech_at(i), i => other.speech_at(i))
   one.outputs_since(since) == other.outputs_since(since)
@@ -95,24 +95,3 @@ pub fn twins_ring_alike(edit one: Broadcast, edit other: Broadcast) {
   one.start_next_part()
   other.start_next_part()
 }
-
-// A claim can't call what edits the town, so broadcast.stet's claims call these. To a proof, their
-// result is none if the call doesn't return.
-fn after_hearing(take town: Town, line: [Heard]) -> (Town, List<Rumor>)? {
-  versions = town.hear(line)
-  if apology_in(line) is some(person) { town.hear_apology(person) }
-  (town, versions)
-}
-
-fn after_calls(take town: Town) -> Town? {
-  _ = town.take_calls()
-  town
-}
-
-spec fn after_stories(town: Town, stories: [Story]) -> Town? {
-  last = stories.last() else return town
-  before = try after_stories(town, stories[..stories.size - 1])
-  (try after_hearing(before, try as_aired(last))).0
-}
-
-fn as_aired(story: Story) -> List<Heard>? { air(story.said) }

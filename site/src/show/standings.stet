@@ -1,6 +1,7 @@
 // The rumors that stand against each of the townspeople, and who is ruined by them.
 import ../town/topics { Person, Theme }
 
+// The claims write this figure out, so that a slip here breaks a proof.
 pub const rumors_to_ruin = 6
 
 // Each rumor is kept as its theme, oldest first.

@@ -133,6 +133,10 @@ fn Town.calls_from(self, listener: Listener) -> Int {
   @calls.count(call => call.teller == listener)
 }
 
+// How many times this week the phones have rung. Every listener imagines something at a bleep, so
+// a round of calls fills all the lines.
+pub fn Town.rounds_of_calls(self) -> Int { @calls.size / phone_lines }
+
 // Puts the most worked-up listeners on the air, the keenest first, each with their best story.
 pub fn Town.take_calls(edit self) -> List<Rumor> {
   // A caller tells only what they've imagined since the last calls.
