@@ -1,5 +1,5 @@
-import test_tabs { becomes_true, css, open_tab, role, wait }
-import ./playing { open_with_log, open_with_week, start_monday, wait_for_word }
+import test_tabs { css, open_tab, role, wait }
+import ./playing { open_with_bleeps, open_with_week, start_monday }
 import ./show/players { frantic_week }
 
 // These use the real speaker. A reload hushes it, and a page that's unloading can't reach a fake.
@@ -20,7 +20,7 @@ test "a reload during a show takes its apology back" {
   set_time_limit(120s)
 
   // Monday's one rumor is about Otto.
-  tab = open_with_log([[35]])
+  tab = open_with_bleeps([[35]])
   tab.click("Carry on with Tuesday")
   board = tab.screen()
   tab.click(role(:radio, "Otto"))
@@ -31,32 +31,15 @@ test "a reload during a show takes its apology back" {
   expect tab.screen() == board and tab.is_checked(role(:radio, "Nobody"))
 }
 
-test "the screens fit a phone" {
+test "the screens between shows fit a phone" {
   set_time_limit(120s)
   tab = open_with_week(frantic_week())
   tab.resize(360, 700)
-  for step in ["Read your clippings", "Do Friday again", "Start Friday over", "Go on air"] {
-    expect not tab.overflows_horizontally(css("html"))
-    tab.click(step)
-  }
-
-  wait(10s)
   expect not tab.overflows_horizontally(css("html"))
-}
-
-test "on a small phone, the last word of a long part can be reached in time" {
-  set_time_limit(120s)
-  tab = open_with_week(frantic_week(nights: 3))
-  tab.resize(360, 640)
-  tab.click("Carry on with Thursday")
-  tab.click("Go on air")
-  wait(20s)
-  wait_for_word(tab, "bell")
-  tab.click("Pause")
-  expect becomes_true(
-    5s,
-    () => tab.bounding_box("bell").y + 30.0 < tab.bounding_box(css(".desk")).y,
-  )
+  for step in ["Read your clippings", "Do Friday again", "Start Friday over"] {
+    tab.click(step)
+    expect not tab.overflows_horizontally(css("html"))
+  }
 }
 
 test "random clicks and reloads don't break the page" {

@@ -67,8 +67,8 @@ pub fn open_with_save(text: Str) -> BrowserTab {
   tab
 }
 
-// This is how a week was saved before there were apologies.
-pub fn open_with_log(nights: [List<Int>]) -> BrowserTab {
+// A week with these bleeps on each night. It has no apologies, so its save leaves that list out.
+pub fn open_with_bleeps(nights: [List<Int>]) -> BrowserTab {
   open_with_save("\{\"nights\":{json.encode(copy nights)}}")
 }
 

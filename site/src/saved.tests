@@ -1,7 +1,7 @@
 import random
 import test_tabs { BrowserTab, css, open_tab, role, wait }
 import ./playing {
-  SilentSpeaker, cover, open_with_log, open_with_save, open_with_week, save_of, save_text,
+  SilentSpeaker, cover, open_with_bleeps, open_with_save, open_with_week, save_of, save_text,
   start_monday, wait_for_morning, wait_to_hear,
 }
 import ./show/players { careful_nights }
@@ -23,17 +23,9 @@ test "a finished night and its gossip outlast a reload" {
   wait_to_hear(tab, "All day the town has talked of one word, “thugs”.")
 }
 
-test "after a night when nobody rang, Desmond still opens with the last call of the night before" {
-  set_time_limit(120s)
-  tab = open_with_save(`{"nights":[[28],[]]}`)
-  tab.click("Carry on with Wednesday")
-  tab.click("Go on air")
-  wait_to_hear(tab, "All day the town has talked of one word, “thugs”.")
-}
-
 test "a night that's taken back stays forgotten, and the earlier ones are kept" {
   set_time_limit(120s)
-  tab = open_with_log([[]])
+  tab = open_with_bleeps([[]])
   tab.click("Carry on with Tuesday")
   tab.click("Go on air")
   wait_for_morning(tab)
@@ -44,7 +36,7 @@ test "a night that's taken back stays forgotten, and the earlier ones are kept" 
 }
 
 test "a new week is started only once that's confirmed" {
-  tab = open_with_log([[], []])
+  tab = open_with_bleeps([[], []])
   tab.click("Start a new week")
   tab.click("Cancel")
   expect tab.is_visible("Carry on with Wednesday")
@@ -57,7 +49,7 @@ test "a new week is started only once that's confirmed" {
 
 test "a question is withdrawn if another tab changes the week while it's open" {
   set_time_limit(120s)
-  left_open = open_with_log([[]])
+  left_open = open_with_bleeps([[]])
   left_open.click("Start a new week")
   expect left_open.is_visible("Start over")
 
@@ -108,7 +100,7 @@ test "whatever another tab saves, a step changes just the week that the player w
   var rng = random.new(each(0..4))
   var shown = draw_change([], edit rng), expected = copy shown
   var question: Question? = none
-  tab = open_with_log(shown)
+  tab = open_with_bleeps(shown)
   for _ in 0..30 {
     if rng.below(4) == 0 {
       expected = draw_change(expected, edit rng)
@@ -182,7 +174,7 @@ test "a yes never costs a night of a week that changed while the question was op
   changed: List<List<Int>> = each([[], [], [], []], [[], [], [], [], [111]])
   is_heard = each(true, false)
 
-  tab = open_with_log([[], [], [], [], []])
+  tab = open_with_bleeps([[], [], [], [], []])
   tab.click("Read your clippings")
   tab.click(button)
   expect tab.is_visible(yes)
@@ -195,7 +187,7 @@ test "a yes never costs a night of a week that changed while the question was op
 
 test "the week goes on when the browser can't save it" {
   set_time_limit(480s)
-  tab = open_with_log([[]])
+  tab = open_with_bleeps([[]])
   tab.set_storage_full(true)
   for way_in in ["Carry on with Tuesday", "On to Wednesday", "On to Thursday"] {
     expect saved_week(tab).size == 1
@@ -227,26 +219,21 @@ test "positions that are out of order, repeated or on no box aren't damage, and 
     == `{"nights":[[35,80,91,94,137,141],[]],"apologies":[null,null]}`
 }
 
-test "a damaged save doesn't stop the game" {
-  tab = open_with_log([[0, 100_000]])
+test "a position on a word with no box, or past the end of the night, is ignored" {
+  tab = open_with_bleeps([[0, 100_000]])
   expect tab.is_visible("Carry on with Tuesday")
-  tab.store(:local, "week", save_text([[bleeped_adjective, 0, 100_000]], `[]`))
-  tab.reload()
-  expect tab.texts(role(:alert)) == ["Your saved week is damaged from Monday on"]
-  expect tab.is_visible("Start your shift")
-  tab.store(:local, "week", "static")
-  tab.reload()
-  expect tab.is_visible("Start your shift")
 }
 
-test "a damaged save isn't mistaken for another tab's" {
+test "a save that can't be read counts as no week" {
+  tab = open_with_save("static")
+  expect tab.is_visible("Start your shift") and tab.count(role(:alert)) == 0
+}
+
+test "a save that's unreadable, untidy or damaged isn't mistaken for another tab's" {
   set_time_limit(120s)
   (text, nights_after) =
     each(("static", 1), (`{"nights":[[0]]}`, 2), (save_text([[bleeped_adjective]], `[]`), 1))
-  tab = open_tab("/")
-  tab.store(:local, "week", text)
-  tab.reload()
-  tab.set_frame_rate(5)
+  tab = open_with_save(text)
   tab.click(css(".primary"))
   tab.click("Go on air")
   wait_for_morning(tab)
@@ -273,7 +260,7 @@ test "doing a night again takes back its apology, and keeps the earlier ones" {
 test "a week that differs only in an apology is another week, whether or not this tab hears" {
   set_time_limit(120s)
   theirs = `{"nights":[[35],[]],"apologies":[null,"otto"]}`
-  tab = open_with_log([[35], []])
+  tab = open_with_bleeps([[35], []])
   tab.click("Start a new week")
   tab.store(:local, "week", theirs, is_heard: each(true, false))
   if tab.is_visible("Start over") { tab.click("Start over") }
@@ -320,6 +307,12 @@ test "a save that has lost a bleeped apology says so, until that night is done a
   wait_for_morning(tab)
   tab.reload()
   expect tab.count(role(:alert)) == 0 and tab.is_visible("Carry on with Wednesday")
+}
+
+test "a save that's damaged from Monday on says so, and the week starts afresh" {
+  tab = open_with_bleeps([[bleeped_adjective, 0, 100_000]])
+  expect tab.texts(role(:alert)) == ["Your saved week is damaged from Monday on"]
+  expect tab.is_visible("Start your shift")
 }
 
 test "a save isn't damaged by an ignored apology that has no bleep in it" {

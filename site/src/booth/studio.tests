@@ -1,8 +1,18 @@
 import test_tabs { css, wait }
-import ../playing { SilentSpeaker, cover, start_monday, wait_for_word, wait_to_hear }
+import ../playing {
+  SilentSpeaker, cover, open_with_bleeps, start_monday, wait_for_word, wait_to_hear,
+}
 import ../sound/speaker { Speaker }
 
 with test_tabs, Speaker = SilentSpeaker {}
+
+test "after a night when nobody rang, Desmond still opens with the last call of the night before" {
+  set_time_limit(120s)
+  tab = open_with_bleeps([[28], []])
+  tab.click("Carry on with Wednesday")
+  tab.click("Go on air")
+  wait_to_hear(tab, "All day the town has talked of one word, “thugs”.")
+}
 
 test "the note is stamped once a secret has gone out" {
   tab = start_monday()

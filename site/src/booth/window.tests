@@ -1,16 +1,17 @@
-// Measures the booth in a laptop's window.
+// Measures the booth in a laptop's window and on a phone. site/booth_layouts.css has its
+// arrangements.
 import random
 import test_tabs { BrowserTab, becomes_true, css, role, wait }
-import ../playing { SilentSpeaker, open_with_week }
+import ../playing { SilentSpeaker, open_with_week, wait_for_word }
 import ../show/players { frantic_week }
 import ../sound/speaker { Speaker }
 
 with test_tabs, Speaker = SilentSpeaker {}
 
 // Starts a night after a week that has left the town with plenty to say.
-fn go_on_air(night: Int) -> BrowserTab {
+fn go_on_air(night: Int, width: Int = 1024, height: Int = 540) -> BrowserTab {
   tab = open_with_week(frantic_week(nights: night))
-  tab.resize(1024, 540)
+  tab.resize(width, height)
   tab.click(css(".primary"))
   tab.click("Go on air")
   tab
@@ -87,4 +88,23 @@ test "an apology's extra line leaves all that the player needs in sight" {
   for (width, height) in tightest_windows {
     expect (width, height, out_of_sight(tab, width, height)) == (width, height, 0)
   }
+}
+
+test "the booth fits a phone's width" {
+  set_time_limit(120s)
+  tab = go_on_air(4, width: 360, height: 700)
+  wait(10s)
+  expect tab.is_visible("Bleep") and not tab.overflows_horizontally(css("html"))
+}
+
+test "on a small phone, the last word of a long part can be reached in time" {
+  set_time_limit(120s)
+  tab = go_on_air(3, width: 360, height: 640)
+  wait(20s)
+  wait_for_word(tab, "bell")
+  tab.click("Pause")
+  expect becomes_true(
+    5s,
+    () => tab.bounding_box("bell").y + 30.0 < tab.bounding_box(css(".desk")).y,
+  )
 }

@@ -1,5 +1,5 @@
 import test_tabs { css }
-import ../playing { SilentSpeaker, open_with_log, start_monday, wait_for_morning, wait_for_word }
+import ../playing { SilentSpeaker, open_with_bleeps, start_monday, wait_for_morning, wait_for_word }
 import ../sound/speaker { Speaker }
 
 with test_tabs, Speaker = SilentSpeaker {}
@@ -13,7 +13,7 @@ test "on the first night, the secrets and their giveaways are circled" {
 
 test "on later nights they're circled only for a player who asks" {
   asks = each(false, true)
-  tab = open_with_log([[]])
+  tab = open_with_bleeps([[]])
   tab.click("Carry on with Tuesday")
   if asks { tab.click("Circle the dangerous words for me") }
   tab.click("Go on air")
@@ -23,7 +23,7 @@ test "on later nights they're circled only for a player who asks" {
 
 test "asking for circles outlasts a reload and a new week" {
   set_time_limit(120s)
-  tab = open_with_log([[]])
+  tab = open_with_bleeps([[]])
   tab.click("Carry on with Tuesday")
   tab.click("Circle the dangerous words for me")
   tab.reload()
@@ -39,7 +39,7 @@ test "asking for circles outlasts a reload and a new week" {
 }
 
 test "Monday's briefing warns of ruin" {
-  tab = open_with_log([])
+  tab = open_with_bleeps([])
   tab.click("Start your shift")
   expect tab.has_text(css("ol"), "Anyone with 6 or more standing when a show ends is ruined")
 }

@@ -1,9 +1,7 @@
 import test_tabs { BrowserTab, css, role, wait }
-import ../playing {
-  SilentSpeaker, finish_tuesday_carefully, open_briefing, open_with_nights, save_of, wait_to_hear,
-}
+import ../playing { SilentSpeaker, finish_tuesday_carefully, open_briefing, save_of, wait_to_hear }
 import ../show/players { careful_nights, careful_week, frantic_week, idle_week, nights_of }
-import ../show/saved_night { replay, saved_nights }
+import ../show/saved_night { replay }
 import ../show/season { Season }
 import ../sound/speaker { Speaker }
 
@@ -103,13 +101,6 @@ test "another tab's change takes the choice back" {
   tab.store(:local, "week", save_of(careful_nights([none])))
   tab.click("Carry on with Tuesday")
   expect_board_after_careful_monday(tab)
-}
-
-test "a ruined guest doesn't count as safe" {
-  set_time_limit(120s)
-  tab = open_with_nights(saved_nights(careful_nights([none, :crispin])) + nights_of([[], [], []]))
-  tab.click("Read your clippings")
-  expect tab.texts(css(".tally li"))[..2] == ["1 of 5 guests safe", "5 of 13 secrets kept"]
 }
 
 test "the board works by keyboard, and the arrows skip the ruined" {

@@ -1,15 +1,15 @@
 import random
 import test_tabs { css }
 import ../playing {
-  SilentSpeaker, open_with_log, open_with_save, open_with_week, save_of, save_text,
-  wait_for_morning,
+  SilentSpeaker, open_with_bleeps, open_with_nights, open_with_save, open_with_week, save_of,
+  save_text, wait_for_morning,
 }
 import ../rules/heard { Heard, transcript }
 import ../show/players {
   careful_nights, careful_week, frantic_week, heard_from_studio, is_dangerous, nights_of,
   play_night, play_night_live, play_week, spoil_apology,
 }
-import ../show/saved_night { SavedNight, replay }
+import ../show/saved_night { SavedNight, replay, saved_nights }
 import ../show/season { Season }
 import ../show/written_saves { bleeped_adjective, bleeped_name, careful_bleeps, otto_phoned_in }
 import ../sound/speaker { Speaker }
@@ -54,7 +54,7 @@ test "a saved week's clippings print what the radio played, and what the town be
 
 test "a caller's right guess in a saved week counts toward the tally, and is quoted" {
   set_time_limit(120s)
-  tab = open_with_log(otto_phoned_in + [[], []])
+  tab = open_with_bleeps(otto_phoned_in + [[], []])
   tab.click("Read your clippings")
   expect tab.texts(css(".tally li"))[..2] == ["2 of 5 guests safe", "7 of 13 secrets kept"]
   expect tab.texts(css(":nth-child(3 of .pasted) .call"))
@@ -83,7 +83,7 @@ test "when two themes tie, the table goes by the older rumor" {
     ([3, 14], ["— Sgt Hobb", "— Nan Crake"], "smuggling"),
     ([14, 26], ["— Nan Crake", "— Mrs Pym"], "witchcraft"),
   )
-  tab = open_with_log([monday, [], [], [], []])
+  tab = open_with_bleeps([monday, [], [], [], []])
   tab.click("Read your clippings")
   expect tab.texts(css(".believed cite")) == tellers
   expect tab.texts(css("tbody td, tbody th")) == ["Gus the baker", scandal, "2"]
@@ -113,7 +113,7 @@ test "no word in the table is cut off, and no name wraps where there's room" {
 
 test "a week with no bleeps leaves nobody under suspicion" {
   set_time_limit(120s)
-  tab = open_with_log([[], [], [], [], []])
+  tab = open_with_bleeps([[], [], [], [], []])
   tab.click("Read your clippings")
   expect tab.texts(css(".tally li"))
     == ["0 of 5 guests safe", "0 of 13 secrets kept", "0 rumors started"]
@@ -125,7 +125,7 @@ test "a week with no bleeps leaves nobody under suspicion" {
 
 test "Do Friday again asks first, and declining changes nothing" {
   set_time_limit(120s)
-  tab = open_with_log([[], [], [], [], []])
+  tab = open_with_bleeps([[], [], [], [], []])
   tab.click("Read your clippings")
   saturday = tab.screen()
   tab.click("Do Friday again")
@@ -134,6 +134,13 @@ test "Do Friday again asks first, and declining changes nothing" {
   expect tab.screen() == saturday
   tab.reload()
   expect tab.is_visible("Read your clippings")
+}
+
+test "a ruined guest doesn't count as safe" {
+  set_time_limit(120s)
+  tab = open_with_nights(saved_nights(careful_nights([none, :crispin])) + nights_of([[], [], []]))
+  tab.click("Read your clippings")
+  expect tab.texts(css(".tally li"))[..2] == ["1 of 5 guests safe", "5 of 13 secrets kept"]
 }
 
 test "a ruin is reported once, in that night's clipping" {
@@ -149,7 +156,9 @@ test "a ruin is reported once, in that night's clipping" {
 
 test "a careful week that was saved before there was ruin ends at a price" {
   set_time_limit(120s)
-  tab = open_with_log(careful_bleeps)
+
+  // Saves had no list of apologies then.
+  tab = open_with_bleeps(careful_bleeps)
   tab.click("Read your clippings")
   expect tab.is_visible("Agnes rings, but at a price")
   expect tab.texts(css(".standfirst"))[0].ends_with("expense. Crispin ends the week ruined.")

@@ -1,5 +1,5 @@
 import test_tabs { css, open_tab, wait }
-import ../playing { SilentSpeaker, open_with_log }
+import ../playing { SilentSpeaker, open_with_bleeps }
 import ../sound/speaker { Speaker }
 
 with test_tabs, Speaker = SilentSpeaker {}
@@ -42,6 +42,6 @@ test "the latest clipping is offered only in mid-week" {
     (1, ["Carry on with Tuesday", "Read Monday’s clipping", "Start a new week"]),
     (5, ["Read your clippings", "Start a new week"]),
   )
-  tab = open_with_log(List.filled(nights, List<Int>()))
+  tab = open_with_bleeps(List.filled(nights, List<Int>()))
   expect tab.texts(css(".choices button")) == offers
 }

@@ -1,7 +1,7 @@
 // Judges drawn weeks as someone would who had the scripts and a radio, and compares the reports.
 import ../rules/heard { Heard }
 import ../rules/words { Word }
-import ../story/week { marked_words }
+import ../story/scripts { marked_words }
 import ./broadcast { Output }
 import ./ending { Ending, ending_of }
 import ./players { draw_week }

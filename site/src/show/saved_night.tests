@@ -2,12 +2,12 @@
 // save fails, an edit has moved the bleeps in players' saved weeks. Changing a script can do that,
 // and so can anything that changes who rings in.
 import random
+import ../rules/heard { Marks }
 import ../rules/words { Word, parse_line }
 import ../town/listeners { Listener }
 import ../town/rumor { Piece, Rumor }
 import ../town/topics { Theme, Topic }
 import ../town/vocabulary { vocabulary }
-import ../rules/heard { Marks }
 import ./broadcast { Output }
 import ./interview { Line, lines_for, recap }
 import ./players {

@@ -5,27 +5,9 @@ import ../show/interview { apology_to }
 import ../town/topics { Person, Theme, Topic }
 import ../town/vocabulary { vocabulary }
 import ./dictionary { look_up }
-
-fn planned_lines(episode: Episode) -> List<Text> {
-  episode.parts.flat_map(part => [part.question] + part.answer)
-}
-
-fn script_lines(episode: Episode) -> List<Text> {
-  var lines = planned_lines(episode)
-  for theme in Theme.all {
-    lines.extend([episode.detour(theme).question, episode.detour(theme).retort])
-  }
-
-  lines
-}
+import ./scripts { marked_words, planned_lines, script_lines }
 
 fn every_script_line() -> List<Text> { episodes.flat_map(script_lines) }
-
-// Every word that the script marks as this secret, in a detour too.
-pub fn marked_words(episode: Episode, secret: Int) -> Set<Text> {
-  words = script_lines(episode).flat_map(line => parse_line(line))
-  Set.of(words.filter(word => word.stake == :secret(secret)).map(word => word.text))
-}
 
 fn every_line() -> List<List<Word>> {
   every_script_line().map(line => parse_line(line)) + [apology_to(:crispin).words]
